@@ -1,0 +1,105 @@
+// A sampler's walk through a block: where she's been, what she's picked, and her call.
+import ./block { Fruit, Vine }
+import ./zones { Zone }
+
+pub const tray_size = 30
+
+// These are in seconds on the orchard's clock, which moves only when the sampler does something.
+pub const time_allowed = 3600
+pub const time_along_row = 20
+pub const time_across_rows = 40
+const quickest_pick = time_to_pick(:low)
+
+pub table time_to_pick(height: Zone) -> Int {
+  :low     => 30
+  :stretch => 60
+  else     => 120
+}
+
+pub fn time_to_walk(from: Vine, to: Vine) -> Int {
+  (to.bay - from.bay).abs() * time_along_row + (to.row - from.row).abs() * time_across_rows
+}
+
+pub table Call | label: Str {
+  ready        | "Ready"
+  unready      | "Unready"
+}
+
+pub type Move = go(Vine) | pick(Fruit) | call(Call)
+
+pub type Refusal =
+  | already_called
+  | already_there
+  | already_picked
+  | out_of_reach
+  | tray_full
+  | tray_empty
+  | no_time
+
+pub type Walk {
+  pub readonly here: Vine = block.gate,
+  pub readonly stops: List<Vine> = [block.gate],
+  pub readonly picks: List<Fruit> = [],
+  pub readonly time_left: Int = time_allowed,
+  pub readonly call: Call? = none,
+}
+  // No fruit is picked twice.
+  claim every later in 0..@picks.size {
+    every earlier in 0..later { @picks[earlier] != @picks[later] }
+  }
+  claim @picks.size <= tray_size and 0 <= @time_left <= time_allowed
+  // There's no call without a sample, and nobody is left with no sample and no time to pick one.
+  claim if @picks.is_empty() { @call is none and @time_left >= quickest_pick }
+
+pub fn Walk.new() -> Walk { Walk {} }
+
+pub fn Walk.refusal(self, move: Move) -> Refusal? {
+  if @call is not none { return :already_called }
+  match move {
+    :go(vine) if vine == @here => :already_there
+    :go(vine) if time_to_walk(@here, vine) + quickest_pick > @time_left => :no_time
+    :pick(fruit) if @picks.has(fruit) => :already_picked
+    :pick(fruit) if block.vine_of(fruit) != @here => :out_of_reach
+    :pick(_) if @picks.size == tray_size => :tray_full
+    :pick(fruit) if time_to_pick(zones.height_of(fruit)) > @time_left => :no_time
+    :call(_) if @picks.is_empty() => :tray_empty
+    else => none
+  }
+}
+
+// Makes the move, or returns the reason that it can't be made.
+pub fn Walk.make(edit self, move: Move) -> Refusal? {
+  claim if result is not none { identical(self, old self) }
+
+  // A call is final.
+  claim if old @call is not none { identical(self, old self) }
+
+  // She can always call once she has a sample.
+  claim if move is :call(call) and old @call is none and @picks.size > 0 { @call == call }
+
+  // The tray changes only by gaining a fruit from the vine that she's under, so a reading that she
+  // doesn't like can't be thrown away.
+  claim if move is :pick(fruit) and result is none {
+    @picks == old @picks + [fruit] and block.vine_of(fruit) == @here
+  } else {
+    @picks == old @picks
+  }
+
+  if @refusal(move) is some(refusal) { return refusal }
+  match move {
+    :go(vine) => {
+      @time_left -= time_to_walk(@here, vine)
+      @here = vine
+      @stops.push(vine)
+    }
+    :pick(fruit) => {
+      @time_left -= time_to_pick(zones.height_of(fruit))
+      @picks.push(fruit)
+    }
+    :call(call) => @call = call
+  }
+
+  none
+}
+
+pub fn Walk.can_pick_more(self) -> Bool { @picks.size < tray_size and @time_left >= quickest_pick }
