@@ -1,0 +1,77 @@
+// Tells habit from luck, by asking how often a random sample is as lopsided as the trainee's.
+import ./block { Fruit, fruit_count }
+import ./zones { Canopy, Factor, Zone }
+
+// These are numbers of random samples, out of the thousand.
+pub const habit_limit = 10
+pub const doubtful_limit = 50
+
+pub table Verdict | label: Str {
+  luck            | "Within luck"
+  doubtful        | "Doubtful"
+  habit           | "Habit"
+}
+
+pub data Tally { key zone: Zone, picked: Size, in_crop: Size }
+
+// A verdict can only be had from a Finding, and only this module can make one. So whatever shows a
+// verdict has the counts and shares of all the factor's zones to show with it.
+pub type Finding {
+  pub readonly factor: Factor,
+  pub readonly tallies: List<Tally>,
+  // How many of the random samples were at least as lopsided.
+  pub readonly as_lopsided: Size,
+}
+  claim @tallies.size == 3 and every i in 0..3 { @tallies[i].zone == @factor.zones()[i] }
+
+pub fn examine(canopy: Canopy, factor: Factor, picks: [Fruit], samples: [List<Fruit>]) -> Finding {
+  claim result.factor == factor
+  claim every tally in result.tallies {
+    tally.picked == picks.count(fruit => canopy.zone_of(fruit, factor) == tally.zone)
+      and tally.in_crop == canopy.count_in(block.all_fruit(), tally.zone)
+  }
+
+  // No pick is left out of the counts, or counted twice.
+  claim result.sample_size() == picks.size
+
+  tallies = factor.zones().map(zone => Tally {
+    zone,
+    picked: canopy.count_in(picks, zone),
+    in_crop: canopy.count_in(block.all_fruit(), zone),
+  })
+
+  own_gap = widest_gap(canopy, tallies, picks)
+  as_lopsided = samples.count(sample => widest_gap(canopy, tallies, sample) >= own_gap)
+  Finding { factor, tallies, as_lopsided }
+}
+
+// How lopsided a sample is: the furthest that any zone's count is from its share.
+fn widest_gap(canopy: Canopy, tallies: [Tally], sample: [Fruit]) -> Int {
+  var widest = 0
+  for tally in tallies {
+    recounted = Tally { ..tally, picked: canopy.count_in(sample, tally.zone) }
+    widest = max(widest, recounted.surplus(sample.size).abs())
+  }
+
+  widest
+}
+
+// How far the count is over its share. It's multiplied by the crop's size to keep it whole.
+fn Tally.surplus(self, sample_size: Int) -> Int { @picked * fruit_count - sample_size * @in_crop }
+
+pub fn Tally.share(self) -> F64 { F64(@in_crop) / F64(fruit_count) }
+
+pub fn Finding.sample_size(self) -> Int { @tallies.sum(tally => tally.picked) }
+
+// The number of picks that would match the zone's share of the crop.
+pub fn Finding.fair_count(self, tally: Tally) -> F64 { tally.share() * F64(@sample_size()) }
+
+pub fn Finding.furthest_off(self) -> Tally {
+  size = @sample_size()
+  @tallies.max_by(tally => tally.surplus(size).abs()) else panic("a factor has three zones")
+}
+
+pub fn Finding.verdict(self) -> Verdict {
+  if @as_lopsided <= habit_limit { return :habit }
+  if @as_lopsided <= doubtful_limit { :doubtful } else { :luck }
+}

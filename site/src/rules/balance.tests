@@ -1,0 +1,82 @@
+import ./crop { Crop }
+import ./lottery
+
+// A sample with so many fruit from the foot, the middle and the top of the first row.
+fn on_slope(foot: Size, middle: Size, top: Size) -> List<Fruit> {
+  all = block.all_fruit()
+  all[0..foot] + all[72..72 + middle] + all[192..192 + top]
+}
+
+fn slope_finding(picks: [Fruit]) -> Finding {
+  examine(Crop.grow(1).canopy, :slope, picks, lottery.draw_samples(1, picks.size))
+}
+
+test "a finding has each zone's count beside its share" {
+  finding = slope_finding(on_slope(11, 1, 12))
+  expect finding.tallies.map(tally => tally.picked) == [11, 1, 12]
+  expect finding.tallies.map(tally => finding.fair_count(tally).to_fixed(1))
+    == ["6.0", "10.0", "8.0"]
+  expect finding.furthest_off().zone == :mid_slope
+}
+
+test "a random sample that's exactly as lopsided counts in the trainee's favor" {
+  samples = [on_slope(6, 10, 8), on_slope(6, 8, 10), on_slope(3, 12, 9), on_slope(7, 9, 8)]
+  expect examine(Crop.grow(1).canopy, :slope, on_slope(8, 9, 7), samples).as_lopsided == 2
+}
+
+test "the verdict changes after 10 and after 50 in a thousand" {
+  finding = slope_finding([0])
+  verdicts = [10, 11, 50, 51].map(as_lopsided => Finding { ..finding, as_lopsided }.verdict())
+  expect verdicts == [:habit, :doubtful, :doubtful, :luck]
+}
+
+test "skipping a zone is a habit in a full tray, but two fruit prove nothing" {
+  expect slope_finding(on_slope(12, 18, 0)).verdict() == :habit
+  expect slope_finding(on_slope(2, 0, 0)).verdict() == :luck
+  expect slope_finding(on_slope(10, 12, 8)).verdict() == :luck
+}
+
+fn ways(n: Int, k: Int) -> F64 {
+  var product = 1.0
+  for i in 0..k { product *= F64(n - i) / F64(i + 1) }
+  product
+}
+
+// The exact chance that thirty random fruit put some slope zone at least `gap` from its share.
+fn exact_chance(gap: F64) -> F64 {
+  var chance = 0.0
+  for foot in 0..=30 {
+    for top in 0..=30 - foot {
+      middle = 30 - foot - top
+      gaps = [F64(foot) - 7.5, F64(middle) - 12.5, F64(top) - 10.0]
+      if gaps.any(off => off.abs() >= gap) {
+        chance += ways(576, foot) * ways(960, middle) * ways(768, top) / ways(2304, 30)
+      }
+    }
+  }
+
+  chance
+}
+
+test "the count of lopsided samples is within three standard errors of the exact chance" {
+  top = each(11..=18)
+  chance = exact_chance(F64(top - 10))
+  foot = 7 - (top - 10) / 2
+  found = slope_finding(on_slope(foot, 30 - foot - top, top)).as_lopsided
+  expect (F64(found) - 1000.0 * chance).abs() <= 3.0 * (1000.0 * chance * (1.0 - chance)).sqrt()
+}
+
+test "someone who really picks by lot is seldom told that she has a habit" {
+  set_time_limit(120s)
+  canopy = Crop.grow(3).canopy
+  samples = lottery.draw_samples(3, 30)
+  var habits = 0
+  for picks in lottery.draw_samples(99, 30)[..50] {
+    habits += Factor.all.count(
+      factor => examine(canopy, factor, picks, samples).verdict() == :habit
+    )
+  }
+
+  // About one of every hundred verdicts should be wrong, and these are two hundred.
+  expect habits <= 5
+}
