@@ -1,0 +1,46 @@
+import ./lottery
+
+fn debrief_of(picks: [Fruit], call: Call) -> Debrief {
+  Debrief(Crop.grow(1), picks, call, lottery.draw_samples(1, picks.size))
+}
+
+// The six lowest fruit from each of the five vines nearest the gate.
+fn lazy_picks() -> List<Fruit> {
+  block.all_fruit()[..120].filter(fruit => block.place_on_vine(fruit) < 6)
+}
+
+test "a lazy sample scores nothing, even though its call is right" {
+  debrief = debrief_of(lazy_picks(), :unready)
+  expect debrief.method.findings.all(finding => finding.verdict() == :habit)
+  expect debrief.method.off_for_zones() == 100 and debrief.method.off_for_spread() == 20
+  expect debrief.method.score() == 0 and debrief.is_call_right()
+  expect debrief.outcome() == :lucky
+  expect debrief_of(lazy_picks(), :ready).outcome() == :ignored_sample
+}
+
+test "a random sample that happens to mislead is still sound" {
+  crop = Crop.grow(1)
+  picks = lottery.draw_samples(1, 30)
+      .first_where(sample => sample.sum(fruit => crop.reading(fruit)) == 1860)
+    else panic("no sample is on the mark")
+  expect debrief_of(picks, :ready).outcome() == :unlucky
+  expect debrief_of(picks, :unready).outcome() == :lucky_guess
+}
+
+test "one fruit shows no habit, and fails for being one fruit" {
+  method = debrief_of([0], :ready).method
+  expect method.off_for_zones() == 0 and method.score() == 100 - 29 * 2 - 14 * 2
+}
+
+test "the random samples are counted against the whole crop's average" {
+  averages = [570, 580, 610, 620, 650].map(total => Average { total, count: 10 })
+  debrief = Debrief {
+    ..debrief_of([0], :ready),
+    crop_average: Average { total: 6000, count: 100 },
+    own_average: Average { total: 630, count: 10 },
+    random_averages: averages,
+  }
+
+  expect debrief.right_by_lot() == 3 and debrief.as_far_off() == 2
+  expect debrief.miss_in_hundredths() == 30 and debrief.outcome() == :misled
+}

@@ -1,0 +1,62 @@
+// Scores how a sample was picked. This module is never given a reading or a call.
+import ./balance { Finding, Verdict }
+import ./block { Fruit }
+import ./walk { tray_size }
+import ./zones { Canopy, Factor }
+
+pub const full_marks = 100
+pub const pass_mark = 80
+
+// Fruit on one vine is alike, so a sample from few vines says less than its size suggests.
+pub const enough_vines = 15
+
+pub table points_off(verdict: Verdict) -> Int {
+  :luck     => 0
+  :doubtful => 5
+  :habit    => 25
+}
+
+const points_off_per_shortfall = 2
+
+pub type Method {
+  pub readonly findings: List<Finding>,
+  pub readonly fruit_picked: Size,
+  pub readonly vines_picked: Size,
+}
+  claim @findings.size == 4
+
+pub fn assess(canopy: Canopy, picks: [Fruit], samples: [List<Fruit>]) -> Method {
+  Method {
+    findings: Factor.all.map(factor => balance.examine(canopy, factor, picks, samples)),
+    fruit_picked: picks.size,
+    vines_picked: count_vines(picks),
+  }
+}
+
+pub fn count_vines(picks: [Fruit]) -> Size { Set.of(picks.map(block.vine_of)).size }
+
+pub fn Method.off_for_zones(self) -> Int { @findings.sum(finding => points_off(finding.verdict())) }
+
+pub fn Method.off_for_size(self) -> Int {
+  max(0, tray_size - @fruit_picked) * points_off_per_shortfall
+}
+
+pub fn Method.off_for_spread(self) -> Int {
+  max(0, enough_vines - @vines_picked) * points_off_per_shortfall
+}
+
+pub fn Method.score(self) -> Int {
+  claim 0 <= result <= 100
+
+  max(0, full_marks - @off_for_zones() - @off_for_size() - @off_for_spread())
+}
+
+pub fn Method.is_sound(self) -> Bool {
+  spec has_habit = any finding in @findings { finding.verdict() == :habit }
+
+  // Nobody passes with a habit, and nobody who takes a full, well spread sample fails without one.
+  claim if has_habit { not result }
+  claim if not has_habit and @fruit_picked == 30 and @vines_picked >= 15 { result }
+
+  @score() >= pass_mark
+}
