@@ -1,0 +1,25 @@
+// The page's state. All of it is derived from the saved notebook.
+import storage
+import widgets/toasts
+import ./rules/notebook { Notebook, replay }
+import ./rules/walk { Move, Refusal }
+
+live saved = storage.slot("notebook", Notebook {})
+
+pub live block_number = @saved.value.block_number
+pub live walk = replay(@saved.value.moves)
+
+pub fn make(move: Move) {
+  refusal = @saved.change(it => it.record(move)) else return
+  if explanation(refusal) is some(text) { toasts.show(text, kind: :warning) }
+}
+
+table explanation(refusal: Refusal) -> Str? {
+  :already_there  => none
+  :already_called => "You've already made your call on this block."
+  :already_picked => "That fruit is already in your tray."
+  :out_of_reach   => "Walk to that vine first."
+  :tray_full      => "Your tray is full. Make your call."
+  :tray_empty     => "Test at least one fruit before you call."
+  :no_time        => "There isn't time for that before the courier leaves."
+}

@@ -1,0 +1,26 @@
+/* The columns are in the ratio of the two pictures' widths, which makes them equally tall. */
+#field {
+  display: grid;
+  grid-template-columns: minmax(0, 920fr) minmax(0, 600fr);
+  gap: 0 1rem;
+  border-radius: var(--radius);
+  outline-offset: 4px;
+}
+
+figure {
+  display: grid;
+  grid-row: span 2;
+  grid-template-rows: subgrid;
+  gap: 0;
+  margin: 0;
+  user-select: none;
+}
+
+figure :global(svg) { display: block; width: 100%; border-radius: var(--radius) }
+figcaption { display: flex; flex-wrap: wrap; gap: 0 0.6rem; align-items: baseline; margin: 0; padding: 0.4rem 0.2rem }
+figcaption strong { color: var(--foreground); font-size: 1rem }
+figcaption span { color: var(--muted-foreground) }
+
+@media (width < 760px) {
+  #field { grid-template-columns: minmax(0, 1fr) }
+}

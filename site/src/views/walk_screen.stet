@@ -1,0 +1,24 @@
+import ../rules/walk { Walk, time_allowed }
+import ../session
+import ./block_map { BlockMap }
+import ./field { Field, Picture }
+import ./words
+
+pub view WalkScreen(walk: Walk) {
+  <header>
+    <h2>"Is block {session.block_number} ready to harvest?"</h2>
+    <Courier time_left={walk.time_left}/>
+  </header>
+  <Field vine={walk.here} on.visit={session.make(:go(value))}>
+    <Picture title="The block" hint="Choose a vine to walk to, or use the arrow keys">
+      <BlockMap walk={walk} on.visit={session.make(:go(value))}/>
+    </Picture>
+  </Field>
+}
+
+view Courier(time_left: Int) {
+  <div class="courier" class.late={time_left <= 600}>
+    <p>"The courier leaves in " <strong id="time-left">{words.duration(time_left)}</strong></p>
+    <div class="track"><div style.width="{100.0 * F64(time_left) / F64(time_allowed)}%"></div></div>
+  </div>
+}

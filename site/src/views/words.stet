@@ -1,0 +1,8 @@
+// Wording that several views share.
+
+pub fn duration(seconds: Int) -> Text {
+  if seconds < 60 { return "{seconds} s" }
+  if seconds % 60 == 0 { "{seconds / 60} min" } else { "{seconds / 60} min {seconds % 60} s" }
+}
+
+expect [0, 40, 60, 130].map(duration) == ["0 s", "40 s", "1 min", "2 min 10 s"]
