@@ -1,12 +1,14 @@
 // The page's state. All of it is derived from the saved notebook.
 import storage
 import widgets/toasts
+import ./rules/crop { Crop }
 import ./rules/notebook { Notebook, replay }
 import ./rules/walk { Move, Refusal }
 
 live saved = storage.slot("notebook", Notebook {})
 
 pub live block_number = @saved.value.block_number
+pub live crop = Crop.grow(@block_number)
 pub live walk = replay(@saved.value.moves)
 
 pub fn make(move: Move) {

@@ -2,6 +2,7 @@ import ../rules/walk { Walk, time_allowed }
 import ../session
 import ./block_map { BlockMap }
 import ./field { Field, Picture }
+import ./picking { Picking }
 import ./words
 
 pub view WalkScreen(walk: Walk) {
@@ -12,6 +13,9 @@ pub view WalkScreen(walk: Walk) {
   <Field vine={walk.here} on.visit={session.make(:go(value))}>
     <Picture title="The block" hint="Choose a vine to walk to, or use the arrow keys">
       <BlockMap walk={walk} on.visit={session.make(:go(value))}/>
+    </Picture>
+    <Picture title="Under {walk.here.name().lower_ascii()}" hint={words.whereabouts(walk.here)}>
+      <Picking walk={walk} canopy={session.crop.canopy} on.pick={session.make(:pick(value))}/>
     </Picture>
   </Field>
 }

@@ -1,4 +1,10 @@
 // Wording that several views share.
+import ../rules/block { Vine }
+import ../rules/zones
+
+pub fn whereabouts(vine: Vine) -> Text {
+  "{zones.slope_of(vine).label} · {zones.edge_of(vine).label}"
+}
 
 pub fn duration(seconds: Int) -> Text {
   if seconds < 60 { return "{seconds} s" }
