@@ -32,6 +32,18 @@ h3 { font-size: 1.35rem }
 
 .panel { padding: 1rem 1.25rem; border: 1px solid var(--border); border-radius: var(--radius); background: var(--card) }
 
+.big-figure { font-size: 2rem; font-weight: 700; font-variant-numeric: tabular-nums; line-height: 1.2 }
+.big-figure small { font-size: 0.9rem; font-weight: 400 }
+
+.band-0 { --band: #2c62ad; --on-band: #fff }
+.band-1 { --band: #4f94d2 }
+.band-2 { --band: #83bde4 }
+.band-3 { --band: #bfe0ef }
+.band-4 { --band: #fbf0b2 }
+.band-5 { --band: #fadd6b }
+.band-6 { --band: #f5bd2c }
+.band-7 { --band: #df9400 }
+
 @media (prefers-reduced-motion: reduce) {
   * { animation: none !important; transition: none !important }
 }

@@ -51,3 +51,37 @@ test "the keyboard can pick, and then walk on" {
   for key in ["right", "right", "right", "up"] { tab.press(key) }
   expect tab.is_visible("Under row 2, vine 4") and tab.is_visible("Mid-slope · One vine in")
 }
+
+test "the bench shows each reading, the latest one and their average" {
+  tab = open_tab("/")
+  expect tab.texts(css("#latest, #tray-count, #average"))
+    == ["–", "0 of 30 fruit, from 0 vines", "–"]
+  for target in ["Fruit 2", "Fruit 18", "Row 1, vine 2", "Fruit 2"] { tab.click(target) }
+  expect tab.texts(css(".reading")) == ["5.3", "6.8", "4.9"]
+  expect tab.texts(css(".cut-fruit")) == ["4.9"]
+
+  // A third of 17.0 is 5.666, and averages are rounded down.
+  expect tab.texts(css("#latest, #tray-count, #average"))
+    == ["4.9", "3 of 30 fruit, from 2 vines", "5.66"]
+}
+
+test "a thirty-first fruit stays on the vine" {
+  tab = open_tab("/")
+  for vine in ["Row 1, vine 1", "Row 1, vine 2"] {
+    tab.click(vine)
+    for place in 1..=15 { tab.click("Fruit {place}") }
+  }
+
+  tab.click("Fruit 16")
+  expect tab.is_visible("Your tray is full. Make your call.")
+  expect tab.count(css(".reading")) == 30 and tab.count(css(".kiwifruit")) == 9
+}
+
+test "two tabs share one tray" {
+  (first, second) = (open_tab("/"), open_tab("/"))
+  first.click("Fruit 1")
+  second.click("Fruit 2")
+  first.click("Fruit 3")
+  expect second.is_disabled("Fruit 1") and first.is_disabled("Fruit 2")
+  expect second.texts(css(".reading")) == ["5.9", "5.3", "5.8"]
+}

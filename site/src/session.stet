@@ -10,6 +10,7 @@ live saved = storage.slot("notebook", Notebook {})
 pub live block_number = @saved.value.block_number
 pub live crop = Crop.grow(@block_number)
 pub live walk = replay(@saved.value.moves)
+pub live readings = @walk.picks.map(fruit => @crop.reading(fruit))
 
 pub fn make(move: Move) {
   refusal = @saved.change(it => it.record(move)) else return

@@ -29,7 +29,9 @@ pub view BlockMap(walk: Walk, on.visit: Vine) {
           }
         }
         transform={spot_of(vine).transform()}
+        tabindex="-1"
         on.click={on.visit(vine)}
+        on.keydown.enter={on.visit(vine)}
       >
         <Foliage vine={vine} picked={walk.picks.count(fruit => block.vine_of(fruit) == vine)}/>
       </g>

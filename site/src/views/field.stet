@@ -14,6 +14,9 @@ pub view Field(vine: Vine, on.visit: Vine, children: view()) {
 
   fn step(event: KeyEvent) {
     direction = @listener.press(event, steps) else return
+
+    // The focus shouldn't stay behind on a vine or a fruit that was clicked.
+    Window.focus("field")
     if vine.neighbor(direction) is some(next) { on.visit(next) }
   }
 

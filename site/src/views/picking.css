@@ -2,7 +2,6 @@
 .fruit[aria-disabled="true"] { cursor: default }
 .target { fill: transparent; stroke-width: 3 }
 .fruit:not([aria-disabled="true"]):hover .target, .fruit:focus-visible .target { stroke: #fff }
-.gap { fill: #0003; stroke: #ff9350; stroke-width: 3; stroke-dasharray: 5 4 }
 
 .height path { stroke: #fff5; stroke-dasharray: 3 7 }
 .height rect { fill: #10240fd9 }

@@ -1,13 +1,15 @@
-// The vine that the trainee is under. It's given the canopy and not the crop, so nothing about a
-// fruit's looks can give its reading away.
+// The vine that the trainee is under. It's given only the readings of her picks, so nothing about
+// a hanging fruit can give its own reading away.
 import ../rules/block { Fruit }
+import ../rules/brix { Brix }
 import ../rules/walk { Walk, time_to_pick }
 import ../rules/zones { Canopy, Factor, Zone }
 import ./sampler { Sampler }
+import ./sweetness { CutFruit }
 import ./vine_scene { Kiwifruit, VineScene, position_of }
 import ./words
 
-pub view Picking(walk: Walk, canopy: Canopy, on.pick: Fruit) {
+pub view Picking(walk: Walk, readings: [Brix], canopy: Canopy, on.pick: Fruit) {
   <VineScene vine={walk.here} canopy={canopy}>
     <Picker latest={walk.picks.last_where(fruit => block.vine_of(fruit) == walk.here)}/>
     for height in Factor.height.zones() { <HeightLabel height={height}/> }
@@ -15,19 +17,19 @@ pub view Picking(walk: Walk, canopy: Canopy, on.pick: Fruit) {
       <FruitButton
         fruit={fruit}
         light={canopy.zone_of(fruit, :light)}
-        is_picked={walk.picks.has(fruit)}
+        reading={walk.picks.find(fruit).map(i => readings[i])}
         on.pick={on.pick(fruit)}
       />
     }
   </VineScene>
 }
 
-// A picked fruit leaves its outline, which keeps the keyboard's focus in its place.
-view FruitButton(fruit: Fruit, light: Zone, is_picked: Bool, on.pick) {
+// A picked fruit leaves its reading behind, which keeps the keyboard's focus in its place.
+view FruitButton(fruit: Fruit, light: Zone, reading: Brix?, on.pick) {
   live description = "{zones.height_of(fruit).label}, {light.place}"
 
   fn pick() {
-    if not is_picked { on.pick() }
+    if reading is none { on.pick() }
   }
 
   <g
@@ -35,7 +37,7 @@ view FruitButton(fruit: Fruit, light: Zone, is_picked: Bool, on.pick) {
     role="button"
     tabindex="0"
     aria-label="Fruit {block.place_on_vine(fruit) + 1}"
-    aria-disabled={is_picked}
+    aria-disabled={reading is not none}
     data-tip={@description}
     transform="translate({position_of(fruit).text()})"
     on.click={pick()}
@@ -43,7 +45,11 @@ view FruitButton(fruit: Fruit, light: Zone, is_picked: Bool, on.pick) {
     on.keydown.space.prevent={pick()}
   >
     <rect class="target" x="-24" y="-30" width="48" height="60" rx="24"/>
-    if is_picked { <ellipse class="gap" rx="16" ry="21"/> } else { <Kiwifruit light={light}/> }
+    if reading is some(tested) {
+      <CutFruit reading={tested} is_picked={true}/>
+    } else {
+      <Kiwifruit light={light}/>
+    }
   </g>
 }
 

@@ -1,5 +1,6 @@
 import ../rules/walk { Walk, time_allowed }
 import ../session
+import ./bench { Bench }
 import ./block_map { BlockMap }
 import ./field { Field, Picture }
 import ./picking { Picking }
@@ -15,9 +16,15 @@ pub view WalkScreen(walk: Walk) {
       <BlockMap walk={walk} on.visit={session.make(:go(value))}/>
     </Picture>
     <Picture title="Under {walk.here.name().lower_ascii()}" hint={words.whereabouts(walk.here)}>
-      <Picking walk={walk} canopy={session.crop.canopy} on.pick={session.make(:pick(value))}/>
+      <Picking
+        walk={walk}
+        readings={session.readings}
+        canopy={session.crop.canopy}
+        on.pick={session.make(:pick(value))}
+      />
     </Picture>
   </Field>
+  <Bench picks={walk.picks} readings={session.readings}/>
 }
 
 view Courier(time_left: Int) {
