@@ -1,6 +1,8 @@
+import widgets/dialog
 import widgets/toasts
 import widgets/tooltips
 import ./session
+import ./views/debrief_screen { DebriefScreen }
 import ./views/walk_screen { WalkScreen }
 
 view Page() {
@@ -8,7 +10,14 @@ view Page() {
     <header class="masthead">
       <h1><img src="/kiwifruit.svg" alt=""/>"Orchard Sampling Walk"</h1>
     </header>
-    <main><WalkScreen walk={session.walk}/></main>
+    <main>
+      if session.walk.call is some(call) {
+        <DebriefScreen block_number={session.block_number} walk={session.walk} call={call}/>
+      } else {
+        <WalkScreen walk={session.walk}/>
+      }
+    </main>
+    <dialog.ConfirmDialog/>
     <toasts.ToastList/>
     <tooltips.Tooltips/>
   </div>

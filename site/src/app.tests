@@ -85,3 +85,31 @@ test "two tabs share one tray" {
   expect second.is_disabled("Fruit 1") and first.is_disabled("Fruit 2")
   expect second.texts(css(".reading")) == ["5.9", "5.3", "5.8"]
 }
+
+test "a call needs a sample, and an early one can be thought better of" {
+  tab = open_tab("/")
+  expect tab.is_disabled("Call it ready") and tab.is_disabled("Call it unready")
+  tab.click("Fruit 1")
+  tab.click("Call it ready")
+  tab.click("Keep picking")
+  tab.click("Fruit 2")
+  tab.click("Call it unready")
+  expect tab.is_visible("Call it unready on 2 of 30 fruit?")
+  tab.click("Make the call")
+  tab.reload()
+  expect tab.texts(css("#method dd")) == ["nothing off", "−56", "−28"]
+}
+
+test "when time runs out she's told, and can still call" {
+  tab = open_tab("/")
+  for _ in 0..4 {
+    tab.click("Row 8, vine 12")
+    tab.click("Row 1, vine 1")
+  }
+
+  expect tab.is_visible("There isn't time for that before the courier leaves.")
+  for place in 1..=4 { tab.click("Fruit {place}") }
+  expect tab.texts(css("#time-left, #prompt")) == ["10 s", "The courier is here"]
+  tab.click("Call it ready")
+  expect tab.is_visible("Debrief for block 1") and tab.is_visible("3 of 30 fruit")
+}

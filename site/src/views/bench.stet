@@ -5,7 +5,7 @@ import ../rules/method
 import ../rules/walk { tray_size }
 import ./sweetness
 
-pub view Bench(picks: [Fruit], readings: [Brix]) {
+pub view Bench(picks: [Fruit], readings: [Brix], children: view()) {
   <div class="bench panel">
     <Refractometer reading={readings.last()}/>
     <div class="tray">
@@ -28,6 +28,7 @@ pub view Bench(picks: [Fruit], readings: [Brix]) {
       </p>
       <p class="muted">"Ready is 6.20 or more"</p>
     </div>
+    children()
   </div>
 }
 

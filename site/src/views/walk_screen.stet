@@ -2,6 +2,7 @@ import ../rules/walk { Walk, time_allowed }
 import ../session
 import ./bench { Bench }
 import ./block_map { BlockMap }
+import ./call_buttons { CallButtons }
 import ./field { Field, Picture }
 import ./picking { Picking }
 import ./words
@@ -24,7 +25,7 @@ pub view WalkScreen(walk: Walk) {
       />
     </Picture>
   </Field>
-  <Bench picks={walk.picks} readings={session.readings}/>
+  <Bench picks={walk.picks} readings={session.readings}><CallButtons walk={walk}/></Bench>
 }
 
 view Courier(time_left: Int) {

@@ -1,9 +1,17 @@
 // Wording that several views share.
 import ../rules/block { Vine }
+import ../rules/lottery { sample_count }
 import ../rules/zones
 
 pub fn whereabouts(vine: Vine) -> Text {
   "{zones.slope_of(vine).label} · {zones.edge_of(vine).label}"
+}
+
+pub fn percent(fraction: F64) -> Text { "{(fraction * 100.0).round().to_fixed(0)}%" }
+
+pub fn of_the_samples(count: Int) -> Text {
+  number = if count == 0 { "None" } else if count == sample_count { "All" } else { "{count}" }
+  "{number} of the {sample_count.with_commas()} random samples"
 }
 
 pub fn duration(seconds: Int) -> Text {

@@ -1,0 +1,29 @@
+// Walks that several page tests start from.
+import test_tabs { BrowserTab }
+
+// She takes the six lowest fruit from each of the five vines nearest the gate.
+pub fn pick_lazily(tab: BrowserTab) {
+  for vine in 1..=5 {
+    tab.click("Row 1, vine {vine}")
+    for place in 1..=6 { tab.click("Fruit {place}") }
+  }
+}
+
+// She goes up row 2, down row 4 and up a third, taking one fruit at each stop. That's fair if the
+// third is row 8. Row 7 looks just as fair, but like row 2 it's one vine in from the edge.
+pub fn pick_three_rows(tab: BrowserTab, third_row: Int) {
+  legs = [
+    (2, [1, 2, 3, 4, 6, 7, 8, 10, 11, 12]),
+    (4, [12, 11, 9, 8, 7, 6, 5, 3, 2, 1]),
+    (third_row, [1, 2, 4, 5, 6, 7, 9, 10, 11, 12]),
+  ]
+
+  var place = 0
+  for (row, vines) in legs {
+    for vine in vines {
+      place = (place + 7) % 24
+      tab.click("Row {row}, vine {vine}")
+      tab.click("Fruit {place + 1}")
+    }
+  }
+}

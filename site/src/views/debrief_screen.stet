@@ -1,0 +1,39 @@
+import ../rules/balance { doubtful_limit, habit_limit }
+import ../rules/crop { Crop }
+import ../rules/debrief { Debrief }
+import ../rules/lottery
+import ../rules/walk { Call, Walk }
+import ./findings { FindingCard }
+import ./verdicts { CallCard, MethodCard, headline }
+
+pub view DebriefScreen(block_number: Int, walk: Walk, call: Call) {
+  live crop = Crop.grow(block_number)
+  live samples = lottery.draw_samples(block_number, walk.picks.size)
+  live debrief = Debrief(@crop, walk.picks, call, @samples)
+
+  <div class="debrief">
+    <header>
+      <div>
+        <p class="muted">"Debrief for block {block_number}"</p>
+        <h2 tabindex="-1" autofocus>{headline(@debrief.outcome())}</h2>
+      </div>
+    </header>
+    <div class="pair">
+      <MethodCard method={@debrief.method}/>
+      <CallCard debrief={@debrief}/>
+    </div>
+    <section>
+      <h3>"Habit or bad luck?"</h3>
+      <p class="lead">
+        "No sample matches the crop exactly. Yours shows a habit if at most {habit_limit} of the "
+        "random samples were as lopsided, and is doubtful if at most {doubtful_limit} were. "
+        "Each bar is your picks, and its tick is the zone's share."
+      </p>
+      <div class="pair">
+        for finding in @debrief.method.findings key finding.factor {
+          <FindingCard finding={finding} crop={@crop}/>
+        }
+      </div>
+    </section>
+  </div>
+}

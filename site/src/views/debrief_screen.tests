@@ -1,0 +1,68 @@
+// The figures here were worked out separately, from a list of block 1's fruit and random samples.
+import test_tabs { BrowserTab, css, open_tab }
+import ../trainees { pick_lazily, pick_three_rows }
+
+with test_tabs
+
+fn lazy_debrief() -> BrowserTab {
+  tab = open_tab("/")
+  pick_lazily(tab)
+  tab.click("Call it unready")
+  tab
+}
+
+fn zone_rows(tab: BrowserTab) -> List<Text> {
+  tab.texts(css(".finding td")).chunks(5).map(cells => cells.join(" | "))
+}
+
+test "every habit is shown with each zone's count beside its share" {
+  tab = lazy_debrief()
+  expect tab.texts(css(".finding .badge")) == List.filled(4, "Habit, −25")
+  expect zone_rows(tab) == [
+    "Foot | 18 (60%) | 25% | 7.5 | 5.62",
+    "Mid-slope | 12 (40%) | 42% | 12.5 | 5.82",
+    "Top | 0 (0%) | 33% | 10.0 | 6.44",
+    "Edge | 30 (100%) | 38% | 11.3 | 6.33",
+    "One vine in | 0 (0%) | 29% | 8.8 | 5.86",
+    "Interior | 0 (0%) | 33% | 10.0 | 5.69",
+    "Easy reach | 30 (100%) | 29% | 8.8 | 5.70",
+    "At a stretch | 0 (0%) | 38% | 11.3 | 5.94",
+    "Up the ladder | 0 (0%) | 33% | 10.0 | 6.27",
+    "Deep shade | 21 (70%) | 34% | 10.1 | 5.53",
+    "Dappled | 6 (20%) | 36% | 10.9 | 6.00",
+    "Full sun | 3 (10%) | 30% | 9.0 | 6.46",
+  ]
+
+  first_row = ".slope-finding tbody tr:first-child"
+  expect tab.attribute(css("{first_row} .picked"), "style") == "width: 60%;"
+  expect tab.attribute(css("{first_row} .share"), "style") == "left: 25%;"
+}
+
+test "a right call earns a lazy method nothing" {
+  tab = lazy_debrief()
+  expect tab.texts(css("h2")) == ["The right call, from a sample you couldn't trust."]
+  expect tab.texts(css(".big-figure"))
+    == ["0 out of 100, not yet sound", "Right You said unready, and it was unready"]
+  expect tab.texts(css("#method dd")) == ["−100", "nothing off", "−20"]
+  expect tab.texts(css("#call dd")) == ["5.70 °Brix", "5.98 °Brix", "6.20 °Brix"]
+}
+
+test "there's time for a fair sample, and a wrong call costs its method nothing" {
+  tab = open_tab("/")
+  pick_three_rows(tab, 8)
+  tab.click("Call it ready")
+  expect tab.texts(css(".big-figure"))
+    == ["100 out of 100, sound", "Wrong You said ready, and it was unready"]
+  expect tab.texts(css(".finding .badge")) == List.filled(4, "Within luck")
+}
+
+test "a single habit is found, and fails the method" {
+  tab = open_tab("/")
+  pick_three_rows(tab, 7)
+  tab.click("Call it unready")
+  expect tab.texts(css("#method .big-figure")) == ["75 out of 100, not yet sound"]
+  expect tab.texts(css(".habit .evidence")) == [
+    "A fair count one vine in from the edge is 8.8, and you picked 18 there. "
+      + "2 of the 1,000 random samples strayed as far from the shares.",
+  ]
+}

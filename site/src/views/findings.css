@@ -1,0 +1,15 @@
+.finding { display: grid; grid-template: auto 1fr auto / minmax(0, 1fr); gap: 0.6rem }
+header { display: flex; align-items: center; justify-content: space-between }
+h4 { font-size: 1.1rem }
+.advice { margin-top: 0.3rem; font-weight: 600 }
+
+.zone { width: 11rem; padding: 0.2rem 0 }
+.bar { position: relative; height: 8px; margin-top: 3px; border-radius: 4px; background: var(--muted) }
+.picked { height: 100%; border-radius: 4px; background: var(--own) }
+.share { position: absolute; top: -3px; width: 2px; height: 14px; background: var(--foreground) }
+
+/* On a narrow screen the table is squeezed, so that the counts stay beside the shares. */
+@media (width < 1240px) {
+  .zone { width: auto; min-width: 4.4rem }
+  .finding :global(:is(th, td, th *)) { padding-inline: 0.2rem; white-space: normal; font-size: 0.8rem }
+}
