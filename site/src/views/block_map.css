@@ -9,7 +9,7 @@
 
 .route {
   fill: none;
-  stroke: #d4500f;
+  stroke: #e85a12;
   stroke-width: 4;
   stroke-dasharray: 1 7;
   stroke-linecap: round;

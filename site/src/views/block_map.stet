@@ -16,28 +16,38 @@ pub view BlockMap(walk: Walk, on.visit: Vine) {
     <Scenery/>
     <Route stops={walk.stops}/>
     for vine in vines key vine.number() {
-      <g
-        class="vine"
-        class.here={vine == walk.here}
-        role="button"
-        aria-label={vine.name()}
-        data-tip={
-          if vine == walk.here {
-            "You're here"
-          } else {
-            "{words.duration(time_to_walk(walk.here, vine))} away"
-          }
-        }
-        transform={spot_of(vine).transform()}
-        tabindex="-1"
-        on.click={on.visit(vine)}
-        on.keydown.enter={on.visit(vine)}
+      <VineButton
+        vine={vine}
+        is_current={vine == walk.here}
+        tip={how_far(walk.here, vine)}
+        on.visit={on.visit(vine)}
       >
         <Foliage vine={vine} picked={walk.picks.count(fruit => block.vine_of(fruit) == vine)}/>
-      </g>
+      </VineButton>
     }
     <Walker goal={walk.here}/>
   </svg>
+}
+
+fn how_far(here: Vine, vine: Vine) -> Text {
+  if vine == here { "You're here" } else { "{words.duration(time_to_walk(here, vine))} away" }
+}
+
+// Tab passes over the vines, since there are so many and the arrow keys reach them all.
+pub view VineButton(vine: Vine, is_current: Bool, on.visit, children: view(), tip: Str? = none) {
+  <g
+    class="vine"
+    class.here={is_current}
+    role="button"
+    tabindex="-1"
+    aria-label={vine.name()}
+    data-tip={tip}
+    transform={spot_of(vine).transform()}
+    on.click={on.visit()}
+    on.keydown.enter={on.visit()}
+  >
+    children()
+  </g>
 }
 
 pub view Route(stops: [Vine]) {

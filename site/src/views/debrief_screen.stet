@@ -1,9 +1,11 @@
 import ../rules/balance { doubtful_limit, habit_limit }
+import ../rules/block { fruit_count }
 import ../rules/crop { Crop }
 import ../rules/debrief { Debrief }
 import ../rules/lottery
 import ../rules/walk { Call, Walk }
 import ./findings { FindingCard }
+import ./whole_crop { WholeCrop }
 import ./verdicts { CallCard, MethodCard, headline }
 
 pub view DebriefScreen(block_number: Int, walk: Walk, call: Call) {
@@ -22,6 +24,13 @@ pub view DebriefScreen(block_number: Int, walk: Walk, call: Call) {
       <MethodCard method={@debrief.method}/>
       <CallCard debrief={@debrief}/>
     </div>
+    <section>
+      <h3>"The whole crop"</h3>
+      <p class="lead">
+        "Here's what no sampler gets to see: the sugar in all {fruit_count.with_commas()} fruit."
+      </p>
+      <WholeCrop crop={@crop} walk={walk} samples={@samples}/>
+    </section>
     <section>
       <h3>"Habit or bad luck?"</h3>
       <p class="lead">

@@ -66,3 +66,32 @@ test "a single habit is found, and fails the method" {
       + "2 of the 1,000 random samples strayed as far from the shares.",
   ]
 }
+
+test "the whole crop is revealed, with the readings that the walk gave" {
+  tab = open_tab("/")
+  pick_lazily(tab)
+  tray = tab.texts(css(".reading"))
+  expect tab.count(css(".dots")) == 0
+  tab.click("Call it unready")
+
+  dots = List.filled_by(
+    8,
+    band => (tab.attribute(css(".dots.band-{band}"), "d") else "").bytes.count(byte => byte == 'M'),
+  )
+  expect dots == [150, 287, 417, 519, 458, 281, 131, 61]
+  for i, readings in tray.chunks(6) {
+    tab.click("Row 1, vine {i + 1}")
+    expect tab.texts(css(".cut-fruit.picked")) == readings and tab.count(css(".cut-fruit")) == 24
+  }
+}
+
+test "a random sample can be shown in place of her own" {
+  tab = lazy_debrief()
+  tab.click("Show a random sample")
+  expect tab.is_visible("Random sample 1 averages 6.05")
+  expect tab.count(css(".marked")) == 30 and tab.count(css(".route")) == 0
+  tab.click("Show another")
+  expect tab.is_visible("Random sample 2 averages 5.84")
+  tab.click("Show your picks")
+  expect tab.is_visible("Your sample averages 5.70") and tab.count(css(".route")) == 1
+}

@@ -12,7 +12,11 @@ pub data Spot { row: F64, bay: F64 }
 pub fn spot_of(vine: Vine) -> Spot { Spot { row: F64(vine.row), bay: F64(vine.bay) } }
 
 // The sampler stands in the lane in front of her vine.
-pub fn lane_at(vine: Vine) -> Spot { Spot { row: F64(vine.row) - 0.22, bay: F64(vine.bay) } }
+pub const lane_offset = 0.22
+
+pub fn lane_at(vine: Vine) -> Spot {
+  Spot { row: F64(vine.row) - lane_offset, bay: F64(vine.bay) }
+}
 
 pub fn Spot.point(self) -> Point {
   Point { x: 95.0 + @bay * 54.0 + @row * 19.0, y: 485.0 - @row * 39.0 - rise(@bay) }

@@ -5,3 +5,5 @@
 text { text-anchor: middle; font-size: 15px; font-weight: 600 }
 .row-number { fill: #35501f }
 .slope-name { fill: #f8ecd7; letter-spacing: 0.1em; text-transform: uppercase }
+.dusk { fill: #0a141c; opacity: 0.84 }
+.dusk ~ .row-number { fill: #c6d4b8 }

@@ -5,12 +5,18 @@ import ./hillside { Spot, contour, points_text }
 const front = -0.8
 const back = F64(row_count) - 0.1
 
-pub view Scenery() {
+// The debrief is at dusk, so that the fruit's colors stand out.
+pub view Scenery(is_dusk: Bool = false) {
   <Sky/>
   for i in 0..34 { <ShelterTree number={i}/> }
   <Ground/>
+  if is_dusk {
+    <rect class="dusk" width={hillside.width} height={hillside.height}/>
+  }
   for row in 0..row_count {
-    <polyline class="lane" points={points_text(contour(F64(row) - 0.22))}/>
+    if not is_dusk {
+      <polyline class="lane" points={points_text(contour(F64(row) - hillside.lane_offset))}/>
+    }
     <text class="row-number" transform={Spot { row: F64(row), bay: -0.74 }.transform()}>
       "{row + 1}"
     </text>
