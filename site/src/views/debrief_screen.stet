@@ -5,8 +5,9 @@ import ../rules/debrief { Debrief }
 import ../rules/lottery
 import ../rules/walk { Call, Walk }
 import ./findings { FindingCard }
-import ./whole_crop { WholeCrop }
+import ./luck_chart { LuckChart }
 import ./verdicts { CallCard, MethodCard, headline }
+import ./whole_crop { WholeCrop }
 
 pub view DebriefScreen(block_number: Int, walk: Walk, call: Call) {
   live crop = Crop.grow(block_number)
@@ -30,6 +31,14 @@ pub view DebriefScreen(block_number: Int, walk: Walk, call: Call) {
         "Here's what no sampler gets to see: the sugar in all {fruit_count.with_commas()} fruit."
       </p>
       <WholeCrop crop={@crop} walk={walk} samples={@samples}/>
+    </section>
+    <section>
+      <h3>"A thousand other samples"</h3>
+      <p class="lead">
+        "Each has {walk.picks.size} fruit, drawn by lot from this same crop. "
+        "Their averages show how far luck alone can take you."
+      </p>
+      <LuckChart debrief={@debrief}/>
     </section>
     <section>
       <h3>"Habit or bad luck?"</h3>

@@ -95,3 +95,20 @@ test "a random sample can be shown in place of her own" {
   tab.click("Show your picks")
   expect tab.is_visible("Your sample averages 5.70") and tab.count(css(".route")) == 1
 }
+
+test "the chart puts her average among those of the random samples" {
+  tab = lazy_debrief()
+  expect tab.texts(css(".facts p")) == [
+    "You read 0.28 too low. 23 of the 1,000 random samples missed by as much.",
+    "How far can 30 fruit be trusted? 964 of the 1,000 random samples point to the right call.",
+  ]
+
+  // The averages run from 5.65 to 6.38, so the scale is from 5.60 to 6.60, in bars of 0.02.
+  expect tab.texts(css(".tick")) == ["5.80", "6.00", "6.20", "6.40"]
+  expect tab.texts(css(".landmark")) == ["Ready from 6.20", "Whole crop 5.98", "You 5.70"]
+  expect tab.attribute(css(".landmark.own"), "style") == "left: 10%;"
+  expect tab.attribute(css(".landmark.truth"), "style") == "left: 38%;"
+  expect tab.count(css(".column")) == 50 and tab.count(css(".column.ready")) == 20
+  expect tab.attribute(css(".column:nth-child(20)"), "data-tip") == "84 samples"
+  expect tab.attribute(css(".column:nth-child(20)"), "style")?.contains("height: 100%") == true
+}
