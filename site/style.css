@@ -32,6 +32,9 @@ h3 { font-size: 1.35rem }
 
 .panel { padding: 1rem 1.25rem; border: 1px solid var(--border); border-radius: var(--radius); background: var(--card) }
 
+/* In their usual corner, toasts would cover the call buttons. */
+.toasts { --toasts-inset: 0.5rem auto auto 0.5rem }
+
 .big-figure { font-size: 2rem; font-weight: 700; font-variant-numeric: tabular-nums; line-height: 1.2 }
 .big-figure small { font-size: 0.9rem; font-weight: 400 }
 

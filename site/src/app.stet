@@ -7,7 +7,7 @@ import ./views/walk_screen { WalkScreen }
 
 view Page() {
   <div class="page">
-    <header class="masthead">
+    <header id="masthead" class="masthead">
       <h1><img src="/kiwifruit.svg" alt=""/>"Orchard Sampling Walk"</h1>
     </header>
     <main>

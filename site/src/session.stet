@@ -11,6 +11,9 @@ pub live block_number = @saved.value.block_number
 pub live crop = Crop.grow(@block_number)
 pub live walk = replay(@saved.value.moves)
 pub live readings = @walk.picks.map(fruit => @crop.reading(fruit))
+pub live log = @saved.value.log
+
+pub fn move_on() { @saved.change(it => it.move_on()) }
 
 pub fn make(move: Move) {
   refusal = @saved.change(it => it.record(move)) else return

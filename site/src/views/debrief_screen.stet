@@ -1,10 +1,13 @@
+import icons { Icon }
 import ../rules/balance { doubtful_limit, habit_limit }
 import ../rules/block { fruit_count }
 import ../rules/crop { Crop }
 import ../rules/debrief { Debrief }
 import ../rules/lottery
 import ../rules/walk { Call, Walk }
+import ../session
 import ./findings { FindingCard }
+import ./logbook { Logbook }
 import ./luck_chart { LuckChart }
 import ./verdicts { CallCard, MethodCard, headline }
 import ./whole_crop { WholeCrop }
@@ -20,6 +23,7 @@ pub view DebriefScreen(block_number: Int, walk: Walk, call: Call) {
         <p class="muted">"Debrief for block {block_number}"</p>
         <h2 tabindex="-1" autofocus>{headline(@debrief.outcome())}</h2>
       </div>
+      <NextBlock label="Walk block {block_number + 1}"/>
     </header>
     <div class="pair">
       <MethodCard method={@debrief.method}/>
@@ -53,5 +57,23 @@ pub view DebriefScreen(block_number: Int, walk: Walk, call: Call) {
         }
       </div>
     </section>
+    <section>
+      <h3>"Your logbook"</h3>
+      <p class="lead">
+        "A call can come off by luck. Over many blocks, it's the method that tells."
+      </p>
+      <Logbook entries={session.log}/>
+    </section>
+    <div><NextBlock label="Walk the next block"/></div>
   </div>
+}
+
+view NextBlock(label: Str) {
+  fn move_on() {
+    session.move_on()
+    Window.scroll_into_view("masthead")
+    Window.focus("field")
+  }
+
+  <button class="primary" on.click={move_on()}>{label}<Icon name={icons.arrow_right}/></button>
 }

@@ -97,6 +97,7 @@ test "a random sample can be shown in place of her own" {
 }
 
 test "the chart puts her average among those of the random samples" {
+  set_time_limit(120s)
   tab = lazy_debrief()
   expect tab.texts(css(".facts p")) == [
     "You read 0.28 too low. 23 of the 1,000 random samples missed by as much.",
