@@ -1,14 +1,21 @@
+import icons { Icon }
 import widgets/dialog
 import widgets/toasts
 import widgets/tooltips
 import ./session
+import ./views/briefing { Briefing }
 import ./views/debrief_screen { DebriefScreen }
 import ./views/walk_screen { WalkScreen }
 
 view Page() {
+  var shows_briefing = false
+
   <div class="page">
     <header id="masthead" class="masthead">
       <h1><img src="/kiwifruit.svg" alt=""/>"Orchard Sampling Walk"</h1>
+      <button class="ghost" on.click={@shows_briefing = true}>
+        <Icon name={icons.info}/>"How it works"
+      </button>
     </header>
     <main>
       if session.walk.call is some(call) {
@@ -17,6 +24,7 @@ view Page() {
         <WalkScreen walk={session.walk}/>
       }
     </main>
+    if @shows_briefing { <Briefing on.close={@shows_briefing = false}/> }
     <dialog.ConfirmDialog/>
     <toasts.ToastList/>
     <tooltips.Tooltips/>

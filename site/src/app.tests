@@ -14,7 +14,7 @@ test "walking takes time, and leaves a trail to where she stands" {
 
 test "the arrow keys walk, and stop at the side of the block" {
   tab = open_tab("/")
-  for key in ["left", "down", "right", "right", "up"] { tab.press_in(css("#field"), key) }
+  for key in ["left", "down", "right", "right", "up"] { tab.press(key) }
   expect tab.attribute(css(".vine.here"), "aria-label") == "Row 2, vine 3"
   expect tab.texts(css("#time-left")) == ["58 min 40 s"]
 }
@@ -112,4 +112,14 @@ test "when time runs out she's told, and can still call" {
   expect tab.texts(css("#time-left, #prompt")) == ["10 s", "The courier is here"]
   tab.click("Call it ready")
   expect tab.is_visible("Debrief for block 1") and tab.is_visible("3 of 30 fruit")
+}
+
+test "the briefing can be read in mid-walk, and no key walks while it's open" {
+  tab = open_tab("/")
+  tab.click("Fruit 1")
+  tab.click("How it works")
+  expect tab.has_text(css("dialog"), "costs 25 for each habit, or 5 if it's doubtful")
+  tab.press("right")
+  tab.click("Back to the orchard")
+  expect tab.count(css("dialog")) == 0 and tab.texts(css("#time-left")) == ["59 min 30 s"]
 }

@@ -16,7 +16,7 @@ pub table points_off(verdict: Verdict) -> Int {
   :habit    => 25
 }
 
-const points_off_per_shortfall = 2
+pub const points_off_per_shortfall = 2
 
 pub type Method {
   pub readonly findings: List<Finding>,

@@ -72,7 +72,6 @@ view NextBlock(label: Str) {
   fn move_on() {
     session.move_on()
     Window.scroll_into_view("masthead")
-    Window.focus("field")
   }
 
   <button class="primary" on.click={move_on()}>{label}<Icon name={icons.arrow_right}/></button>

@@ -9,7 +9,7 @@ const steps = [
   Command { id: Direction.previous_row, label: "Previous row", keys: "down" },
 ]
 
-pub view Field(vine: Vine, on.visit: Vine, children: view()) {
+pub view Field(vine: Vine, on.visit: Vine, children: view(), takes_focus: Bool = false) {
   var listener = shortcuts.Listener()
 
   fn step(event: KeyEvent) {
@@ -25,6 +25,7 @@ pub view Field(vine: Vine, on.visit: Vine, children: view()) {
     role="group"
     aria-label="The orchard. The arrow keys move from vine to vine."
     tabindex="0"
+    autofocus={takes_focus}
     on.keydown={step(event)}
   >
     children()

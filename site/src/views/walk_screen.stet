@@ -2,6 +2,7 @@ import ../rules/walk { Walk, time_allowed }
 import ../session
 import ./bench { Bench }
 import ./block_map { BlockMap }
+import ./briefing { Mission }
 import ./call_buttons { CallButtons }
 import ./field { Field, Picture }
 import ./picking { Picking }
@@ -9,10 +10,13 @@ import ./words
 
 pub view WalkScreen(walk: Walk) {
   <header>
-    <h2>"Is block {session.block_number} ready to harvest?"</h2>
+    <div>
+      <h2>"Is block {session.block_number} ready to harvest?"</h2>
+      <Mission/>
+    </div>
     <Courier time_left={walk.time_left}/>
   </header>
-  <Field vine={walk.here} on.visit={session.make(:go(value))}>
+  <Field vine={walk.here} takes_focus={true} on.visit={session.make(:go(value))}>
     <Picture title="The block" hint="Choose a vine to walk to, or use the arrow keys">
       <BlockMap walk={walk} on.visit={session.make(:go(value))}/>
     </Picture>

@@ -1,0 +1,2 @@
+h2 { margin-bottom: 0.5rem }
+ol { display: grid; gap: 0.5rem; margin: 0.75rem 0; padding-left: 1.25rem }

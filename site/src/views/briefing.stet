@@ -1,0 +1,44 @@
+// What a new sampler is told before she sets off.
+import widgets/dialog
+import ../rules/block { fruit_count }
+import ../rules/method { enough_vines, full_marks, pass_mark, points_off, points_off_per_shortfall }
+import ../rules/walk { time_across_rows, time_along_row, tray_size }
+
+// This is enough to start on, so a first visit needn't open with a dialog.
+pub view Mission() {
+  <p>
+    "Test {tray_size} of its {fruit_count.with_commas()} kiwifruit for sugar, make your call, and find out whether you picked fairly."
+  </p>
+}
+
+pub view Briefing(on.close) {
+  <dialog.Dialog aria-label="How it works" on.close={on.close()}>
+    <h2>"How it works"</h2>
+    <p>
+      "The exporter clears a block once its fruit averages 6.2 °Brix, which is a measure of sugar. Your tray is all that it has to go on."
+    </p>
+    <ol>
+      <li>
+        <strong>"Walk. "</strong>
+        "Each vine along a row takes {time_along_row} s, and each row that you cross takes {time_across_rows} s. "
+        "You have an hour, and the clock stands still while you think."
+      </li>
+      <li>
+        <strong>"Pick. "</strong>
+        "Sugar varies with slope, shade and distance from the edge, and high fruit gets more sun. "
+        "Every fruit that you pick is tested, and counts."
+      </li>
+      <li>
+        <strong>"Call. "</strong>
+        "You'll then see the whole crop, and how your picks compare with a thousand random samples."
+      </li>
+    </ol>
+    <p>
+      "Your method starts at {full_marks}, and {pass_mark} is a pass. "
+      "Favoring part of the crop costs {points_off(:habit)} for each habit, or {points_off(:doubtful)} if it's doubtful. "
+      "Each fruit short of {tray_size} costs {points_off_per_shortfall}, and so does each vine short of {enough_vines}. "
+      "One fruit from each vine is safest, since handfuls soon make a sample lopsided."
+    </p>
+    <footer><button class="primary" on.click={on.close()}>"Back to the orchard"</button></footer>
+  </dialog.Dialog>
+}
