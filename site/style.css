@@ -47,6 +47,11 @@ h3 { font-size: 1.35rem }
 .band-6 { --band: #f5bd2c }
 .band-7 { --band: #df9400 }
 
+/* On a narrow screen the tables are squeezed, so that the counts stay beside the shares. */
+@media (width < 1240px) {
+  .panel :is(th, td, th *) { padding-inline: 0.2rem; white-space: normal; font-size: 0.8rem }
+}
+
 @media (prefers-reduced-motion: reduce) {
   * { animation: none !important; transition: none !important }
 }

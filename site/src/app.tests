@@ -49,7 +49,8 @@ test "the keyboard can pick, and then walk on" {
   tab.press_in("Fruit 2", "space")
   expect tab.texts(css(".picked-count")) == ["2"]
   for key in ["right", "right", "right", "up"] { tab.press(key) }
-  expect tab.is_visible("Under row 2, vine 4") and tab.is_visible("Mid-slope · One vine in")
+  expect tab.is_visible("Under row 2, vine 4")
+    and tab.is_visible("Mid-slope · One vine in · 28 to pick")
 }
 
 test "the bench shows each reading, the latest one and their average" {
@@ -122,4 +123,20 @@ test "the briefing can be read in mid-walk, and no key walks while it's open" {
   tab.press("right")
   tab.click("Back to the orchard")
   expect tab.count(css("dialog")) == 0 and tab.texts(css("#time-left")) == ["59 min 30 s"]
+}
+
+test "on a phone, buttons walk, and no column of any table is cut off" {
+  set_time_limit(120s)
+  tab = open_tab("/")
+  tab.resize(375, 800)
+  expect tab.is_disabled("Down the hill") and tab.is_disabled("Previous row")
+  for target in ["Up the hill", "Up the hill", "Next row", "Fruit 1"] { tab.click(target) }
+  expect tab.is_visible("Under row 2, vine 3") and not tab.overflows_horizontally(css("html"))
+  tab.click("Call it ready")
+  tab.click("Make the call")
+  expect not tab.overflows_horizontally(css("html"))
+  for card in [".slope-finding", ".edge-finding", ".height-finding", ".light-finding", "#logbook"] {
+    (table, panel) = (tab.bounding_box(css("{card} table")), tab.bounding_box(css(card)))
+    expect table.width <= panel.width - 20.0
+  }
 }

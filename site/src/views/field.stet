@@ -1,12 +1,13 @@
 // The frame round the block's pictures. While the focus is in it, the arrow keys change vines.
+import icons { Icon }
 import widgets/shortcuts { Command }
 import ../rules/block { Direction, Vine }
 
 const steps = [
-  Command { id: Direction.uphill, label: "Up the hill", keys: "right" },
   Command { id: Direction.downhill, label: "Down the hill", keys: "left" },
   Command { id: Direction.next_row, label: "Next row", keys: "up" },
   Command { id: Direction.previous_row, label: "Previous row", keys: "down" },
+  Command { id: Direction.uphill, label: "Up the hill", keys: "right" },
 ]
 
 pub view Field(vine: Vine, on.visit: Vine, children: view(), takes_focus: Bool = false) {
@@ -29,6 +30,24 @@ pub view Field(vine: Vine, on.visit: Vine, children: view(), takes_focus: Bool =
     on.keydown={step(event)}
   >
     children()
+    <StepButtons vine={vine} on.visit={on.visit(value)}/>
+  </div>
+}
+
+// These show only on a phone, where the vines are small to tap.
+view StepButtons(vine: Vine, on.visit: Vine) {
+  <div class="steps">
+    for step in steps key step.id {
+      next = vine.neighbor(step.id)
+      <button aria-label={step.label} disabled={next is none} on.click={on.visit(next else return)}>
+        match step.id {
+          :downhill => <Icon name={icons.arrow_left}/>
+          :next_row => <Icon name={icons.arrow_up}/>
+          :previous_row => <Icon name={icons.arrow_down}/>
+          :uphill => <Icon name={icons.arrow_right}/>
+        }
+      </button>
+    }
   </div>
 }
 

@@ -8,8 +8,6 @@ h4 { font-size: 1.1rem }
 .picked { height: 100%; border-radius: 4px; background: var(--own) }
 .share { position: absolute; top: -3px; width: 2px; height: 14px; background: var(--foreground) }
 
-/* On a narrow screen the table is squeezed, so that the counts stay beside the shares. */
 @media (width < 1240px) {
   .zone { width: auto; min-width: 4.4rem }
-  .finding :global(:is(th, td, th *)) { padding-inline: 0.2rem; white-space: normal; font-size: 0.8rem }
 }

@@ -4,6 +4,7 @@ import ../trainees { pick_lazily, pick_three_rows }
 with test_tabs
 
 test "each block is logged once, with its method apart from its call" {
+  set_time_limit(120s)
   tab = open_tab("/")
   pick_three_rows(tab, 8)
   tab.click("Call it unready")

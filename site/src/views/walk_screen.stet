@@ -1,4 +1,4 @@
-import ../rules/walk { Walk, time_allowed }
+import ../rules/walk { Walk, time_allowed, tray_size }
 import ../session
 import ./bench { Bench }
 import ./block_map { BlockMap }
@@ -20,7 +20,10 @@ pub view WalkScreen(walk: Walk) {
     <Picture title="The block" hint="Choose a vine to walk to, or use the arrow keys">
       <BlockMap walk={walk} on.visit={session.make(:go(value))}/>
     </Picture>
-    <Picture title="Under {walk.here.name().lower_ascii()}" hint={words.whereabouts(walk.here)}>
+    <Picture
+      title="Under {walk.here.name().lower_ascii()}"
+      hint="{words.whereabouts(walk.here)} · {next_job(walk)}"
+    >
       <Picking
         walk={walk}
         readings={session.readings}
@@ -30,6 +33,11 @@ pub view WalkScreen(walk: Walk) {
     </Picture>
   </Field>
   <Bench picks={walk.picks} readings={session.readings}><CallButtons walk={walk}/></Bench>
+}
+
+// This is said beside the vine, since the tray is out of sight in a short window.
+fn next_job(walk: Walk) -> Text {
+  if walk.can_pick_more() { "{tray_size - walk.picks.size} to pick" } else { "Time to call" }
 }
 
 view Courier(time_left: Int) {
