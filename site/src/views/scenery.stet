@@ -7,38 +7,35 @@ const back = F64(row_count) - 0.1
 
 // The debrief is at dusk, so that the fruit's colors stand out.
 pub view Scenery(is_dusk: Bool = false) {
-  <Sky/>
-  for i in 0..34 { <ShelterTree number={i}/> }
-  <Ground/>
-  if is_dusk {
-    <rect class="dusk" width={hillside.width} height={hillside.height}/>
-  }
-  for row in 0..row_count {
-    if not is_dusk {
+  <g class.dusk={is_dusk}>
+    <Sky/>
+    for i in 0..34 { <ShelterTree number={i}/> }
+    <Ground/>
+    for row in 0..row_count {
       <polyline class="lane" points={points_text(contour(F64(row) - hillside.lane_offset))}/>
+      <text class="row-number" transform={Spot { row: F64(row), bay: -0.74 }.transform()}>
+        "{row + 1}"
+      </text>
     }
-    <text class="row-number" transform={Spot { row: F64(row), bay: -0.74 }.transform()}>
-      "{row + 1}"
-    </text>
-  }
-  <SlopeLabel name="Foot" from={-0.5} to={2.5}/>
-  <SlopeLabel name="Mid-slope" from={2.5} to={7.5}/>
-  <SlopeLabel name="Top" from={7.5} to={11.5}/>
+    <SlopeLabel name="Foot" from={-0.5} to={2.5}/>
+    <SlopeLabel name="Mid-slope" from={2.5} to={7.5}/>
+    <SlopeLabel name="Top" from={7.5} to={11.5}/>
+  </g>
 }
 
 view Sky() {
   <defs>
     <linearGradient id="sky" x2="0" y2="1">
-      <stop offset="0" stop-color="#a9d8e6"/>
-      <stop offset="0.45" stop-color="#f8f2d4"/>
+      <stop offset="0" class="zenith"/>
+      <stop offset="0.45" class="horizon"/>
     </linearGradient>
   </defs>
   <rect width={hillside.width} height={hillside.height} fill="url(#sky)"/>
-  <circle cx="96" cy="74" r="52" fill="#fff6c9" opacity="0.45"/>
-  <circle cx="96" cy="74" r="31" fill="#ffe589"/>
+  <circle cx="96" cy="74" r="52" class="halo"/>
+  <circle cx="96" cy="74" r="31" class="sun"/>
   <path class="cloud" d="M250 70h90M276 54h42M440 38h64"/>
-  <path fill="#b9d3bd" d="M0 215Q60 140 130 178T300 150T920 190V570H0Z"/>
-  <path fill="#cfe0ae" d="M0 275Q120 215 260 250T920 240V570H0Z"/>
+  <path class="far-hills" d="M0 215Q60 140 130 178T300 150T920 190V570H0Z"/>
+  <path class="near-hills" d="M0 275Q120 215 260 250T920 240V570H0Z"/>
 }
 
 // The block is cut out of its hill, so that the soil shows the slope.
@@ -48,9 +45,9 @@ view Ground() {
   live right = Spot { row: front, bay: F64(bay_count) }.point()
   live far = Spot { row: back, bay: F64(bay_count) }.point()
 
-  <polygon fill="#7b5a3c" points="{points_text(@near_side)} {@right.x},556 {@left.x},556"/>
+  <polygon class="soil" points="{points_text(@near_side)} {@right.x},556 {@left.x},556"/>
   <polygon
-    fill="#5f442d"
+    class="soil-side"
     points="{@right.text()} {@far.text()} {@far.x},{@far.y + 556.0 - @right.y} {@right.x},556"
   />
   <polygon class="grass" points={points_text(@near_side + contour(back).reversed())}/>
@@ -64,7 +61,7 @@ view ShelterTree(number: Int) {
     cy={10 - @tall}
     rx="13"
     ry={@tall}
-    fill={if number % 2 == 0 { "#5f9470" } else { "#73a47c" }}
+    class="tree"
   />
 }
 

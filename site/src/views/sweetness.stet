@@ -17,7 +17,8 @@ expect [0, 49, 50, 61, 62, 73, 74, 200].map(reading => band_of(reading)) == [0, 
 // A fruit that's been cut open, for use inside an svg.
 pub view CutFruit(reading: Brix, is_picked: Bool) {
   <g class="cut-fruit band-{band_of(reading)}" class.picked={is_picked}>
-    <circle r="22"/>
+    if is_picked { <circle class="ring" r="28"/> }
+    <circle class="flesh" r="22"/>
     <text y="6">{brix.reading_text(reading)}</text>
   </g>
 }

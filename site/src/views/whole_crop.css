@@ -1,5 +1,6 @@
 .dots { stroke: var(--band); stroke-width: 5.6; stroke-linecap: round; animation: appear 0.9s }
-.marked { fill: var(--band); stroke: #ff6a1f; stroke-width: 3.5; filter: drop-shadow(0 0 2px #000) }
+.ring { fill: #ff6a1f; stroke: #000; stroke-width: 1.5 }
+.flesh { fill: var(--band); stroke: #000 }
 .frame { fill: transparent; stroke-width: 2 }
 .frame:hover, .frame.chosen { stroke: #fff }
 

@@ -19,7 +19,7 @@ pub view WholeCrop(crop: Crop, walk: Walk, samples: [List<Fruit>]) {
   live owner = if @drawn is some(i) { "Random sample {i + 1}" } else { "Your sample" }
 
   <div class="row">
-    <button class="small" aria-pressed={@drawn is none} on.click={@drawn = none}>
+    <button class="small" disabled={@drawn is none} on.click={@drawn = none}>
       "Show your picks"
     </button>
     <button class="small" on.click={@drawn = ((@drawn else -1) + 1) % samples.size}>
@@ -75,11 +75,13 @@ view CutVine(crop: Crop, vine: Vine, marked: [Fruit]) {
 view Dots(crop: Crop, marked: [Fruit]) {
   for band in 0..band_count { <path class="dots band-{band}" d={dots_in(crop, band)}/> }
   for fruit in marked {
-    <circle
+    <g
       class="marked band-{band_of(crop.reading(fruit))}"
-      r="6"
       transform="translate({dot_of(fruit).text()})"
-    />
+    >
+      <circle class="ring" r="8.5"/>
+      <circle class="flesh" r="4.5"/>
+    </g>
   }
 }
 
