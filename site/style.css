@@ -49,7 +49,8 @@ h3 { font-size: 1.35rem }
 
 /* On a narrow screen the tables are squeezed, so that the counts stay beside the shares. */
 @media (width < 1240px) {
-  .panel :is(th, td, th *) { padding-inline: 0.2rem; white-space: normal; font-size: 0.8rem }
+  .panel :is(th, td) { padding-inline: 0.2rem }
+  .panel :is(th, td, th *) { white-space: normal; font-size: 0.8rem }
 }
 
 @media (prefers-reduced-motion: reduce) {

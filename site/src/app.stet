@@ -19,7 +19,12 @@ view Page() {
     </header>
     <main>
       if session.walk.call is some(call) {
-        <DebriefScreen block_number={session.block_number} walk={session.walk} call={call}/>
+        <DebriefScreen
+          key={session.block_number}
+          block_number={session.block_number}
+          walk={session.walk}
+          call={call}
+        />
       } else {
         <WalkScreen walk={session.walk}/>
       }

@@ -17,7 +17,17 @@ pub fn move_on() { @saved.change(it => it.move_on()) }
 
 pub fn make(move: Move) {
   refusal = @saved.change(it => it.record(move)) else return
-  if explanation(refusal) is some(text) { toasts.show(text, kind: :warning) }
+  if explanation(refusal) is some(text) { warn(text) }
+}
+
+const warning_time = 4s
+
+// Someone who's refused often tries again, and doesn't need a pile of the same toast.
+action warn(text: Text) {
+  skip if running for text
+
+  toasts.show(text, kind: :warning, duration: warning_time)
+  await sleep(warning_time)
 }
 
 table explanation(refusal: Refusal) -> Str? {

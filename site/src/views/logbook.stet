@@ -6,7 +6,7 @@ const columns = [
   data_table.column("block_number", "Block"),
   data_table.column("fruit_picked", "Fruit"),
   data_table.column("score", "Method"),
-  data_table.column("is_right", "Call"),
+  data_table.column("is_right", "Call", numeric: true),
 ]
 
 pub view Logbook(entries: List<Entry>) {

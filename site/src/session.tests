@@ -1,0 +1,52 @@
+// These are the mishaps that a walk has to survive.
+import test_tabs { css, open_tab }
+
+with test_tabs
+
+test "a walk can be finished when the browser can't save it" {
+  tab = open_tab("/")
+  tab.set_storage_full(true)
+  for target in ["Fruit 1", "Fruit 2", "Call it unready", "Make the call"] { tab.click(target) }
+  expect tab.texts(css("#call dd"))[0] == "5.60 °Brix"
+}
+
+test "a save that can't be read gives a fresh start" {
+  tab = open_tab("/")
+  tab.click("Fruit 1")
+  expect tab.stored(:local, "notebook") is not none
+  tab.store(:local, "notebook", `{"moves":[{"pick":99999}]}`)
+  tab.reload()
+  tab.click("Fruit 2")
+  expect tab.texts(css(".reading")) == ["5.3"]
+}
+
+test "a refusal that's repeated is explained once" {
+  tab = open_tab("/")
+  for _ in 0..7 {
+    tab.click("Row 8, vine 12")
+    tab.click("Row 1, vine 1")
+  }
+
+  expect tab.count(css(".toast")) == 1
+}
+
+test "a double click on the next block's button doesn't spend that block's time" {
+  set_time_limit(120s)
+  tab = open_tab("/")
+  tab.resize(390, each(400, 660))
+  for target in ["Fruit 1", "Call it unready", "Make the call"] { tab.click(target) }
+  expect tab.bounding_box(css("h2")).y > 0.0
+  tab.double_click("Walk the next block")
+  expect tab.is_visible("Is block 2 ready to harvest?")
+  expect tab.texts(css("#time-left, #tray-count")) == ["60 min", "0 of 30 fruit, from 0 vines"]
+}
+
+test "random clicks and reloads break nothing, on the walk or in the debrief" {
+  set_time_limit(120s)
+  tab = open_tab("/")
+  if each(false, true) {
+    for target in ["Fruit 1", "Call it unready", "Make the call"] { tab.click(target) }
+  }
+
+  tab.run_random_steps(40)
+}
