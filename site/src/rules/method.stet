@@ -26,6 +26,13 @@ pub type Method {
   claim @findings.size == 4
 
 pub fn assess(canopy: Canopy, picks: [Fruit], samples: [List<Fruit>]) -> Method {
+  claim result.fruit_picked == picks.size
+
+  // Every factor is examined, and on all of the picks.
+  claim every i, finding in result.findings {
+    finding.factor == Factor.all[i] and finding.sample_size() == picks.size
+  }
+
   Method {
     findings: Factor.all.map(factor => balance.examine(canopy, factor, picks, samples)),
     fruit_picked: picks.size,

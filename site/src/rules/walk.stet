@@ -77,6 +77,11 @@ pub fn Walk.make(edit self, move: Move) -> Refusal? {
   // She can always call once she has a sample.
   claim if move is :call(call) and old @call is none and @picks.size > 0 { @call == call }
 
+  // A fruit that's overhead can be picked, given room in the tray and time for the ladder.
+  claim if move is :pick(fruit) and block.vine_of(fruit) == @here and @call is none {
+    @picks.has(fruit) or @picks.size == 30 or @time_left < 120
+  }
+
   // The tray changes only by gaining a fruit from the vine that she's under, so a reading that she
   // doesn't like can't be thrown away.
   claim if move is :pick(fruit) and result is none {
