@@ -61,6 +61,9 @@ test "the bench shows each reading, the latest one and their average" {
   expect tab.texts(css(".reading")) == ["5.3", "6.8", "4.9"]
   expect tab.texts(css(".cut-fruit")) == ["4.9"]
 
+  // The eyepiece has its mark for 5 degrees at 62, and each degree is 12 high.
+  expect tab.attribute(css(".juice"), "style")?.contains(" 64px") == true
+
   // A third of 17.0 is 5.666, and averages are rounded down.
   expect tab.texts(css("#latest, #tray-count, #average"))
     == ["4.9", "3 of 30 fruit, from 2 vines", "5.66"]
@@ -139,4 +142,12 @@ test "on a phone, buttons walk, and no column of any table is cut off" {
     (table, panel) = (tab.bounding_box(css("{card} table")), tab.bounding_box(css(card)))
     expect table.width <= panel.width - 20.0
   }
+}
+
+test "each fruit is drawn and described in its own light" {
+  tab = open_tab("/")
+  expect ["shade", "dappled", "sun"].map(light => tab.count(css(".kiwifruit.{light}")))
+    == [7, 10, 7]
+  expect tab.attribute("Fruit 1", "data-tip") == "Easy reach, in deep shade"
+  expect tab.attribute("Fruit 18", "data-tip") == "Up the ladder, in full sun"
 }

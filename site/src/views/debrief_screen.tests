@@ -45,6 +45,7 @@ test "a right call earns a lazy method nothing" {
     == ["0 out of 100, not yet sound", "Right You said unready, and it was unready"]
   expect tab.texts(css("#method dd")) == ["−100", "nothing off", "−20"]
   expect tab.texts(css("#call dd")) == ["5.70 °Brix", "5.98 °Brix", "6.20 °Brix"]
+  expect tab.is_visible("The fruit stays on the vine to sweeten, as it should.")
 }
 
 test "there's time for a fair sample, and a wrong call costs its method nothing" {
@@ -54,6 +55,7 @@ test "there's time for a fair sample, and a wrong call costs its method nothing"
   expect tab.texts(css(".big-figure"))
     == ["100 out of 100, sound", "Wrong You said ready, and it was unready"]
   expect tab.texts(css(".finding .badge")) == List.filled(4, "Within luck")
+  expect tab.is_visible("A shipment leaves that will reach the shops hard and sour.")
 }
 
 test "a single habit is found, and fails the method" {
@@ -85,10 +87,16 @@ test "the whole crop is revealed, with the readings that the walk gave" {
   }
 }
 
+fn ringed_by_color(tab: BrowserTab) -> List<Int> {
+  List.filled_by(8, band => tab.count(css(".marked.band-{band}")))
+}
+
 test "a random sample can be shown in place of her own" {
   tab = lazy_debrief()
+  expect ringed_by_color(tab) == [3, 5, 7, 10, 4, 1, 0, 0]
   tab.click("Show a random sample")
   expect tab.is_visible("Random sample 1 averages 6.05")
+  expect ringed_by_color(tab) == [2, 2, 7, 7, 5, 3, 2, 2]
   expect tab.count(css(".marked")) == 30 and tab.count(css(".route")) == 0
   tab.click("Show another")
   expect tab.is_visible("Random sample 2 averages 5.84")

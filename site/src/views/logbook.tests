@@ -31,3 +31,11 @@ test "a question left open in one tab doesn't call the next block" {
   if first.is_visible("Make the call") { first.click("Make the call") }
   expect first.is_visible("Is block 2 ready to harvest?")
 }
+
+test "a wrong call is logged as wrong" {
+  tab = open_tab("/")
+  for target in ["Fruit 5", "Call it ready", "Make the call"] { tab.click(target) }
+  expect tab.is_visible("Your sample led you astray.")
+  expect tab.is_visible("1 block walked: 0 sound methods, 0 right calls")
+  expect tab.texts(css("#logbook td")) == ["1", "1", "14", "Ready, wrong"]
+}
