@@ -12,12 +12,25 @@ pub fn pick_lazily(tab: BrowserTab) {
 // She goes up row 2, down row 4 and up a third, taking one fruit at each stop. That's fair if the
 // third is row 8. Row 7 looks just as fair, but like row 2 it's one vine in from the edge.
 pub fn pick_three_rows(tab: BrowserTab, third_row: Int) {
-  legs = [
+  pick_along(tab, [
     (2, [1, 2, 3, 4, 6, 7, 8, 10, 11, 12]),
     (4, [12, 11, 9, 8, 7, 6, 5, 3, 2, 1]),
     (third_row, [1, 2, 4, 5, 6, 7, 9, 10, 11, 12]),
-  ]
+  ])
+}
 
+// She fills her tray from thirty vines, and it's well spread, except that none is at the foot.
+pub fn pick_above_the_foot(tab: BrowserTab) {
+  pick_along(tab, [
+    (1, [4, 5, 6, 7, 8, 9, 10, 11, 12]),
+    (2, [11, 10, 9, 8, 7, 6, 5, 4]),
+    (4, [4, 5, 6, 7, 8, 9, 10]),
+    (5, [10, 8, 7, 6, 5, 4]),
+  ])
+}
+
+// Each leg is a row, and the vines in it that she takes one fruit from.
+fn pick_along(tab: BrowserTab, legs: [(Int, List<Int>)]) {
   var place = 0
   for (row, vines) in legs {
     for vine in vines {

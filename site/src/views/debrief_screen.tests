@@ -1,6 +1,6 @@
 // The figures here were worked out separately, from a list of block 1's fruit and random samples.
 import test_tabs { BrowserTab, css, open_tab }
-import ../trainees { pick_lazily, pick_three_rows }
+import ../trainees { pick_above_the_foot, pick_lazily, pick_three_rows }
 
 with test_tabs
 
@@ -67,6 +67,40 @@ test "a single habit is found, and fails the method" {
     "A fair count one vine in from the edge is 8.8, and you picked 18 there. "
       + "2 of the 1,000 random samples strayed as far from the shares.",
   ]
+}
+
+fn open_block(number: Int) -> BrowserTab {
+  tab = open_tab("/")
+  tab.store(:local, "notebook", "\{\"block_number\":{number}}")
+  tab.reload()
+  expect tab.is_visible("Is block {number} ready to harvest?")
+  tab
+}
+
+test "a full tray with nothing from the foot shows a habit, and fails" {
+  tab = open_block(2)
+  pick_above_the_foot(tab)
+  tab.click("Call it ready")
+  expect tab.texts(css(".slope-finding td b")) == ["0", "20", "10"]
+  expect tab.texts(css(".finding .badge"))
+    == ["Habit, −25", "Within luck", "Within luck", "Within luck"]
+  expect tab.texts(css("h2")) == ["The right call, from a sample you couldn't trust."]
+  expect tab.texts(css(".big-figure"))
+    == ["75 out of 100, not yet sound", "Right You said ready, and it was ready"]
+  expect tab.texts(css("#logbook td")) == ["2", "30", "75", "Ready, right"]
+}
+
+test "leaving out the foot fails on blocks that are unready too" {
+  number = each(1, 3)
+  tab = open_block(number)
+  pick_above_the_foot(tab)
+  tab.click("Call it unready")
+  if number == 3 {
+    expect tab.texts(css("#call dd"))[..2] == ["5.77 °Brix", "5.95 °Brix"]
+  }
+
+  expect tab.texts(css(".big-figure"))
+    == ["75 out of 100, not yet sound", "Right You said unready, and it was unready"]
 }
 
 test "the whole crop is revealed, with the readings that the walk gave" {
