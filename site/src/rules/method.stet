@@ -2,7 +2,7 @@
 import ./balance { Finding, Verdict }
 import ./block { Fruit }
 import ./walk { tray_size }
-import ./zones { Canopy, Factor }
+import ./zones { Canopy, Factor, Zone }
 
 pub const full_marks = 100
 pub const pass_mark = 80
@@ -66,4 +66,16 @@ pub fn Method.is_sound(self) -> Bool {
   claim if not has_habit and @fruit_picked == 30 and @vines_picked >= 15 { result }
 
   @score() >= pass_mark
+}
+
+// Nobody passes with a full tray that leaves out a whole zone, whatever the random samples were.
+pub proof fn leaving_out_a_zone_fails(
+  canopy: Canopy,
+  picks: [Fruit],
+  samples: [List<Fruit>],
+  zone: Zone,
+) {
+  require picks.size == 30 and canopy.count_in(picks, zone) == 0
+  claim balance.examine(canopy, zone.factor, picks, samples).verdict() == :habit
+  claim not assess(canopy, picks, samples).is_sound()
 }
