@@ -30,6 +30,10 @@ A method starts at 100, and passes at 80. Each division costs 25 if at most 10 o
 were as lopsided (a habit), or else 5 if at most 50 were (doubtful). Each fruit short of 30 costs 2,
 and so does each vine short of 15.
 
+A full tray with no fruit from some zone always shows a habit in that division, and so fails. Its
+card names the first empty zone, and says how many of the random samples left that zone out too.
+A tray of 29 or fewer is judged only by how lopsided it is, so it can pass with an empty zone.
+
 A verdict is evidence and not certainty. Someone who picks by lot is wrongly told of a habit in up to
 about one verdict in a hundred. The random samples take single fruit, so a lean that comes from
 taking handfuls can count as a habit too.
@@ -47,7 +51,12 @@ and using two tabs are only tested.
 **The method is scored apart from the call.** It's proved that the same picks, compared with the same
 random samples, get the same score whatever the sugar and the call were. So is that a method with a
 habit never passes, and that 30 fruit from 15 or more vines with no habit always does. Finding a
-habit and counting the vines are only tested, the first against exact probabilities.
+habit by how lopsided a sample is, and counting the vines, are only tested, the first against exact
+probabilities.
+
+**Nobody passes with a full tray that leaves out a zone.** This is proved for all twelve zones, with
+any crop and any random samples. It's also proved that the zone that's named as left out is empty,
+and that the number that comes with it is the true count of random samples that left it out.
 
 **A claim of bias shows each zone's count beside its share.** It's proved that every verdict comes
 with all three of its zones, with the true number of picks and of fruit in each, and that the counts

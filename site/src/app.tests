@@ -123,6 +123,10 @@ test "the briefing can be read in mid-walk, and no key walks while it's open" {
   tab.click("Fruit 1")
   tab.click("How it works")
   expect tab.has_text(css("dialog"), "costs 25 for each habit, or 5 if it's doubtful")
+  expect tab.has_text(
+    css("dialog"),
+    "A full tray that leaves out a whole zone always shows a habit",
+  )
   tab.press("right")
   tab.click("Back to the orchard")
   expect tab.count(css("dialog")) == 0 and tab.texts(css("#time-left")) == ["59 min 30 s"]

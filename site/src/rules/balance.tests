@@ -36,6 +36,28 @@ test "skipping a zone is a habit in a full tray, but two fruit prove nothing" {
   expect slope_finding(on_slope(10, 12, 8)).verdict() == :luck
 }
 
+test "on each of forty blocks, an empty foot is a habit, and a light one is luck" {
+  set_time_limit(120s)
+  number = each(1..=40)
+  canopy = Crop.grow(number).canopy
+  samples = lottery.draw_samples(number, 30)
+  finding = examine(canopy, :slope, on_slope(0, 17, 13), samples)
+  expect finding.verdict() == :habit and finding.left_out()?.zone == :foot
+  expect finding.as_lopsided <= habit_limit
+  expect examine(canopy, :slope, on_slope(5, 14, 11), samples).verdict() == :luck
+}
+
+test "a zone that's left out is named, and compared with the samples that left it out too" {
+  samples = [on_slope(0, 15, 15), on_slope(15, 15, 0), on_slope(1, 28, 1), on_slope(1, 1, 28)]
+  finding = examine(Crop.grow(1).canopy, :slope, on_slope(0, 25, 5), samples)
+  expect finding.left_out()?.zone == :foot and finding.as_lopsided == 1
+}
+
+test "an empty zone among three fruit is within luck" {
+  finding = examine(Crop.grow(2).canopy, :slope, on_slope(0, 2, 1), lottery.draw_samples(2, 3))
+  expect finding.verdict() == :luck and finding.left_out() is none
+}
+
 fn ways(n: Int, k: Int) -> F64 {
   var product = 1.0
   for i in 0..k { product *= F64(n - i) / F64(i + 1) }

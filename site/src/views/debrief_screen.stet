@@ -47,8 +47,9 @@ pub view DebriefScreen(block_number: Int, walk: Walk, call: Call) {
     <section>
       <h3>"Habit or bad luck?"</h3>
       <p class="lead">
-        "No sample matches the crop exactly. Yours shows a habit if at most {habit_limit} of the "
-        "random samples were as lopsided, and is doubtful if at most {doubtful_limit} were. "
+        "No sample matches the crop exactly, but a full tray that leaves out a zone always shows a "
+        "habit. Otherwise, yours shows a habit if at most {habit_limit} of the random samples were "
+        "as lopsided, and is doubtful if at most {doubtful_limit} were. "
         "Each bar is your picks, and its tick is the zone's share."
       </p>
       <div class="pair">

@@ -63,6 +63,7 @@ test "a single habit is found, and fails the method" {
   pick_three_rows(tab, 7)
   tab.click("Call it unready")
   expect tab.texts(css("#method .big-figure")) == ["75 out of 100, not yet sound"]
+  expect tab.texts(css(".edge-finding.habit td b")) == ["6", "18", "6"]
   expect tab.texts(css(".habit .evidence")) == [
     "A fair count one vine in from the edge is 8.8, and you picked 18 there. "
       + "2 of the 1,000 random samples strayed as far from the shares.",
@@ -88,9 +89,21 @@ test "a full tray with nothing from the foot shows a habit, and fails" {
   expect tab.texts(css(".big-figure"))
     == ["75 out of 100, not yet sound", "Right You said ready, and it was ready"]
   expect tab.texts(css("#logbook td")) == ["2", "30", "75", "Ready, right"]
+  expect tab.texts(css(".habit .evidence")) == [
+    "A fair count at the foot of the slope is 7.5, and you picked 0 there. "
+      + "None of the 1,000 random samples left that zone out. In a full tray, that's always a habit.",
+  ]
+
+  expect tab.is_visible(
+    "No sample matches the crop exactly, but a full tray that leaves out a zone always shows a "
+      + "habit. Otherwise, yours shows a habit if at most 10 of the random samples were as "
+      + "lopsided, and is doubtful if at most 50 were. "
+      + "Each bar is your picks, and its tick is the zone's share."
+  )
 }
 
 test "leaving out the foot fails on blocks that are unready too" {
+  set_time_limit(120s)
   number = each(1, 3)
   tab = open_block(number)
   pick_above_the_foot(tab)

@@ -79,10 +79,15 @@ table tone(verdict: Verdict) -> Literal {
 }
 
 fn evidence(finding: Finding) -> Text {
-  furthest = finding.furthest_off()
-  "A fair count {furthest.zone.place} is {finding.fair_count(furthest).to_fixed(1)}, "
-    + "and you picked {furthest.picked} there. "
-    + "{words.of_the_samples(finding.as_lopsided)} strayed as far from the shares."
+  (named, comparison) = if finding.left_out() is some(empty) {
+    (empty, "left that zone out. In a full tray, that's always a habit.")
+  } else {
+    (finding.furthest_off(), "strayed as far from the shares.")
+  }
+
+  "A fair count {named.zone.place} is {finding.fair_count(named).to_fixed(1)}, "
+    + "and you picked {named.picked} there. "
+    + "{words.of_the_samples(finding.as_lopsided)} {comparison}"
 }
 
 table advice(factor: Factor) -> Str {
