@@ -56,7 +56,8 @@ probabilities.
 
 **Nobody passes with a full tray that leaves out a zone.** This is proved for all twelve zones, with
 any crop and any random samples. It's also proved that the zone that's named as left out is empty,
-and that the number that comes with it is the true count of random samples that left it out.
+and that the number that comes with it is the true count of random samples that left it out. That
+picking by lot is seldom called a habit is only tested.
 
 **A claim of bias shows each zone's count beside its share.** It's proved that every verdict comes
 with all three of its zones, with the true number of picks and of fruit in each, and that the counts

@@ -58,6 +58,11 @@ test "an empty zone among three fruit is within luck" {
   expect finding.verdict() == :luck and finding.left_out() is none
 }
 
+test "a tray that's one short is judged by its widest gap" {
+  finding = examine(Crop.grow(1).canopy, :slope, on_slope(0, 17, 12), [on_slope(1, 27, 1)])
+  expect finding.left_out() is none and finding.as_lopsided == 1
+}
+
 fn ways(n: Int, k: Int) -> F64 {
   var product = 1.0
   for i in 0..k { product *= F64(n - i) / F64(i + 1) }
@@ -101,4 +106,38 @@ test "someone who really picks by lot is seldom told that she has a habit" {
 
   // About one of every hundred verdicts should be wrong, and these are two hundred.
   expect habits <= 5
+}
+
+// Tries every way of splitting a tray among the factor's zones, and weighs each by its chance.
+fn chance_of_habit(canopy: Canopy, factor: Factor, size: Size, samples: [List<Fruit>]) -> F64 {
+  [first, second, third] = factor.zones()
+      .map(zone => block.all_fruit().filter(fruit => canopy.is_in(fruit, zone)))
+    else panic("a factor has three zones")
+
+  var chance = 0.0
+  for from_first in 0..=size {
+    for from_second in 0..=size - from_first {
+      from_third = size - from_first - from_second
+      picks = first[..from_first] + second[..from_second] + third[..from_third]
+      if examine(canopy, factor, picks, samples).verdict() == :habit {
+        chance += ways(first.size, from_first) * ways(second.size, from_second)
+          * ways(third.size, from_third) / ways(2304, size)
+      }
+    }
+  }
+
+  chance
+}
+
+test "by exact chances, at most one verdict in a hundred finds a habit in picking by lot" {
+  set_time_limit(120s)
+  size = each(3, 16, 30)
+  canopy = Crop.grow(2).canopy
+  samples = lottery.draw_samples(2, size)
+  var chance = 0.0
+  for factor in Factor.all {
+    chance += chance_of_habit(canopy, factor, size, samples) / 4.0
+  }
+
+  expect chance <= 0.01
 }
