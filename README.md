@@ -21,6 +21,13 @@ and your logbook are saved in the browser. To start again at block 1, clear the 
 Stet's pages are experimental, and this one has been tried only in Chromium. The orchard is a
 teaching model, and its figures aren't field data.
 
+## An open question
+
+Should an empty zone always be a habit in a nearly full tray too? Today a trainee can take 29 fruit,
+none of them from the foot, and pass on some blocks. The rule could reach down to 20, the fewest that
+can pass, and still wrong only about one verdict in a hundred. `left_out_of` in
+site/src/rules/balance.stet decides it.
+
 ## How a method is scored
 
 The crop is divided into three zones in each of four ways: by slope, by distance from the edge, by
@@ -37,6 +44,9 @@ A tray of 29 or fewer is judged only by how lopsided it is, so it can pass with 
 A verdict is evidence and not certainty. Someone who picks by lot is wrongly told of a habit in up to
 about one verdict in a hundred. The random samples take single fruit, so a lean that comes from
 taking handfuls can count as a habit too.
+
+The logbook keeps the score that each block got when it was called. A debrief is always worked out by
+today's rules, and says so above the logbook if that gives a different score.
 
 ## The rules, and how they're checked
 
@@ -56,8 +66,8 @@ probabilities.
 
 **Nobody passes with a full tray that leaves out a zone.** This is proved for all twelve zones, with
 any crop and any random samples. It's also proved that the zone that's named as left out is empty,
-and that the number that comes with it is the true count of random samples that left it out. That
-picking by lot is seldom called a habit is only tested.
+and that the number that comes with it is the true count of random samples that left it out. Which
+zone a fruit is in, the card's words, and how seldom picking by lot is called a habit are only tested.
 
 **A claim of bias shows each zone's count beside its share.** It's proved that every verdict comes
 with all three of its zones, with the true number of picks and of fruit in each, and that the counts

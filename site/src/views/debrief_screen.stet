@@ -63,6 +63,11 @@ pub view DebriefScreen(block_number: Int, walk: Walk, call: Call) {
       <p class="lead">
         "A call can come off by luck. Over many blocks, it's the method that tells."
       </p>
+      if session.log.last() is some(entry) and entry.score != @debrief.method.score() {
+        <p id="earlier-score" class="lead">
+          "You called this block under an earlier rule, and the logbook keeps its score of {entry.score}."
+        </p>
+      }
       <Logbook entries={session.log}/>
     </section>
     <div><NextBlock label="Walk the next block"/></div>

@@ -39,3 +39,38 @@ test "a wrong call is logged as wrong" {
   expect tab.is_visible("1 block walked: 0 sound methods, 0 right calls")
   expect tab.texts(css("#logbook td")) == ["1", "1", "14", "Ready, wrong"]
 }
+
+// A save at block 2's debrief, from when a full tray with nothing from the foot scored 95.
+fn earlier_save() -> Text {
+  picks = [
+    79, 110, 141, 148, 179, 210, 217, 248, 279, 550, 509, 492, 475, 434, 417, 400, 383,
+    942, 973, 1004, 1011, 1042, 1073, 1080, 1375, 1334, 1317, 1276, 1259, 1242,
+  ]
+
+  var moves = ""
+  for fruit in picks {
+    (row, bay) = (fruit / 288, fruit / 24 % 12)
+    moves += "\{\"go\":\{\"row\":{row},\"bay\":{bay}}},\{\"pick\":{fruit}},"
+  }
+
+  `{"block_number":2,"moves":[`
+    + moves
+    + `{"call":"ready"}],"log":[`
+    + `{"block_number":1,"fruit_picked":1,"score":14,"call":"unready","is_right":true},`
+    + `{"block_number":2,"fruit_picked":30,"score":95,"call":"ready","is_right":true}]}`
+}
+
+test "a walk that was called under an earlier rule opens, and the logbook keeps its scores" {
+  set_time_limit(120s)
+  tab = open_tab("/")
+  tab.store(:local, "notebook", earlier_save())
+  tab.reload()
+  expect tab.texts(css("#method .big-figure")) == ["75 out of 100, not yet sound"]
+  expect tab.texts(css("#logbook .badge")) == ["95", "14"]
+  expect tab.texts(css("#earlier-score"))
+    == ["You called this block under an earlier rule, and the logbook keeps its score of 95."]
+
+  for target in ["Walk block 3", "Fruit 1", "Call it ready", "Make the call"] { tab.click(target) }
+  expect tab.texts(css("#logbook .badge")) == ["14", "95", "14"]
+  expect tab.count(css("#earlier-score")) == 0
+}
