@@ -36,6 +36,8 @@ pub fn all_fruit() -> List<Fruit> {
 }
 
 pub fn vine_of(fruit: Fruit) -> Vine {
+  claim result.number() * fruit_per_vine + place_on_vine(fruit) == fruit
+
   number = fruit / fruit_per_vine
   Vine { row: number / bay_count, bay: number % bay_count }
 }
@@ -47,6 +49,10 @@ pub fn Vine.number(self) -> Int { @row * bay_count + @bay }
 pub fn Vine.name(self) -> Text { "Row {@row + 1}, vine {@bay + 1}" }
 
 pub fn Vine.fruit(self) -> List<Fruit> {
+  // Every fruit hangs in its own place on its own vine, so none is hidden or offered twice.
+  claim result.size == fruit_per_vine
+  claim every place, fruit in result { vine_of(fruit) == self and place_on_vine(fruit) == place }
+
   var hanging = List<Fruit>()
   for place in 0..fruit_per_vine { hanging.push(@number() * fruit_per_vine + place) }
   hanging

@@ -50,8 +50,48 @@ pub type Walk {
   claim @picks.size <= tray_size and 0 <= @time_left <= time_allowed
   // There's no call without a sample, and nobody is left with no sample and no time to pick one.
   claim if @picks.is_empty() { @call is none and @time_left >= quickest_pick }
+  // No method, even one that's added later, puts a fruit back, wins time or changes a call.
+  claim every method { carries_on(old self, self) }
 
-pub fn Walk.new() -> Walk { Walk {} }
+spec fn carries_on(earlier: Walk, later: Walk) -> Bool {
+  earlier.picks.size <= later.picks.size
+    and later.picks[..earlier.picks.size] == earlier.picks
+    and later.time_left <= earlier.time_left
+    and (earlier.call is none or identical(later, earlier))
+}
+
+pub fn Walk.new() -> Walk {
+  claim result.here == Vine { row: 0, bay: 0 } and result.stops == [result.here]
+  claim result.picks.is_empty() and result.time_left == 3600
+
+  Walk {}
+}
+
+// The seconds that a move takes. This has its own figures, so that a slip in the code's is caught.
+spec fn cost_of(move: Move, from: Vine) -> Int {
+  match move {
+    :go(vine) => 20 * (vine.bay - from.bay).abs() + 40 * (vine.row - from.row).abs()
+    :pick(fruit) if fruit % 24 < 7 => 30
+    :pick(fruit) if fruit % 24 < 16 => 60
+    :pick(_) => 120
+    :call(_) => 0
+  }
+}
+
+// Whether this is a true reason to refuse the move. A walk has to leave time for one low fruit.
+spec fn is_true_of(reason: Refusal, walk: Walk, move: Move) -> Bool {
+  match (reason, move) {
+    (:already_called, _) => walk.call is not none
+    (:already_there, :go(vine)) => vine == walk.here
+    (:no_time, :go(_)) => cost_of(move, walk.here) + 30 > walk.time_left
+    (:already_picked, :pick(fruit)) => walk.picks.has(fruit)
+    (:out_of_reach, :pick(fruit)) => block.vine_of(fruit) != walk.here
+    (:tray_full, :pick(_)) => walk.picks.size == 30
+    (:no_time, :pick(_)) => cost_of(move, walk.here) > walk.time_left
+    (:tray_empty, :call(_)) => walk.picks.is_empty()
+    else => false
+  }
+}
 
 pub fn Walk.refusal(self, move: Move) -> Refusal? {
   if @call is not none { return :already_called }
@@ -70,6 +110,28 @@ pub fn Walk.refusal(self, move: Move) -> Refusal? {
 // Makes the move, or returns the reason that it can't be made.
 pub fn Walk.make(edit self, move: Move) -> Refusal? {
   claim if result is not none { identical(self, old self) }
+
+  // A move is refused just when there's a reason to, and the reason that she's given is true.
+  claim if result is some(reason) {
+    is_true_of(reason, old self, move)
+  } else {
+    every reason: Refusal { not is_true_of(reason, old self, move) }
+  }
+
+  claim if result is none { @time_left == old @time_left - cost_of(move, old @here) }
+
+  // With nine minutes left, no vine in the block is too far.
+  claim if move is :go(vine) and @call is none and old @time_left >= 540 { @here == vine }
+
+  // She moves only by walking, and her trail has every stop.
+  claim if move is :go(vine) and result is none {
+    @here == vine and @stops == old @stops + [vine]
+  } else {
+    @here == old @here and @stops == old @stops
+  }
+
+  // Nothing makes the call for her.
+  claim if move is not :call(_) { @call == old @call }
 
   // A call is final.
   claim if old @call is not none { identical(self, old self) }
@@ -107,4 +169,9 @@ pub fn Walk.make(edit self, move: Move) -> Refusal? {
   none
 }
 
-pub fn Walk.can_pick_more(self) -> Bool { @picks.size < tray_size and @time_left >= quickest_pick }
+pub fn Walk.can_pick_more(self) -> Bool {
+  // She's never told that it's time to call while there's a fruit that she could still pick.
+  claim every fruit: Fruit { result or @refusal(:pick(fruit)) is not none }
+
+  @picks.size < tray_size and @time_left >= quickest_pick
+}

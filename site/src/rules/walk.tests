@@ -43,3 +43,11 @@ test "a call needs a sample, and ends the walk" {
   walk = walk_of([:pick(0), :call(:ready)])
   expect walk.refusal(each(Move.pick(1), Move.call(:unready))) == :already_called
 }
+
+test "a walk that leaves just the time for a low fruit is accepted, and so is that pick" {
+  var walk = Walk { time_left: 90 }
+  expect walk.refusal(:go(Vine { row: 2, bay: 0 })) == :no_time
+  for move in [Move.go(Vine { row: 1, bay: 1 }), Move.pick(312)] { _ = walk.make(move) }
+  expect walk.picks == [312] and walk.time_left == 0
+  expect walk.refusal(:call(:ready)) is none
+}
