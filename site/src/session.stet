@@ -10,7 +10,7 @@ live saved = storage.slot("notebook", Notebook {})
 pub live block_number = @saved.value.block_number
 pub live crop = Crop.grow(@block_number)
 pub live walk = replay(@saved.value.moves)
-pub live readings = @walk.picks.map(fruit => @crop.reading(fruit))
+pub live readings = @crop.readings_of(@walk.picks)
 pub live log = @saved.value.log
 
 pub fn move_on() { @saved.change(it => it.move_on()) }

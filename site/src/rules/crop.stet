@@ -11,13 +11,38 @@ pub type Crop { pub readonly canopy: Canopy, readings: List<Brix> }
 
 pub fn Crop.reading(self, fruit: Fruit) -> Brix { @readings[fruit] }
 
-pub fn Crop.average_of(self, sample: [Fruit]) -> Average? {
-  brix.average_of(sample.map(fruit => @readings[fruit]))
+pub fn Crop.readings_of(self, sample: [Fruit]) -> List<Brix> {
+  // A fruit reads the same whenever it's picked, and whatever is picked with it.
+  claim result.size == sample.size and every i, fruit in sample { result[i] == @reading(fruit) }
+
+  sample.map(fruit => @readings[fruit])
 }
 
-pub fn Crop.average(self) -> Average { Average { total: @readings.sum(), count: fruit_count } }
+pub fn Crop.average_of(self, sample: [Fruit]) -> Average? {
+  claim (result is none) == sample.is_empty()
+  claim if result is some(average) { is_average_of(average, self, sample) }
+
+  brix.average_of(@readings_of(sample))
+}
+
+pub spec fn is_average_of(average: Average, crop: Crop, sample: [Fruit]) -> Bool {
+  average.total == sample.sum(fruit => crop.reading(fruit)) and average.count == sample.size
+}
+
+pub fn Crop.average(self) -> Average {
+  claim is_average_of(result, self, block.all_fruit())
+
+  Average { total: @readings.sum(), count: fruit_count }
+}
 
 pub fn Crop.average_in(self, zone: Zone) -> Average? {
+  spec in_zone = block.all_fruit().filter(fruit => @canopy.is_in(fruit, zone))
+  claim if result is some(average) {
+    is_average_of(average, self, in_zone)
+  } else {
+    in_zone.is_empty()
+  }
+
   @average_of(block.all_fruit().filter(fruit => @canopy.is_in(fruit, zone)))
 }
 
