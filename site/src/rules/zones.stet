@@ -98,3 +98,12 @@ pub fn Canopy.is_in(self, fruit: Fruit, zone: Zone) -> Bool { @zone_of(fruit, zo
 pub fn Canopy.count_in(self, sample: [Fruit], zone: Zone) -> Size {
   sample.count(fruit => @is_in(fruit, zone))
 }
+
+// Every fruit is in just one of a factor's zones.
+pub proof fn counts_add_up(canopy: Canopy, factor: Factor, sample: [Fruit]) {
+  spec three = factor.zones()
+  claim canopy.count_in(sample, three[0])
+      + canopy.count_in(sample, three[1])
+      + canopy.count_in(sample, three[2])
+    == sample.size
+}
