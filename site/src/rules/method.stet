@@ -27,10 +27,15 @@ pub type Method {
 
 pub fn assess(canopy: Canopy, picks: [Fruit], samples: [List<Fruit>]) -> Method {
   claim result.fruit_picked == picks.size
+  claim result.vines_picked == count_vines(picks)
 
   // Every factor is examined, and on all of the picks.
   claim every i, finding in result.findings {
     finding.factor == Factor.all[i] and finding.sample_size() == picks.size
+  }
+
+  claim every i, finding in result.findings {
+    finding == balance.examine(canopy, Factor.all[i], picks, samples)
   }
 
   Method {
@@ -40,7 +45,33 @@ pub fn assess(canopy: Canopy, picks: [Fruit], samples: [List<Fruit>]) -> Method 
   }
 }
 
-pub fn count_vines(picks: [Fruit]) -> Size { Set.of(picks.map(block.vine_of)).size }
+pub fn count_vines(picks: [Fruit]) -> Size {
+  // Each of the block's 96 vines counts once if any pick came from it, and otherwise not at all.
+  claim result == range_list(0, 96).count(number => is_picked_from(number, picks))
+
+  vines = Set.of(picks.map(block.vine_of))
+
+  // Each vine in the set has its own number, and each number has its own vine.
+  spec numbers = range_list(0, 96).filter(number => is_picked_from(number, picks))
+  prove every vine in vines.keys() { is_picked_from(vine.number(), picks) }
+  prove vines.keys().all_distinct(vine => vine)
+  prove vines.keys().all_distinct(vine => vine.number())
+  prove every number in 0..96 { range_list(0, 96)[number] == number }
+  prove every number in 0..96 { range_list(0, 96).has(number) } by {
+    prove range_list(0, 96)[number] == number
+  }
+
+  prove every vine in vines.keys() { numbers.has(vine.number()) }
+  proof pigeonhole(vines.keys(), vine => vine.number(), numbers)
+  prove every fruit in picks { vines.keys().has(block.vine_of(fruit)) }
+  prove every fruit in picks { vines.keys().map(vine => vine.number()).has(fruit / 24) }
+  proof pigeonhole(numbers, number => number, vines.keys().map(vine => vine.number()))
+  vines.size
+}
+
+spec fn is_picked_from(vine_number: Int, picks: [Fruit]) -> Bool {
+  any fruit in picks { fruit / 24 == vine_number }
+}
 
 pub fn Method.off_for_zones(self) -> Int { @findings.sum(finding => points_off(finding.verdict())) }
 
@@ -53,6 +84,10 @@ pub fn Method.off_for_spread(self) -> Int {
 }
 
 pub fn Method.score(self) -> Int {
+  spec habits = @findings.count(finding => finding.verdict() == :habit)
+  spec doubts = @findings.count(finding => finding.verdict() == :doubtful)
+  spec shortfall = max(0, 30 - @fruit_picked) + max(0, 15 - @vines_picked)
+  claim result == max(0, 100 - 25 * habits - 5 * doubts - 2 * shortfall)
   claim 0 <= result <= 100
 
   max(0, full_marks - @off_for_zones() - @off_for_size() - @off_for_spread())
@@ -64,6 +99,10 @@ pub fn Method.is_sound(self) -> Bool {
   // Nobody passes with a habit, and nobody who takes a full, well spread sample fails without one.
   claim if has_habit { not result }
   claim if not has_habit and @fruit_picked == 30 and @vines_picked >= 15 { result }
+
+  // The logbook has only the score to go by. A handful of fruit never passes, however lucky it is.
+  claim result == (@score() >= 80)
+  claim if result { @fruit_picked >= 20 and @vines_picked >= 5 }
 
   @score() >= pass_mark
 }
