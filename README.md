@@ -33,6 +33,10 @@ site/src/rules/balance.stet decides it.
 The crop is divided into three zones in each of four ways: by slope, by distance from the edge, by
 height and by shade. A sample is as lopsided as its furthest zone is from that zone's share.
 
+Vines 1 to 3 of each row are the foot, 4 to 8 are mid-slope, and 9 to 12 are the top. The edge is the
+outermost ring of vines, and the interior is all that's inside the next ring. On each vine, fruit 1
+to 7 are within easy reach, 8 to 16 are at a stretch, and 17 to 24 need the ladder.
+
 A method starts at 100, and passes at 80. Each division costs 25 if at most 10 of the random samples
 were as lopsided (a habit), or else 5 if at most 50 were (doubtful). Each fruit short of 30 costs 2,
 and so does each vine short of 15.

@@ -84,12 +84,32 @@ table light_for(height: Zone, percentile: Int) -> Light {
 
 pub fn Canopy.zone_of(self, fruit: Fruit, factor: Factor) -> Zone {
   claim result.factor == factor
+  claim if factor == :light { result == @lights[fruit] } else { is_on_plan(fruit, result) }
 
   match factor {
     :slope => slope_of(block.vine_of(fruit))
     :edge => edge_of(block.vine_of(fruit))
     :height => height_of(fruit)
     :light => @lights[fruit]
+  }
+}
+
+// Where README.md puts each zone. Rows, vines and places are counted from 1, as on the page.
+spec fn is_on_plan(fruit: Fruit, zone: Zone) -> Bool {
+  (row, vine, place) = (fruit / 288 + 1, fruit / 24 % 12 + 1, fruit % 24 + 1)
+  is_outer = row == 1 or row == 8 or vine == 1 or vine == 12
+  is_inner = 3 <= row <= 6 and 3 <= vine <= 10
+  match zone {
+    :foot => vine <= 3
+    :mid_slope => 4 <= vine <= 8
+    :top => vine >= 9
+    :outer => is_outer
+    :second => not is_outer and not is_inner
+    :inner => is_inner
+    :low => place <= 7
+    :stretch => 8 <= place <= 16
+    :ladder => place >= 17
+    :shade | :dappled | :sun => false
   }
 }
 
