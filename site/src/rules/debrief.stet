@@ -1,11 +1,15 @@
 // Everything that the debrief says about a finished walk.
 import ./block { Fruit }
 import ./brix { Average }
-import ./crop { Crop }
+import ./crop { Crop, is_average_of }
+import ./lottery
 import ./method { Method }
 import ./walk { Call }
 
+// The page draws this crop and these samples, so they're the ones that the figures came from.
 pub type Debrief {
+  pub readonly crop: Crop,
+  pub readonly samples: List<List<Fruit>>,
   pub readonly method: Method,
   pub readonly call: Call,
   pub readonly crop_average: Average,
@@ -13,30 +17,54 @@ pub type Debrief {
   pub readonly random_averages: List<Average>,
 }
 
-pub fn Debrief.new(crop: Crop, picks: [Fruit], call: Call, samples: [List<Fruit>]) -> Debrief {
-  require not picks.is_empty()
+pub fn Debrief.new(block_number: Int, crop: Crop, picks: [Fruit], call: Call) -> Debrief {
+  require 1 <= picks.size <= block.fruit_count
+  claim identical(result.crop, crop) and result.call == call
+  claim identical(result.samples, lottery.draw_samples(block_number, picks.size))
+  claim identical(result.method, method.assess(crop.canopy, picks, result.samples))
+  claim is_average_of(result.crop_average, crop, block.all_fruit())
+  claim is_average_of(result.own_average, crop, picks)
 
+  // No random sample is left off the chart.
+  claim result.random_averages.size == 1000
+  claim every i in 0..1000 {
+    is_average_of(result.random_averages[i], crop, result.samples[i])
+  }
+
+  samples = lottery.draw_samples(block_number, picks.size)
   Debrief {
     method: method.assess(crop.canopy, picks, samples),
     call,
     crop_average: crop.average(),
-    own_average: crop.average_of(picks) else panic("there's at least one pick"),
-    random_averages: samples.filter_map(sample => crop.average_of(sample)),
+    own_average: average_of(crop, picks),
+    random_averages: samples.map(sample => average_of(crop, sample)),
+    crop,
+    samples,
   }
 }
 
-// The same picks get the same score whatever the fruit's sugar was, and whatever was called.
+fn average_of(crop: Crop, sample: [Fruit]) -> Average {
+  claim is_average_of(result, crop, sample)
+
+  crop.average_of(sample) else panic("a sample has at least one fruit")
+}
+
+// The same picks meet the same random samples and get the same score, whatever the fruit's sugar
+// was, and whatever was called.
 pub proof fn method_is_scored_apart(
+  block_number: Int,
   crop: Crop,
   other_crop: Crop,
   call: Call,
   other_call: Call,
   picks: [Fruit],
-  samples: [List<Fruit>],
 ) {
-  require not picks.is_empty() and identical(crop.canopy, other_crop.canopy)
-  claim Debrief(crop, picks, call, samples).method.score()
-    == Debrief(other_crop, picks, other_call, samples).method.score()
+  require 1 <= picks.size <= block.fruit_count and identical(crop.canopy, other_crop.canopy)
+
+  spec one = Debrief(block_number, crop, picks, call)
+  spec other = Debrief(block_number, other_crop, picks, other_call)
+  claim identical(one.samples, other.samples) and identical(one.method, other.method)
+  claim one.method.score() == other.method.score()
 }
 
 pub fn call_for(average: Average) -> Call {

@@ -1,8 +1,4 @@
-import ./lottery
-
-fn debrief_of(picks: [Fruit], call: Call) -> Debrief {
-  Debrief(Crop.grow(1), picks, call, lottery.draw_samples(1, picks.size))
-}
+fn debrief_of(picks: [Fruit], call: Call) -> Debrief { Debrief(1, Crop.grow(1), picks, call) }
 
 // The six lowest fruit from each of the five vines nearest the gate.
 fn lazy_picks() -> List<Fruit> {

@@ -5,7 +5,6 @@ import json { Json }
 import ./block { Fruit }
 import ./crop { Crop }
 import ./debrief { Debrief }
-import ./lottery
 import ./walk { Call, Move, Refusal, Walk }
 
 pub data Entry { block_number: Int, fruit_picked: Int, score: Int, call: Call, is_right: Bool }
@@ -30,8 +29,7 @@ pub fn Notebook.record(edit self, move: Move) -> Refusal? {
 }
 
 fn entry_for(block_number: Int, picks: [Fruit], call: Call) -> Entry {
-  samples = lottery.draw_samples(block_number, picks.size)
-  debrief = Debrief(Crop.grow(block_number), picks, call, samples)
+  debrief = Debrief(block_number, Crop.grow(block_number), picks, call)
   Entry {
     block_number,
     fruit_picked: picks.size,

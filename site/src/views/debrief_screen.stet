@@ -3,7 +3,6 @@ import ../rules/balance { doubtful_limit, habit_limit }
 import ../rules/block { fruit_count }
 import ../rules/crop { Crop }
 import ../rules/debrief { Debrief }
-import ../rules/lottery
 import ../rules/walk { Call, Walk }
 import ../session
 import ./findings { FindingCard }
@@ -13,9 +12,7 @@ import ./verdicts { CallCard, MethodCard, headline }
 import ./whole_crop { WholeCrop }
 
 pub view DebriefScreen(block_number: Int, walk: Walk, call: Call) {
-  live crop = Crop.grow(block_number)
-  live samples = lottery.draw_samples(block_number, walk.picks.size)
-  live debrief = Debrief(@crop, walk.picks, call, @samples)
+  live debrief = Debrief(block_number, Crop.grow(block_number), walk.picks, call)
 
   <div class="debrief">
     <header>
@@ -34,7 +31,7 @@ pub view DebriefScreen(block_number: Int, walk: Walk, call: Call) {
       <p class="lead">
         "Here's what no sampler gets to see: the sugar in all {fruit_count.with_commas()} fruit."
       </p>
-      <WholeCrop crop={@crop} walk={walk} samples={@samples}/>
+      <WholeCrop crop={@debrief.crop} walk={walk} samples={@debrief.samples}/>
     </section>
     <section>
       <h3>"A thousand other samples"</h3>
@@ -54,7 +51,7 @@ pub view DebriefScreen(block_number: Int, walk: Walk, call: Call) {
       </p>
       <div class="pair">
         for finding in @debrief.method.findings key finding.factor {
-          <FindingCard finding={finding} crop={@crop}/>
+          <FindingCard finding={finding} crop={@debrief.crop}/>
         }
       </div>
     </section>
