@@ -11,6 +11,11 @@ pub fn draw_samples(block_number: Int, size: Size) -> List<List<Fruit>> {
   claim result.size == sample_count
   claim every sample in result { sample.size == size and has_no_repeats(sample) }
 
+  // Every fruit goes into each draw exactly once, and no draw is passed over or altered.
+  claim before random.Rng.sample<Fruit>(_, items, _) { items == block.all_fruit() }
+  claim random.Rng.sample<Fruit>.calls.size == 1000
+  claim every i, draw in random.Rng.sample<Fruit>.calls { draw.result == some(result[i]) }
+
   var rng = random.stream(block_number, 1)
   crop = block.all_fruit()
   var samples = List<List<Fruit>>()
