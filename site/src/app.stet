@@ -18,12 +18,12 @@ view Page() {
       </button>
     </header>
     <main>
-      if session.walk.call is some(call) {
+      if session.debrief is some(debrief) {
         <DebriefScreen
           key={session.block_number}
           block_number={session.block_number}
           walk={session.walk}
-          call={call}
+          debrief={debrief}
         />
       } else {
         <WalkScreen walk={session.walk}/>

@@ -11,6 +11,7 @@ pub live block_number = @saved.value.block_number
 pub live crop = Crop.grow(@block_number)
 pub live walk = replay(@saved.value.moves)
 pub live readings = @crop.readings_of(@walk.picks)
+pub live debrief = @saved.value.debrief()
 pub live log = @saved.value.log
 
 pub fn move_on() { @saved.change(it => it.move_on()) }

@@ -2,7 +2,6 @@
 // neither a reload nor an edited save can put a fruit in the tray twice.
 import fields
 import json { Json }
-import ./block { Fruit }
 import ./crop { Crop }
 import ./debrief { Debrief }
 import ./walk { Call, Move, Refusal, Walk }
@@ -19,22 +18,77 @@ pub fn replay(moves: [Move]) -> Walk {
   walk
 }
 
+// The logbook and the page both take their figures from this. It's none until she has called.
+pub fn Notebook.debrief(self) -> Debrief? {
+  claim result?.call == replay(@moves).call
+  claim if result is some(debrief) {
+    identical(
+      debrief,
+      Debrief(@block_number, Crop.grow(@block_number), replay(@moves).picks, debrief.call),
+    )
+  }
+
+  walk = replay(@moves)
+  call = try walk.call
+  Debrief(@block_number, Crop.grow(@block_number), walk.picks, call)
+}
+
 // Writes the move down, or returns the reason that it can't be made.
 pub fn Notebook.record(edit self, move: Move) -> Refusal? {
-  walk = replay(@moves)
-  if walk.refusal(move) is some(refusal) { return refusal }
+  claim result == replay(old @moves).refusal(move)
+  claim if result is not none { identical(self, old self) }
+  claim if result is none {
+    @moves == old @moves + [move] and @block_number == old @block_number
+  }
+
+  // All that's proved of Walk.make holds for the saved walk too.
+  claim identical(replay(@moves), after(replay(old @moves), move))
+
+  // A call adds one entry, which says what its debrief says. Nothing else touches the logbook.
+  claim if move is :call(call) and result is none {
+    @debrief() is some(debrief)
+      and @log
+        == old @log + [
+          Entry {
+            block_number: @block_number,
+            fruit_picked: replay(old @moves).picks.size,
+            score: debrief.method.score(),
+            call,
+            is_right: debrief.is_call_right(),
+          },
+        ]
+  } else {
+    @log == old @log
+  }
+
+  if replay(@moves).refusal(move) is some(refusal) { return refusal }
   @moves.push(move)
-  if move is :call(call) { @log.push(entry_for(@block_number, walk.picks, call)) }
+  proof replay_carries_on(old @moves, move, @moves)
+  if move is :call(_) and @debrief() is some(debrief) {
+    @log.push(entry_for(@block_number, debrief))
+  }
+
   none
 }
 
-fn entry_for(block_number: Int, picks: [Fruit], call: Call) -> Entry {
-  debrief = Debrief(block_number, Crop.grow(block_number), picks, call)
+// A replay starts from a new walk, and each move that's saved takes it one move further.
+proof fn replay_carries_on(moves: [Move], move: Move, longer: [Move]) {
+  require longer == moves + [move]
+  claim identical(replay(longer), after(replay(moves), move))
+  claim if moves.is_empty() { identical(replay(moves), Walk()) }
+}
+
+fn after(take walk: Walk, move: Move) -> Walk {
+  _ = walk.make(move)
+  walk
+}
+
+fn entry_for(block_number: Int, debrief: Debrief) -> Entry {
   Entry {
     block_number,
-    fruit_picked: picks.size,
+    fruit_picked: debrief.method.fruit_picked,
     score: debrief.method.score(),
-    call,
+    call: debrief.call,
     is_right: debrief.is_call_right(),
   }
 }

@@ -1,9 +1,8 @@
 import icons { Icon }
 import ../rules/balance { doubtful_limit, habit_limit }
 import ../rules/block { fruit_count }
-import ../rules/crop { Crop }
 import ../rules/debrief { Debrief }
-import ../rules/walk { Call, Walk }
+import ../rules/walk { Walk }
 import ../session
 import ./findings { FindingCard }
 import ./logbook { Logbook }
@@ -11,27 +10,25 @@ import ./luck_chart { LuckChart }
 import ./verdicts { CallCard, MethodCard, headline }
 import ./whole_crop { WholeCrop }
 
-pub view DebriefScreen(block_number: Int, walk: Walk, call: Call) {
-  live debrief = Debrief(block_number, Crop.grow(block_number), walk.picks, call)
-
+pub view DebriefScreen(block_number: Int, walk: Walk, debrief: Debrief) {
   <div class="debrief">
     <header>
       <div>
         <p class="muted">"Debrief for block {block_number}"</p>
-        <h2 tabindex="-1" autofocus>{headline(@debrief.outcome())}</h2>
+        <h2 tabindex="-1" autofocus>{headline(debrief.outcome())}</h2>
       </div>
       <NextBlock label="Walk block {block_number + 1}"/>
     </header>
     <div class="pair">
-      <MethodCard method={@debrief.method}/>
-      <CallCard debrief={@debrief}/>
+      <MethodCard method={debrief.method}/>
+      <CallCard debrief={debrief}/>
     </div>
     <section>
       <h3>"The whole crop"</h3>
       <p class="lead">
         "Here's what no sampler gets to see: the sugar in all {fruit_count.with_commas()} fruit."
       </p>
-      <WholeCrop crop={@debrief.crop} walk={walk} samples={@debrief.samples}/>
+      <WholeCrop crop={debrief.crop} walk={walk} samples={debrief.samples}/>
     </section>
     <section>
       <h3>"A thousand other samples"</h3>
@@ -39,7 +36,7 @@ pub view DebriefScreen(block_number: Int, walk: Walk, call: Call) {
         "Each has {walk.picks.size} fruit, drawn by lot from this same crop. "
         "Their averages show how far luck alone can take you."
       </p>
-      <LuckChart debrief={@debrief}/>
+      <LuckChart debrief={debrief}/>
     </section>
     <section>
       <h3>"Habit or bad luck?"</h3>
@@ -50,8 +47,8 @@ pub view DebriefScreen(block_number: Int, walk: Walk, call: Call) {
         "Each bar is your picks, and its tick is the zone's share."
       </p>
       <div class="pair">
-        for finding in @debrief.method.findings key finding.factor {
-          <FindingCard finding={finding} crop={@debrief.crop}/>
+        for finding in debrief.method.findings key finding.factor {
+          <FindingCard finding={finding} crop={debrief.crop}/>
         }
       </div>
     </section>
@@ -60,7 +57,7 @@ pub view DebriefScreen(block_number: Int, walk: Walk, call: Call) {
       <p class="lead">
         "A call can come off by luck. Over many blocks, it's the method that tells."
       </p>
-      if session.log.last() is some(entry) and entry.score != @debrief.method.score() {
+      if session.log.last() is some(entry) and entry.score != debrief.method.score() {
         <p id="earlier-score" class="lead">
           "You called this block under an earlier rule, and the logbook keeps its score of {entry.score}."
         </p>
