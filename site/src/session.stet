@@ -14,6 +14,8 @@ pub live readings = @crop.readings_of(@walk.picks)
 pub live debrief = @saved.value.debrief()
 pub live log = @saved.value.log
 
+tested claim @readings == @saved.value.readings()
+
 pub fn move_on() { @saved.change(it => it.move_on()) }
 
 pub fn make(move: Move) {

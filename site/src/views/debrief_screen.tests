@@ -134,6 +134,23 @@ test "the whole crop is revealed, with the readings that the walk gave" {
   }
 }
 
+test "on the next block too, a fruit reads the same after a reload and in the debrief" {
+  set_time_limit(120s)
+  tab = open_tab("/")
+  for target in ["Fruit 2", "Call it ready", "Make the call", "Walk block 2"] { tab.click(target) }
+  for target in ["Fruit 18", "Fruit 2"] { tab.click(target) }
+  tray = tab.texts(css(".reading"))
+  average = tab.texts(css("#average"))[0]
+
+  // Those are block 1's readings for the same two places.
+  expect tray.size == 2 and tray != ["6.8", "5.3"]
+  tab.reload()
+  expect tab.texts(css(".reading")) == tray and tab.texts(css(".cut-fruit")) == tray.reversed()
+  for target in ["Call it ready", "Make the call"] { tab.click(target) }
+  expect tab.texts(css(".cut-fruit.picked")) == tray.reversed()
+  expect tab.texts(css("#call dd"))[0] == "{average} °Brix"
+}
+
 fn ringed_by_color(tab: BrowserTab) -> List<Int> {
   List.filled_by(8, band => tab.count(css(".marked.band-{band}")))
 }
