@@ -35,6 +35,18 @@ pub fn Notebook.debrief(self) -> Debrief? {
   Debrief(@block_number, Crop.grow(@block_number), walk.picks, call)
 }
 
+// The logbook's score for this block, if its debrief now gives another.
+pub fn earlier_score(log: [Entry], block_number: Int, debrief: Debrief) -> Int? {
+  claim if result is some(score) {
+    score != debrief.method.score()
+      and any entry in log { entry.block_number == block_number and entry.score == score }
+  }
+
+  entry = try log.last()
+  if entry.block_number != block_number or entry.score == debrief.method.score() { return none }
+  entry.score
+}
+
 // Writes the move down, or returns the reason that it can't be made.
 pub fn Notebook.record(edit self, move: Move) -> Refusal? {
   claim result == replay(old @moves).refusal(move)
@@ -61,6 +73,11 @@ pub fn Notebook.record(edit self, move: Move) -> Refusal? {
         ]
   } else {
     @log == old @log
+  }
+
+  // Nobody who calls today is told that she called under an earlier rule.
+  claim if move is :call(_) and result is none and @debrief() is some(debrief) {
+    earlier_score(@log, @block_number, debrief) is none
   }
 
   if replay(@moves).refusal(move) is some(refusal) { return refusal }

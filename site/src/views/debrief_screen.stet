@@ -2,6 +2,7 @@ import icons { Icon }
 import ../rules/balance { doubtful_limit, habit_limit }
 import ../rules/block { fruit_count }
 import ../rules/debrief { Debrief }
+import ../rules/notebook { earlier_score }
 import ../rules/walk { Walk }
 import ../session
 import ./findings { FindingCard }
@@ -57,9 +58,9 @@ pub view DebriefScreen(block_number: Int, walk: Walk, debrief: Debrief) {
       <p class="lead">
         "A call can come off by luck. Over many blocks, it's the method that tells."
       </p>
-      if session.log.last() is some(entry) and entry.score != debrief.method.score() {
+      if earlier_score(session.log, block_number, debrief) is some(score) {
         <p id="earlier-score" class="lead">
-          "You called this block under an earlier rule, and the logbook keeps its score of {entry.score}."
+          "You called this block under an earlier rule, and the logbook keeps its score of {score}."
         </p>
       }
       <Logbook entries={session.log}/>

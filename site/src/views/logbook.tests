@@ -74,3 +74,16 @@ test "a walk that was called under an earlier rule opens, and the logbook keeps 
   expect tab.texts(css("#logbook .badge")) == ["14", "95", "14"]
   expect tab.count(css("#earlier-score")) == 0
 }
+
+test "another block's score is never put down to an earlier rule" {
+  tab = open_tab("/")
+  tab.store(
+    :local,
+    "notebook",
+    `{"block_number":2,"moves":[{"pick":0},{"call":"ready"}],"log":[`
+      + `{"block_number":1,"fruit_picked":30,"score":95,"call":"unready","is_right":true}]}`,
+  )
+  tab.reload()
+  expect tab.is_visible("Debrief for block 2")
+  expect tab.texts(css("#earlier-score")) == []
+}
