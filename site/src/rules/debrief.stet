@@ -95,6 +95,13 @@ pub fn Debrief.miss_in_hundredths(self) -> Int {
 pub type Outcome = earned | unlucky | lucky | misled | lucky_guess | ignored_sample
 
 pub fn Debrief.outcome(self) -> Outcome {
+  spec followed_sample = (@call == :ready) == (@own_average.total >= 62 * @own_average.count)
+
+  // The headline never contradicts the two cards under it, so a right call can't excuse a method.
+  claim (result is :earned | :unlucky) == (followed_sample and @method.is_sound())
+  claim (result is :lucky | :misled) == (followed_sample and not @method.is_sound())
+  claim (result is :earned | :lucky | :lucky_guess) == @is_call_right()
+
   outcome_of(@call == call_for(@own_average), @method.is_sound(), @is_call_right())
 }
 
