@@ -29,6 +29,15 @@ pub fn pick_above_the_foot(tab: BrowserTab) {
   ])
 }
 
+// She picks fairly, and stops ten short of a full tray.
+pub fn pick_twenty(tab: BrowserTab) {
+  pick_along(tab, [
+    (2, [1, 3, 5, 7, 9, 11]),
+    (4, [12, 11, 10, 9, 7, 6, 5, 4, 3, 2]),
+    (8, [2, 5, 8, 10]),
+  ])
+}
+
 // Each leg is a row, and the vines in it that she takes one fruit from.
 fn pick_along(tab: BrowserTab, legs: [(Int, List<Int>)]) {
   var place = 0

@@ -38,6 +38,21 @@ test "every habit is shown with each zone's count beside its share" {
   expect tab.attribute(css("{first_row} .share"), "style") == "left: 25%;"
 }
 
+test "a doubt in a small tray is shown with each zone's count beside its share too" {
+  tab = open_tab("/")
+  for target in ["Fruit 1", "Fruit 8", "Fruit 18", "Call it ready", "Make the call"] {
+    tab.click(target)
+  }
+
+  // One random sample in 64 has all three of its fruit from the foot.
+  expect tab.texts(css(".slope-finding .badge")) == ["Doubtful, −5"]
+  expect zone_rows(tab)[..3] == [
+    "Foot | 3 (100%) | 25% | 0.8 | 5.62",
+    "Mid-slope | 0 (0%) | 42% | 1.3 | 5.82",
+    "Top | 0 (0%) | 33% | 1.0 | 6.44",
+  ]
+}
+
 test "a right call earns a lazy method nothing" {
   tab = lazy_debrief()
   expect tab.texts(css("h2")) == ["The right call, from a sample you couldn't trust."]

@@ -1,5 +1,5 @@
 import test_tabs { css, open_tab }
-import ../trainees { pick_lazily, pick_three_rows }
+import ../trainees { pick_lazily, pick_three_rows, pick_twenty }
 
 with test_tabs
 
@@ -38,6 +38,16 @@ test "a wrong call is logged as wrong" {
   expect tab.is_visible("Your sample led you astray.")
   expect tab.is_visible("1 block walked: 0 sound methods, 0 right calls")
   expect tab.texts(css("#logbook td")) == ["1", "1", "14", "Ready, wrong"]
+}
+
+test "a score of exactly 80 is sound in both the debrief and the logbook" {
+  set_time_limit(120s)
+  tab = open_tab("/")
+  pick_twenty(tab)
+  for target in ["Call it unready", "Make the call"] { tab.click(target) }
+  expect tab.texts(css("#method .big-figure")) == ["80 out of 100, sound"]
+  expect tab.texts(css("#logbook .badge.success")) == ["80"]
+  expect tab.is_visible("1 block walked: 1 sound method, 1 right call")
 }
 
 // A save at block 2's debrief, from when a full tray with nothing from the foot scored 95.
