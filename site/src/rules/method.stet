@@ -54,17 +54,11 @@ pub fn count_vines(picks: [Fruit]) -> Size {
   // Each vine in the set has its own number, and each number has its own vine.
   spec numbers = range_list(0, 96).filter(number => is_picked_from(number, picks))
   prove every vine in vines.keys() { is_picked_from(vine.number(), picks) }
-  prove vines.keys().all_distinct(vine => vine)
-  prove vines.keys().all_distinct(vine => vine.number())
   prove every number in 0..96 { range_list(0, 96)[number] == number }
-  prove every number in 0..96 { range_list(0, 96).has(number) } by {
-    prove range_list(0, 96)[number] == number
-  }
+  prove every number in 0..96 { range_list(0, 96).has(number) }
 
   prove every vine in vines.keys() { numbers.has(vine.number()) }
   proof pigeonhole(vines.keys(), vine => vine.number(), numbers)
-  prove every fruit in picks { vines.keys().has(block.vine_of(fruit)) }
-  prove every fruit in picks { vines.keys().map(vine => vine.number()).has(fruit / 24) }
   proof pigeonhole(numbers, number => number, vines.keys().map(vine => vine.number()))
   vines.size
 }
