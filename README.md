@@ -54,35 +54,61 @@ today's rules, and says so above the logbook if that gives a different score.
 
 ## The rules, and how they're checked
 
-**Each fruit has one fixed value.** A crop's readings are private, and nothing changes them. It's
-tested, and not proved, that a block regrows the same, and that the debrief shows the walk's readings.
+**Each fruit has one fixed value.** It's proved that a fruit has the same reading in every tray of
+its block, at any moment of any walk, and in the crop that the debrief reveals. So is that the
+debrief's average for her sample is that of the readings in her tray. The proof stops at the page,
+which keeps the crop between moves: its readings are compared with the proved ones after every event
+of every page test. Growing a crop is only tested, and a checksum of forty blocks stops a later
+version from changing their fruit unnoticed.
 
 **A fruit can be picked only once.** This is proved for the trainee's tray and for each random
 sample. It's also proved that nothing leaves the tray, that she picks only from the vine that she's
-under, that a call is final, and that she's never left with no sample and no time. Saving, reloading
-and using two tabs are only tested.
+under, that a call is final, and that she's never left with no sample and no time.
 
-**The method is scored apart from the call.** It's proved that the same picks, compared with the same
-random samples, get the same score whatever the sugar and the call were. So is that a method with a
-habit never passes, and that 30 fruit from 15 or more vines with no habit always does. Finding a
-habit by how lopsided a sample is, and counting the vines, are only tested, the first against exact
-probabilities.
+**A move costs what the page says.** It's proved that she starts with an hour, that walking takes
+20 s a vine and 40 s a row, that a pick takes 30, 60 or 120 s by its height, and that a call or a
+refused move takes none. So is that a move is refused only for a true reason. Until she calls, she
+can walk to any other vine that leaves her 30 s.
+
+**The method is scored apart from the call.** It's proved that the same picks in the same block meet
+the same random samples and get the same score, whatever the sugar and the call were. The scoring is
+proved to be as it's given above: the number of random samples that were as lopsided, the verdict,
+the count of vines and the points. It's also proved that a method with a habit never passes, that 30
+fruit from 15 or more vines with no habit always does, and that a tray is never judged worse in a
+division than a more lopsided one, against the same samples, unless it's full and leaves out a zone.
+
+**Every fruit has the same chance in a random sample.** It's proved that each of the 1,000 samples
+has as many fruit as her tray, and is an unaltered draw by Stet's `Rng.sample` from a list that has
+every fruit once. That the generator is fair is only tested, on forty blocks: each fruit is drawn
+about as often, sweet fruit isn't favored, and no sample repeats. How seldom picking by lot is called
+a habit is only tested too, against exact probabilities.
 
 **Nobody passes with a full tray that leaves out a zone.** This is proved for all twelve zones, with
 any crop and any random samples. It's also proved that the zone that's named as left out is empty,
-and that the number that comes with it is the true count of random samples that left it out. Which
-zone a fruit is in, the card's words, and how seldom picking by lot is called a habit are only tested.
+and that the number that comes with it is the true count of random samples that left it out.
 
 **A claim of bias shows each zone's count beside its share.** It's proved that every verdict comes
 with all three of its zones, with the true number of picks and of fruit in each, and that the counts
-add up to the sample. Which zone a fruit is in, and drawing the table, are only tested.
+add up to the sample. So is which zone a fruit is in by slope, edge and height. Its shade is grown
+with the crop. Turning counts into shares, the card's words and its table are only tested.
 
-It's also proved that a call is marked right just when it agrees with the crop's average, and that
-rounding never moves an average across 6.20, since averages are rounded down. Working out the crop's
-average is only tested.
+**The call is judged by the whole crop.** It's proved that the averages of the crop, of each zone, of
+her sample and of each random sample count each of their fruit once. So is that a call is marked
+right just when it agrees with the crop's average, that the outcome that picks the headline agrees
+with the method and the call, and that rounding never moves an average across 6.20, since averages
+are rounded down. The chart, and the two counts under it, are only tested.
 
-Nothing that the page draws is proved. Page tests read its figures back, and compare them with
-answers that were worked out separately.
+**The logbook agrees with the debrief.** It's proved that a call adds one entry, with its debrief's
+score and result, that no other move adds one, and that neither a move nor going on to the next block
+changes one. So is that a call that's just been made is never put down to an earlier rule, and that
+replaying the saved moves gives the walk that she made. The compiler checks that the page saves only
+through `make` and `move_on` in site/src/session.stet. Those two, reloading, using two tabs and the
+logbook's totals are only tested. As a save is read, its fruit and vines are checked to be in the
+block, but its logbook is taken on trust.
+
+The proofs are about calls that return, and don't rule out a panic. Nothing that the page draws is
+proved. Page tests read its figures back, and compare them with answers that were worked out
+separately.
 
 ## The code
 

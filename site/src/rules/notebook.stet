@@ -131,8 +131,7 @@ pub fn Notebook.readings(self) -> List<Brix> {
 }
 
 // Take any two saves of one block, such as one walk at two moments, or two trainees' walks. A fruit
-// in one's tray has that same reading in the other's tray, and in the crop that its debrief
-// reveals.
+// in one's tray has that same reading in the other's tray, and in its debrief's crop.
 pub proof fn each_fruit_has_one_value(one: Notebook, other: Notebook, fruit: Fruit) {
   require one.block_number == other.block_number
   claim if tray_reading(one, fruit) is some(reading) and tray_reading(other, fruit) is some(again) {
