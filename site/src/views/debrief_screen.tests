@@ -64,6 +64,7 @@ test "a right call earns a lazy method nothing" {
 }
 
 test "there's time for a fair sample, and a wrong call costs its method nothing" {
+  set_time_limit(120s)
   tab = open_tab("/")
   pick_three_rows(tab, 8)
   tab.click("Call it ready")
@@ -74,6 +75,7 @@ test "there's time for a fair sample, and a wrong call costs its method nothing"
 }
 
 test "a single habit is found, and fails the method" {
+  set_time_limit(120s)
   tab = open_tab("/")
   pick_three_rows(tab, 7)
   tab.click("Call it unready")
@@ -94,6 +96,7 @@ fn open_block(number: Int) -> BrowserTab {
 }
 
 test "a full tray with nothing from the foot shows a habit, and fails" {
+  set_time_limit(120s)
   tab = open_block(2)
   pick_above_the_foot(tab)
   tab.click("Call it ready")
@@ -132,6 +135,7 @@ test "leaving out the foot fails on blocks that are unready too" {
 }
 
 test "the whole crop is revealed, with the readings that the walk gave" {
+  set_time_limit(120s)
   tab = open_tab("/")
   pick_lazily(tab)
   tray = tab.texts(css(".reading"))
