@@ -21,11 +21,16 @@ pub fn pick_three_rows(tab: BrowserTab, third_row: Int) {
 
 // She fills her tray from thirty vines, and it's well spread, except that none is at the foot.
 pub fn pick_above_the_foot(tab: BrowserTab) {
+  pick_29_above_the_foot(tab)
+  for target in ["Row 5, vine 4", "Fruit 19"] { tab.click(target) }
+}
+
+pub fn pick_29_above_the_foot(tab: BrowserTab) {
   pick_along(tab, [
     (1, [4, 5, 6, 7, 8, 9, 10, 11, 12]),
     (2, [11, 10, 9, 8, 7, 6, 5, 4]),
     (4, [4, 5, 6, 7, 8, 9, 10]),
-    (5, [10, 8, 7, 6, 5, 4]),
+    (5, [10, 8, 7, 6, 5]),
   ])
 }
 

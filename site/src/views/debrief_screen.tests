@@ -1,6 +1,6 @@
 // The figures here were worked out separately, from a list of block 1's fruit and random samples.
 import test_tabs { BrowserTab, css, open_tab }
-import ../trainees { pick_above_the_foot, pick_lazily, pick_three_rows }
+import ../trainees { pick_29_above_the_foot, pick_above_the_foot, pick_lazily, pick_three_rows }
 
 with test_tabs
 
@@ -132,6 +132,15 @@ test "leaving out the foot fails on blocks that are unready too" {
 
   expect tab.texts(css(".big-figure"))
     == ["75 out of 100, not yet sound", "Right You said unready, and it was unready"]
+}
+
+test "stopping one fruit short doesn't excuse leaving out the foot" {
+  set_time_limit(120s)
+  tab = open_block(3)
+  pick_29_above_the_foot(tab)
+  for target in ["Call it ready", "Make the call"] { tab.click(target) }
+  expect tab.texts(css(".slope-finding td b")) == ["0", "19", "10"]
+  expect tab.texts(css("#method .big-figure")) == ["73 out of 100, not yet sound"]
 }
 
 test "the whole crop is revealed, with the readings that the walk gave" {
