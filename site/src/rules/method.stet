@@ -101,14 +101,18 @@ pub fn Method.is_sound(self) -> Bool {
   @score() >= pass_mark
 }
 
-// Nobody passes with a full tray that leaves out a whole zone, whatever the random samples were.
+// Nobody who leaves out a whole zone passes, however early she stops and whatever the random
+// samples were.
 pub proof fn leaving_out_a_zone_fails(
   canopy: Canopy,
   picks: [Fruit],
   samples: [List<Fruit>],
   zone: Zone,
 ) {
-  require picks.size == 30 and canopy.count_in(picks, zone) == 0
-  claim balance.examine(canopy, zone.factor, picks, samples).verdict() == :habit
+  require canopy.count_in(picks, zone) == 0
+  claim if picks.size >= 20 {
+    balance.examine(canopy, zone.factor, picks, samples).verdict() == :habit
+  }
+
   claim not assess(canopy, picks, samples).is_sound()
 }
