@@ -21,13 +21,6 @@ and your logbook are saved in the browser. To start again at block 1, clear the 
 Stet's pages are experimental, and this one has been tried only in Chromium. The orchard is a
 teaching model, and its figures aren't field data.
 
-## An open question
-
-Should an empty zone always be a habit in a nearly full tray too? Today a trainee can take 29 fruit,
-none of them from the foot, and pass on some blocks. The rule could reach down to 20, the fewest that
-can pass, and still wrong only about one verdict in a hundred. `left_out_of` in
-site/src/rules/balance.stet decides it.
-
 ## How a method is scored
 
 The crop is divided into three zones in each of four ways: by slope, by distance from the edge, by
@@ -41,9 +34,9 @@ A method starts at 100, and passes at 80. Each division costs 25 if at most 10 o
 were as lopsided (a habit), or else 5 if at most 50 were (doubtful). Each fruit short of 30 costs 2,
 and so does each vine short of 15.
 
-A full tray with no fruit from some zone always shows a habit in that division, and so fails. Its
-card names the first empty zone, and says how many of the random samples left that zone out too.
-A tray of 29 or fewer is judged only by how lopsided it is, so it can pass with an empty zone.
+A tray of 20 or more with no fruit from some zone always shows a habit in that division, and so
+fails. Its card names the first empty zone, and says how many of the random samples left that zone
+out too. A tray of 19 or fewer is too small to pass, and is judged only by how lopsided it is.
 
 A verdict is evidence and not certainty. Someone who picks by lot is wrongly told of a habit in up to
 about one verdict in a hundred. The random samples take single fruit, so a lean that comes from
@@ -75,7 +68,8 @@ the same random samples and get the same score, whatever the sugar and the call 
 proved to be as it's given above: the number of random samples that were as lopsided, the verdict,
 the count of vines and the points. It's also proved that a method with a habit never passes, that 30
 fruit from 15 or more vines with no habit always does, and that a tray is never judged worse in a
-division than a more lopsided one, against the same samples, unless it's full and leaves out a zone.
+division than a more lopsided one, against the same samples, unless it has 20 or more and leaves out
+a zone.
 
 **Every fruit has the same chance in a random sample.** It's proved that each of the 1,000 samples
 has as many fruit as her tray, and is an unaltered draw by Stet's `Rng.sample` from a list that has
@@ -83,7 +77,7 @@ every fruit once. That the generator is fair is only tested, on forty blocks: ea
 about as often, sweet fruit isn't favored, and no sample repeats. How seldom picking by lot is called
 a habit is only tested too, against exact probabilities.
 
-**Nobody passes with a full tray that leaves out a zone.** This is proved for all twelve zones, with
+**Nobody who leaves out a zone passes.** This is proved for all twelve zones, with any size of tray,
 any crop and any random samples. It's also proved that the zone that's named as left out is empty,
 and that the number that comes with it is the true count of random samples that left it out.
 

@@ -125,7 +125,7 @@ test "the briefing can be read in mid-walk, and no key walks while it's open" {
   expect tab.has_text(css("dialog"), "costs 25 for each habit, or 5 if it's doubtful")
   expect tab.has_text(
     css("dialog"),
-    "A full tray that leaves out a whole zone always shows a habit",
+    "A tray of 20 or more that leaves out a whole zone always shows a habit",
   )
   tab.press("right")
   tab.click("Back to the orchard")

@@ -1,11 +1,14 @@
 // Tells habit from luck, by asking how often a random sample is as lopsided as the trainee's.
 import ./block { Fruit, fruit_count }
-import ./walk { tray_size }
 import ./zones { Canopy, Factor, Zone }
 
 // These are numbers of random samples, out of the thousand.
 pub const habit_limit = 10
 pub const doubtful_limit = 50
+
+// A tray with this many fruit has to have some from every zone. It's the fewest that can pass, and
+// picking that many by lot misses even the smallest zone only three times in a thousand.
+pub const covering_size = 20
 
 pub table Verdict | label: Str {
   luck            | "Within luck"
@@ -20,8 +23,8 @@ pub data Tally { key zone: Zone, picked: Size, in_crop: Size }
 pub type Finding {
   pub readonly factor: Factor,
   pub readonly tallies: List<Tally>,
-  // How many of the random samples were at least as lopsided. If a full tray left out a zone, those
-  // are the ones that left it out too.
+  // How many of the random samples were at least as lopsided. If she left out a zone, those are the
+  // ones that left it out too.
   pub readonly as_lopsided: Size,
 }
   claim @tallies.size == 3 and every i in 0..3 { @tallies[i].zone == @factor.zones()[i] }
@@ -36,10 +39,10 @@ pub fn examine(canopy: Canopy, factor: Factor, picks: [Fruit], samples: [List<Fr
   // No pick is left out of the counts, or counted twice.
   claim result.sample_size() == picks.size
 
-  // A zone is said to be left out just when a full tray has an empty one. The zone that's named is
-  // empty, and the number that's quoted is of the random samples in which it's empty too.
+  // A zone is said to be left out just when a tray of 20 or more has an empty one. The zone that's
+  // named is empty, and the number that's quoted is of the random samples in which it's empty too.
   claim (result.left_out() is not none)
-    == (picks.size == 30 and any tally in result.tallies { tally.picked == 0 })
+    == (picks.size >= 20 and any tally in result.tallies { tally.picked == 0 })
   claim if result.left_out() is some(empty) {
     empty.zone.factor == factor
       and canopy.count_in(picks, empty.zone) == 0
@@ -108,10 +111,10 @@ spec fn off_share(canopy: Canopy, zone: Zone, sample: [Fruit]) -> Int {
   (canopy.count_in(sample, zone) * 2304 - fair).abs()
 }
 
-// The first zone that a full tray has no fruit from. The widest gap can't judge such a tray, since
+// The first zone that a large tray has no fruit from. The widest gap can't judge such a tray, since
 // luck hardly ever empties a small zone, but far more often makes as wide a gap in a large one.
 fn left_out_of(tallies: [Tally]) -> Tally? {
-  if tallies.sum(tally => tally.picked) != tray_size { return none }
+  if tallies.sum(tally => tally.picked) < covering_size { return none }
   tallies.first_where(tally => tally.picked == 0)
 }
 

@@ -58,9 +58,12 @@ test "an empty zone among three fruit is within luck" {
   expect finding.verdict() == :luck and finding.left_out() is none
 }
 
-test "a tray that's one short is judged by its widest gap" {
-  finding = examine(Crop.grow(1).canopy, :slope, on_slope(0, 17, 12), [on_slope(1, 27, 1)])
-  expect finding.left_out() is none and finding.as_lopsided == 1
+test "a tray of 19 is judged by its widest gap, and a tray of 20 by its empty zone" {
+  canopy = Crop.grow(1).canopy
+  nineteen = examine(canopy, :slope, on_slope(0, 11, 8), [on_slope(1, 17, 1)])
+  expect nineteen.left_out() is none and nineteen.as_lopsided == 1
+  twenty = examine(canopy, :slope, on_slope(0, 11, 9), [on_slope(1, 18, 1)])
+  expect twenty.left_out()?.zone == :foot and twenty.as_lopsided == 0
 }
 
 fn ways(n: Int, k: Int) -> F64 {
@@ -140,4 +143,14 @@ test "by exact chances, at most one verdict in a hundred finds a habit in pickin
   }
 
   expect chance <= 0.01
+}
+
+test "an empty zone is made a habit only where luck leaves one under once in a hundred" {
+  set_time_limit(120s)
+  number = each(1..=40)
+  canopy = Crop.grow(number).canopy
+  samples = lottery.draw_samples(number, covering_size)
+  for zone in Zone.all {
+    expect samples.count(sample => canopy.count_in(sample, zone) == 0) < 10
+  }
 }

@@ -1,5 +1,5 @@
 import icons { Icon }
-import ../rules/balance { doubtful_limit, habit_limit }
+import ../rules/balance { covering_size, doubtful_limit, habit_limit }
 import ../rules/block { fruit_count }
 import ../rules/debrief { Debrief }
 import ../rules/notebook { earlier_score }
@@ -42,9 +42,9 @@ pub view DebriefScreen(block_number: Int, walk: Walk, debrief: Debrief) {
     <section>
       <h3>"Habit or bad luck?"</h3>
       <p class="lead">
-        "No sample matches the crop exactly, but a full tray that leaves out a zone always shows a "
-        "habit. Otherwise, yours shows a habit if at most {habit_limit} of the random samples were "
-        "as lopsided, and is doubtful if at most {doubtful_limit} were. "
+        "No sample matches the crop exactly, but a tray of {covering_size} or more that leaves out "
+        "a zone always shows a habit. Otherwise, yours shows a habit if at most {habit_limit} of the "
+        "random samples were as lopsided, and is doubtful if at most {doubtful_limit} were. "
         "Each bar is your picks, and its tick is the zone's share."
       </p>
       <div class="pair">

@@ -109,12 +109,13 @@ test "a full tray with nothing from the foot shows a habit, and fails" {
   expect tab.texts(css("#logbook td")) == ["2", "30", "75", "Ready, right"]
   expect tab.texts(css(".habit .evidence")) == [
     "A fair count at the foot of the slope is 7.5, and you picked 0 there. "
-      + "None of the 1,000 random samples left that zone out. In a full tray, that's always a habit.",
+      + "None of the 1,000 random samples left that zone out. "
+      + "In a tray of 20 or more, that's always a habit.",
   ]
 
   expect tab.is_visible(
-    "No sample matches the crop exactly, but a full tray that leaves out a zone always shows a "
-      + "habit. Otherwise, yours shows a habit if at most 10 of the random samples were as "
+    "No sample matches the crop exactly, but a tray of 20 or more that leaves out a zone always "
+      + "shows a habit. Otherwise, yours shows a habit if at most 10 of the random samples were as "
       + "lopsided, and is doubtful if at most 50 were. "
       + "Each bar is your picks, and its tick is the zone's share."
   )

@@ -1,7 +1,7 @@
 // This is the only view that names a habit, and it always draws the zones' counts and shares too.
 import fields
 import extra/data_table
-import ../rules/balance { Finding, Verdict }
+import ../rules/balance { Finding, Verdict, covering_size }
 import ../rules/crop { Crop }
 import ../rules/method { points_off }
 import ../rules/zones { Factor }
@@ -80,7 +80,7 @@ table tone(verdict: Verdict) -> Literal {
 
 fn evidence(finding: Finding) -> Text {
   (named, comparison) = if finding.left_out() is some(empty) {
-    (empty, "left that zone out. In a full tray, that's always a habit.")
+    (empty, "left that zone out. In a tray of {covering_size} or more, that's always a habit.")
   } else {
     (finding.furthest_off(), "strayed as far from the shares.")
   }
