@@ -118,6 +118,22 @@ test "when time runs out she's told, and can still call" {
   expect tab.is_visible("Debrief for block 1") and tab.is_visible("3 of 30 fruit")
 }
 
+test "she's told to call when the only fruit that there's time for is already in her tray" {
+  tab = open_tab("/")
+  for place in 1..=8 { tab.click("Fruit {place}") }
+  for vine in ["Row 8, vine 12", "Row 8, vine 12", "Row 8, vine 12", "Row 1, vine 7"] {
+    tab.click(vine)
+    tab.click("Row 1, vine 1")
+  }
+
+  // That leaves time for a low fruit, but not for the walk to a vine that still has one.
+  tab.click("Fruit 9")
+  expect tab.texts(css("#time-left, #prompt")) == ["30 s", "The courier is here"]
+  expect tab.is_visible("Foot · Edge · Time to call")
+  tab.click("Call it ready")
+  expect tab.is_visible("Debrief for block 1")
+}
+
 test "the briefing can be read in mid-walk, and no key walks while it's open" {
   tab = open_tab("/")
   tab.click("Fruit 1")
