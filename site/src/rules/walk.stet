@@ -169,9 +169,20 @@ pub fn Walk.make(edit self, move: Move) -> Refusal? {
   none
 }
 
+// Whether the fruit is still hanging, and she has the room and the time to walk to it and pick it.
+spec fn can_fetch(walk: Walk, fruit: Fruit) -> Bool {
+  vine = block.vine_of(fruit)
+  walk.picks.size < 30
+    and not walk.picks.has(fruit)
+    and cost_of(:go(vine), walk.here) + cost_of(:pick(fruit), vine) <= walk.time_left
+}
+
 pub fn Walk.can_pick_more(self) -> Bool {
   // She's never told that it's time to call while there's a fruit that she could still pick.
   claim every fruit: Fruit { result or @refusal(:pick(fruit)) is not none }
+
+  // She's told that there's time for more just when there's a fruit that she can fetch.
+  claim result == any fruit in 0..2304 { can_fetch(self, fruit) }
 
   @picks.size < tray_size and @time_left >= quickest_pick
 }
