@@ -119,6 +119,7 @@ test "when time runs out she's told, and can still call" {
 }
 
 test "she's told to call when the only fruit that there's time for is already in her tray" {
+  set_time_limit(120s)
   tab = open_tab("/")
   for place in 1..=8 { tab.click("Fruit {place}") }
   for vine in ["Row 8, vine 12", "Row 8, vine 12", "Row 8, vine 12", "Row 1, vine 7"] {

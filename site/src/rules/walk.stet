@@ -184,5 +184,10 @@ pub fn Walk.can_pick_more(self) -> Bool {
   // She's told that there's time for more just when there's a fruit that she can fetch.
   claim result == any fruit in 0..2304 { can_fetch(self, fruit) }
 
-  @picks.size < tray_size and @time_left >= quickest_pick
+  @picks.size < tray_size
+    and block.all_fruit().any(fruit => @has_time_for(fruit) and not @picks.has(fruit))
+}
+
+fn Walk.has_time_for(self, fruit: Fruit) -> Bool {
+  time_to_walk(@here, block.vine_of(fruit)) + time_to_pick(zones.height_of(fruit)) <= @time_left
 }

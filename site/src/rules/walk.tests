@@ -51,3 +51,9 @@ test "a walk that leaves just the time for a low fruit is accepted, and so is th
   expect walk.picks == [312] and walk.time_left == 0
   expect walk.refusal(:call(:ready)) is none
 }
+
+test "with this vine's low fruit gone, there's more to pick only if she can reach the next one's" {
+  picks = block.all_fruit()[..7]
+  expect Walk { picks, time_left: 50 }.can_pick_more()
+  expect not Walk { picks, time_left: 40 }.can_pick_more()
+}
