@@ -214,3 +214,11 @@ test "the chart puts her average among those of the random samples" {
   expect tab.attribute(css(".column:nth-child(20)"), "data-tip") == "84 samples"
   expect tab.attribute(css(".column:nth-child(20)"), "style")?.contains("height: 100%") == true
 }
+
+test "a sample that matches the crop's average isn't said to have missed it" {
+  tab = open_tab("/")
+  for place in 4..=8 { tab.click("Fruit {place}") }
+  for target in ["Call it unready", "Make the call"] { tab.click(target) }
+  expect tab.texts(css("#call dd"))[..2] == ["5.98 °Brix", "5.98 °Brix"]
+  expect tab.texts(css(".facts p"))[0] == "You matched the crop's average."
+}
