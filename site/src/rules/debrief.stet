@@ -84,6 +84,9 @@ pub fn Debrief.right_by_lot(self) -> Size {
 
 // How many random samples missed the crop's average by at least as much as the trainee's did.
 pub fn Debrief.as_far_off(self) -> Size {
+  // If the two averages print the same, she has no miss to compare.
+  proved require @miss_in_hundredths() != 0
+
   @random_averages.count(average => average.misses_as_far(@own_average, @crop_average))
 }
 
