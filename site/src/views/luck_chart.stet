@@ -32,7 +32,9 @@ pub view LuckChart(debrief: Debrief) {
     <div class="facts">
       <p>
         <b>{miss_text(debrief.miss_in_hundredths())}</b>
-        " {words.of_the_samples(debrief.as_far_off())} missed by as much."
+        if debrief.miss_in_hundredths() != 0 {
+          " {words.of_the_samples(debrief.as_far_off())} missed by as much."
+        }
       </p>
       <p>
         <b>"How far can {debrief.method.fruit_picked} fruit be trusted?"</b>
