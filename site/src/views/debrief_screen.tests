@@ -1,5 +1,5 @@
 // The figures here were worked out separately, from a list of block 1's fruit and random samples.
-import test_tabs { BrowserTab, css, open_tab }
+import test_tabs { BrowserTab, css, open_tab, wait }
 import ../trainees { pick_29_above_the_foot, pick_above_the_foot, pick_lazily, pick_three_rows }
 
 with test_tabs
@@ -221,4 +221,25 @@ test "a sample that matches the crop's average isn't said to have missed it" {
   for target in ["Call it unready", "Make the call"] { tab.click(target) }
   expect tab.texts(css("#call dd"))[..2] == ["5.98 °Brix", "5.98 °Brix"]
   expect tab.texts(css(".facts p"))[0] == "You matched the crop's average."
+}
+
+test "the keyboard can read each bar of the chart, and then leave it" {
+  set_time_limit(120s)
+  tab = lazy_debrief()
+  tab.press_in(css("#field"), "tab")
+  wait(1s)
+  expect tab.texts(css("[role=tooltip]")) == ["84 samples"]
+
+  // That was the tallest bar, which is the twentieth. The keys stop at either end.
+  for _ in 0..20 { tab.press("left") }
+  var total = 0
+  for _ in 0..50 {
+    wait(1s)
+    total += tab.texts(css("[role=tooltip]"))[0].cut(' ').0.to_int() else panic("no count")
+    tab.press("right")
+  }
+
+  expect total == 1000 and tab.is_focused(css(".column:nth-child(50)"))
+  tab.press("shift+tab")
+  expect tab.is_focused(css("#field"))
 }
