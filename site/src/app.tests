@@ -53,6 +53,16 @@ test "the keyboard can pick, and then walk on" {
     and tab.is_visible("Mid-slope · One vine in · 28 to pick")
 }
 
+test "whatever has a tooltip can take the focus, on the walk and in the debrief" {
+  tab = open_tab("/")
+  if each(false, true) {
+    for target in ["Fruit 1", "Call it unready", "Make the call"] { tab.click(target) }
+  }
+
+  expect tab.count(css("[data-tip]")) > 0
+  expect tab.count(css("[data-tip]:not([tabindex]):not(button)")) == 0
+}
+
 test "the bench shows each reading, the latest one and their average" {
   tab = open_tab("/")
   expect tab.texts(css("#latest, #tray-count, #average"))
