@@ -232,6 +232,10 @@ test "the keyboard can read each bar of the chart, and then leave it" {
 
   // That was the tallest bar, which is the twentieth. The keys stop at either end.
   for _ in 0..20 { tab.press("left") }
+  expect tab.is_focused(css(".column:nth-child(1)"))
+
+  // A key that goes nowhere hides a tooltip until the focus comes back.
+  for key in ["right", "left"] { tab.press(key) }
   var total = 0
   for _ in 0..50 {
     wait(1s)

@@ -14,6 +14,7 @@
 
 .column { flex: 1; background: #6aa9dc; box-shadow: inset -1px 0 var(--card); transform-origin: bottom; animation: grow 0.6s backwards }
 .column.ready { background: #f2c23e }
+.column:focus-visible { z-index: 1; outline: 2px solid var(--foreground) }
 .tick { position: absolute; top: 100%; translate: -50% 0.3rem; color: var(--muted-foreground) }
 
 .landmark { position: absolute; bottom: 0; margin-left: -1px; border-left: 2px solid }

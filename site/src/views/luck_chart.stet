@@ -1,7 +1,7 @@
 // The trainee's average, among those of the random samples.
 import ../rules/brix { hundredths_text }
 import ../rules/debrief { Debrief }
-import ../rules/histogram { Histogram, mark }
+import ../rules/histogram { Bar, Histogram, mark }
 import ./words
 
 pub view LuckChart(debrief: Debrief) {
@@ -9,19 +9,14 @@ pub view LuckChart(debrief: Debrief) {
   live truth = debrief.crop_average.hundredths()
   live chart =
     Histogram(debrief.random_averages.map(average => average.hundredths()), [@own, @truth])
-  live tallest = @chart.bars.map(bar => bar.count).max() else 1
 
   <div class="luck-chart panel">
-    <div class="plot" role="img" aria-label="A histogram of the random samples' averages">
-      for i, bar in @chart.bars {
-        <div
-          class="column"
-          class.ready={bar.from >= mark}
-          data-tip={bar.count.with_noun("sample", "samples")}
-          style.height="{100.0 * F64(bar.count) / F64(@tallest)}%"
-          style.animation-delay="{i * 12}ms"
-        ></div>
-      }
+    <div
+      class="plot"
+      role="group"
+      aria-label="A histogram of the random samples' averages. The arrow keys move from bar to bar."
+    >
+      <Columns bars={@chart.bars}/>
       for tick in @chart.ticks() {
         <span class="tick" style.left="{@chart.percent_along(tick)}%">{hundredths_text(tick)}</span>
       }
@@ -42,6 +37,30 @@ pub view LuckChart(debrief: Debrief) {
       </p>
     </div>
   </div>
+}
+
+// Tab stops at just one bar, which starts as the tallest, and the arrow keys reach the others.
+view Columns(bars: [Bar]) {
+  live tallest = bars.map(bar => bar.count).max() else 1
+  var tab_stop = bars.find_where(bar => bar.count == @tallest)
+
+  for i, bar in bars {
+    samples = bar.count.with_noun("sample", "samples")
+    <div
+      id="bar-{i}"
+      class="column"
+      class.ready={bar.from >= mark}
+      role="img"
+      aria-label="From {hundredths_text(bar.from)}: {samples}"
+      tabindex={if @tab_stop == i { 0 } else { -1 }}
+      data-tip={samples}
+      style.height="{100.0 * F64(bar.count) / F64(@tallest)}%"
+      style.animation-delay="{i * 12}ms"
+      on.focus={@tab_stop = i}
+      on.keydown.left.prevent={Window.focus("bar-{max(i - 1, 0)}")}
+      on.keydown.right.prevent={Window.focus("bar-{min(i + 1, bars.size - 1)}")}
+    ></div>
+  }
 }
 
 view Landmark(kind: Literal, name: Str, value: Int, chart: Histogram) {
