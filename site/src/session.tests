@@ -1,5 +1,5 @@
 // These are the mishaps that a walk has to survive.
-import test_tabs { css, open_tab }
+import test_tabs { css, open_tab, role }
 
 with test_tabs
 
@@ -18,6 +18,22 @@ test "a save that can't be read gives a fresh start" {
   tab.reload()
   tab.click("Fruit 2")
   expect tab.texts(css(".reading")) == ["5.3"]
+}
+
+test "she's told when her logbook is missing because the save can't be read" {
+  tab = open_tab("/")
+  tab.store(
+    :local,
+    "notebook",
+    `{"block_number":2,"moves":[{"pick":2304}],"log":[`
+      + `{"block_number":1,"fruit_picked":30,"score":95,"call":"unready","is_right":true}]}`,
+  )
+  tab.reload()
+  expect tab.texts(role(:alert))
+    == ["Your saved walk and logbook couldn't be read. Your next move starts afresh from block 1."]
+
+  tab.click("Fruit 1")
+  expect tab.texts(role(:alert)) == []
 }
 
 test "a refusal that's repeated is explained once" {
