@@ -36,6 +36,25 @@ test "she's told when her logbook is missing because the save can't be read" {
   expect tab.texts(role(:alert)) == []
 }
 
+test "whichever number in a save is cut off or garbled, she's told, until it's mended" {
+  set_time_limit(120s)
+  tab = open_tab("/")
+  for target in ["Fruit 1", "Call it ready", "Make the call", "Walk block 2", "Row 1, vine 2"] {
+    tab.click(target)
+  }
+
+  save = tab.stored(:local, "notebook") else panic("nothing was saved")
+  for at, byte in save.bytes {
+    if not byte.is_digit() { continue }
+    for damaged in [Text(save[..at]), save[..at] + "x" + save[at + 1..]] {
+      tab.store(:local, "notebook", damaged)
+      expect tab.count(role(:alert)) == 1
+      tab.store(:local, "notebook", save)
+      expect tab.count(role(:alert)) == 0 and tab.is_visible("Is block 2 ready to harvest?")
+    }
+  }
+}
+
 test "a refusal that's repeated is explained once" {
   tab = open_tab("/")
   for _ in 0..7 {
