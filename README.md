@@ -12,6 +12,7 @@ slope, shade and distance from the edge, and the quickest fruit to get is low do
 
 Each block has its own crop, which is the same for everyone, so a class can compare walks. Your walk
 and your logbook are saved in the browser. To start again at block 1, clear the site's data.
+If the save can't be read, the page says so, and your next move starts afresh.
 
     stet run --watch    # serves the page, and needs Node 22.15 or later
     stet prove

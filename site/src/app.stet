@@ -21,6 +21,11 @@ view Page() {
       </button>
     </header>
     <main>
+      if session.is_unreadable {
+        <p class="alert warning" role="alert" style.margin-bottom="0.75rem">
+          "Your saved walk and logbook couldn't be read. Your next move starts afresh from block 1."
+        </p>
+      }
       if session.debrief is some(debrief) {
         <DebriefScreen
           key={session.block_number}

@@ -7,6 +7,7 @@ import ./rules/walk { Move, Refusal }
 
 live saved = storage.slot("notebook", Notebook {})
 
+pub live is_unreadable = @saved.is_unreadable
 pub live block_number = @saved.value.block_number
 pub live crop = Crop.grow(@block_number)
 pub live walk = replay(@saved.value.moves)
