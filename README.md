@@ -22,6 +22,26 @@ If the save can't be read, the page says so, and your next move starts afresh.
 Stet's pages are experimental, and this one has been tried only in Chromium. The orchard is a
 teaching model, and its figures aren't field data.
 
+## Open questions
+
+1. **Should small leans add up?** Each division is judged alone, so a trainee who leans to the top,
+   the edge and the sun at once can score 100. On block 1, counts of 3, 12 and 15 by slope, 16, 9 and
+   5 from the edge, and 5, 11 and 14 by shade can read 0.40 too high. The headline is "A sound
+   sample, and bad luck", though no random sample missed by as much. A fifth verdict, on the leans
+   together, could catch that, but it would change the points.
+2. **Should a nearly empty zone be a habit?** Picking 30 by lot takes at most one from the foot only
+   twice in a thousand trays. Yet counts of 1, 16 and 13 by slope are at worst doubtful on each of
+   the first forty blocks, since as wide a gap is common in the larger zones. Weighing each zone's
+   gap by how rare it is would be stricter, and would change other trays' verdicts too.
+3. **Is it too harsh that about one tray in thirty that's picked by lot fails?** A tray gets four
+   verdicts, and each is a false habit about once in a hundred. A lower `habit_limit` in
+   site/src/rules/balance.stet would fail fewer, and let more real habits through.
+4. **Should an earlier block's debrief be kept?** Going on to the next block keeps only its line in
+   the logbook, so the route and the zones' counts can't be seen again.
+5. **Will anyone rely on the logbook as a record?** It's only a trainee's own notes. A save that's
+   edited by hand can show any score or list a block twice, and one that's set to block 2^63 − 1
+   can't show its debrief. A browser that's killed can also lose its last minute of moves.
+
 ## How a method is scored
 
 The crop is divided into three zones in each of four ways: by slope, by distance from the edge, by
@@ -39,9 +59,9 @@ A tray of 20 or more with no fruit from some zone always shows a habit in that d
 fails. Its card names the first empty zone, and says how many of the random samples left that zone
 out too. A tray of 19 or fewer is too small to pass, and is judged only by how lopsided it is.
 
-A verdict is evidence and not certainty. Someone who picks by lot is wrongly told of a habit in up to
-about one verdict in a hundred. The random samples take single fruit, so a lean that comes from
-taking handfuls can count as a habit too.
+A verdict is evidence and not certainty. Someone who picks by lot is wrongly told of a habit in about
+one verdict in a hundred, and on some blocks in one in seventy. The random samples take single fruit,
+so a lean that comes from taking handfuls can count as a habit too.
 
 The logbook keeps the score that each block got when it was called. A debrief is always worked out by
 today's rules, and says so above the logbook if that gives a different score.
@@ -62,7 +82,8 @@ under, that a call is final, and that she's never left with no sample and no tim
 **A move costs what the page says.** It's proved that she starts with an hour, that walking takes
 20 s a vine and 40 s a row, that a pick takes 30, 60 or 120 s by its height, and that a call or a
 refused move takes none. So is that a move is refused only for a true reason. Until she calls, she
-can walk to any other vine that leaves her 30 s.
+can walk to any other vine that leaves her 30 s. The rule behind "Time to call" is proved to say so
+just when there's no fruit left that she has the room and the time to fetch.
 
 **The method is scored apart from the call.** It's proved that the same picks in the same block meet
 the same random samples and get the same score, whatever the sugar and the call were. The scoring is
@@ -76,7 +97,7 @@ a zone.
 has as many fruit as her tray, and is an unaltered draw by Stet's `Rng.sample` from a list that has
 every fruit once. That the generator is fair is only tested, on forty blocks: each fruit is drawn
 about as often, sweet fruit isn't favored, and no sample repeats. How seldom picking by lot is called
-a habit is only tested too, against exact probabilities.
+a habit is only tested too: by exact probabilities on one block, and for empty zones on forty.
 
 **Nobody who leaves out a zone passes.** This is proved for all twelve zones, with any size of tray,
 any crop and any random samples. It's also proved that the zone that's named as left out is empty,
@@ -91,15 +112,16 @@ with the crop. Turning counts into shares, the card's words and its table are on
 her sample and of each random sample count each of their fruit once. So is that a call is marked
 right just when it agrees with the crop's average, that the outcome that picks the headline agrees
 with the method and the call, and that rounding never moves an average across 6.20, since averages
-are rounded down. The chart, and the two counts under it, are only tested.
+are rounded down. The digits that are printed, the chart and the two counts beside it are only
+tested.
 
 **The logbook agrees with the debrief.** It's proved that a call adds one entry, with its debrief's
 score and result, that no other move adds one, and that neither a move nor going on to the next block
 changes one. So is that a call that's just been made is never put down to an earlier rule, and that
 replaying the saved moves gives the walk that she made. The compiler checks that the page saves only
-through `make` and `move_on` in site/src/session.stet. Those two, reloading, using two tabs and the
-logbook's totals are only tested. As a save is read, its fruit and vines are checked to be in the
-block, but its logbook is taken on trust.
+through `make` and `move_on` in site/src/session.stet. Those two, reloading, using two tabs, the
+logbook's totals and noticing a score from an earlier rule are only tested. As a save is read, its
+fruit and vines are checked to be in the block, but its block number and logbook are taken on trust.
 
 The proofs are about calls that return, and don't rule out a panic. Nothing that the page draws is
 proved. Page tests read its figures back, and compare them with answers that were worked out
