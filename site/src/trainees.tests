@@ -43,6 +43,16 @@ pub fn pick_twenty(tab: BrowserTab) {
   ])
 }
 
+pub const leaning_route: List<(Int, List<Int>)> = [
+  (1, [1, 3, 6, 7, 8, 9, 10, 11, 12]),
+  (3, [12, 11, 10, 9, 8, 7, 1]),
+  (7, [2, 4, 5, 6, 7, 8, 10, 11, 12]),
+  (8, [11, 10, 9, 7, 4]),
+]
+
+// She favors the top and the edge, though neither by enough to be a habit on its own.
+pub fn pick_with_small_leans(tab: BrowserTab) { pick_along(tab, leaning_route) }
+
 // Each leg is a row, and the vines in it that she takes one fruit from.
 fn pick_along(tab: BrowserTab, legs: [(Int, List<Int>)]) {
   var place = 0

@@ -1,6 +1,8 @@
 // The figures here were worked out separately, from a list of block 1's fruit and random samples.
 import test_tabs { BrowserTab, css, open_tab, wait }
-import ../trainees { pick_29_above_the_foot, pick_above_the_foot, pick_lazily, pick_three_rows }
+import ../trainees {
+  pick_29_above_the_foot, pick_above_the_foot, pick_lazily, pick_three_rows, pick_with_small_leans,
+}
 
 with test_tabs
 
@@ -142,6 +144,19 @@ test "stopping one fruit short doesn't excuse leaving out the foot" {
   for target in ["Call it ready", "Make the call"] { tab.click(target) }
   expect tab.texts(css(".slope-finding td b")) == ["0", "19", "10"]
   expect tab.texts(css("#method .big-figure")) == ["73 out of 100, not yet sound"]
+}
+
+test "leaning to the top, the edge and the sun at once isn't put down to bad luck" {
+  set_time_limit(120s)
+  tab = open_tab("/")
+  pick_with_small_leans(tab)
+  tab.click("Call it ready")
+  expect tab.texts(css("h2")) == ["Your sample led you astray."]
+  expect tab.texts(css("#method .big-figure")) == ["75 out of 100, not yet sound"]
+  expect tab.texts(css("#method dd")) == ["−25", "nothing off", "nothing off"]
+  expect tab.texts(css(".finding .badge")) == List.filled(4, "Within luck")
+  expect tab.texts(css("#logbook td")) == ["1", "30", "75", "Ready, wrong"]
+  expect tab.is_visible("1 block walked: 0 sound methods, 0 right calls")
 }
 
 test "the whole crop is revealed, with the readings that the walk gave" {
