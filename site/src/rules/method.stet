@@ -1,6 +1,7 @@
 // Scores how a sample was picked. This module is never given a reading or a call.
 import ./balance { Finding, Verdict }
 import ./block { Fruit }
+import ./tilt { total_tilt }
 import ./walk { tray_size }
 import ./zones { Canopy, Factor, Zone }
 
@@ -114,5 +115,11 @@ pub proof fn leaving_out_a_zone_fails(
     balance.examine(canopy, zone.factor, picks, samples).verdict() == :habit
   }
 
+  claim not assess(canopy, picks, samples).is_sound()
+}
+
+// Nobody passes whose leans add up to more than luck gives, however small each is on its own.
+pub proof fn tilting_beyond_luck_fails(canopy: Canopy, picks: [Fruit], samples: [List<Fruit>]) {
+  require samples.count(sample => total_tilt(canopy, sample) >= total_tilt(canopy, picks)) <= 10
   claim not assess(canopy, picks, samples).is_sound()
 }
