@@ -24,21 +24,16 @@ teaching model, and its figures aren't field data.
 
 ## Open questions
 
-1. **Should small leans add up?** Each division is judged alone, so a trainee who leans to the top,
-   the edge and the sun at once can score 100. On block 1, counts of 3, 12 and 15 by slope, 16, 9 and
-   5 from the edge, and 5, 11 and 14 by shade can read 0.40 too high. The headline is "A sound
-   sample, and bad luck", though no random sample missed by as much. A fifth verdict, on the leans
-   together, could catch that, but it would change the points.
-2. **Should a nearly empty zone be a habit?** Picking 30 by lot takes at most one from the foot only
+1. **Should a nearly empty zone be a habit?** Picking 30 by lot takes at most one from the foot only
    twice in a thousand trays. Yet counts of 1, 16 and 13 by slope are at worst doubtful on each of
    the first forty blocks, since as wide a gap is common in the larger zones. Weighing each zone's
    gap by how rare it is would be stricter, and would change other trays' verdicts too.
-3. **Is it too harsh that about one tray in thirty that's picked by lot fails?** A tray gets four
+2. **Is it too harsh that about one tray in thirty that's picked by lot fails?** A tray gets four
    verdicts, and each is a false habit about once in a hundred. A lower `habit_limit` in
    site/src/rules/balance.stet would fail fewer, and let more real habits through.
-4. **Should an earlier block's debrief be kept?** Going on to the next block keeps only its line in
+3. **Should an earlier block's debrief be kept?** Going on to the next block keeps only its line in
    the logbook, so the route and the zones' counts can't be seen again.
-5. **Will anyone rely on the logbook as a record?** It's only a trainee's own notes. A save that's
+4. **Will anyone rely on the logbook as a record?** It's only a trainee's own notes. A save that's
    edited by hand can show any score or list a block twice, and one that's set to block 2^63 − 1
    can't show its debrief. A browser that's killed can also lose its last minute of moves.
 
@@ -58,6 +53,17 @@ and so does each vine short of 15.
 A tray of 20 or more with no fruit from some zone always shows a habit in that division, and so
 fails. Its card names the first empty zone, and says how many of the random samples left that zone
 out too. A tray of 19 or fewer is too small to pass, and is judged only by how lopsided it is.
+
+Small leans add up. A division's **tilt** compares its two end zones: foot and top, edge and interior,
+or deep shade and full sun. For each end, take the count picked less its exact fair count. The tilt is
+the difference between those two, without its sign, and the end with the larger is the one that she
+favored. A tray's **total tilt** is the sum of those three tilts. Height isn't in it, since height
+affects sugar only through shade.
+
+If no division shows a habit, and at most 10 of the random samples have a total tilt at least as
+large as hers, her leans together are a habit. That costs 25, on top of any other points lost, and
+gets its own card, with the nine zones' counts and shares. Nothing is rounded before it's compared,
+and the rule holds for any size of tray. It has no "doubtful", and never adds to a division's habit.
 
 A verdict is evidence and not certainty. Someone who picks by lot is wrongly told of a habit in about
 one verdict in a hundred, and on some blocks in one in seventy. The random samples take single fruit,

@@ -32,6 +32,9 @@ h3 { font-size: 1.35rem }
 
 .panel { padding: 1rem 1.25rem; border: 1px solid var(--border); border-radius: var(--radius); background: var(--card) }
 
+/* This table has three divisions, of three zones each. */
+.leans tr:is(:nth-child(3), :nth-child(6)) td { border-bottom: 1px solid var(--foreground) }
+
 /* In their usual corner, toasts would cover the call buttons. */
 .toasts { --toasts-inset: 0.5rem auto auto 0.5rem }
 

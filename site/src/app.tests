@@ -154,6 +154,10 @@ test "the briefing can be read in mid-walk, and no key walks while it's open" {
     css("dialog"),
     "A tray of 20 or more that leaves out a whole zone always shows a habit",
   )
+  expect tab.has_text(
+    css("dialog"),
+    "at most 10 of the random samples tilt as much in total, they cost 25 together",
+  )
   tab.press("right")
   tab.click("Back to the orchard")
   expect tab.count(css("dialog")) == 0 and tab.texts(css("#time-left")) == ["59 min 30 s"]
@@ -173,6 +177,21 @@ test "on a phone, buttons walk, and no column of any table is cut off" {
     (table, panel) = (tab.bounding_box(css("{card} table")), tab.bounding_box(css(card)))
     expect table.width <= panel.width - 20.0
   }
+}
+
+test "on a phone, no column is cut off from a habit of leans together" {
+  set_time_limit(120s)
+  tab = open_tab("/")
+  tab.resize(375, 800)
+
+  // This one fruit is at the foot, in the interior and in full sun.
+  tab.store(
+    :local,
+    "notebook",
+    `{"moves":[{"go":{"row":2,"bay":2}},{"pick":625},{"call":"ready"}]}`,
+  )
+  expect not tab.overflows_horizontally(css("html"))
+  expect tab.bounding_box(css(".leans table")).width <= tab.bounding_box(css(".leans")).width - 20.0
 }
 
 test "each fruit is drawn and described in its own light" {

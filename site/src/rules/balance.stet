@@ -141,7 +141,9 @@ fn widest_gap(canopy: Canopy, tallies: [Tally], sample: [Fruit]) -> Int {
 }
 
 // How far the count is over its share. It's multiplied by the crop's size to keep it whole.
-fn Tally.surplus(self, sample_size: Int) -> Int { @picked * fruit_count - sample_size * @in_crop }
+pub fn Tally.surplus(self, sample_size: Int) -> Int {
+  @picked * fruit_count - sample_size * @in_crop
+}
 
 pub fn Tally.share(self) -> F64 { F64(@in_crop) / F64(fruit_count) }
 

@@ -1,5 +1,5 @@
 // Scores how a sample was picked. This module is never given a reading or a call.
-import ./balance { Finding, Verdict }
+import ./balance { Finding, Verdict, habit_limit }
 import ./block { Fruit }
 import ./tilt { total_tilt }
 import ./walk { tray_size }
@@ -21,6 +21,8 @@ pub const points_off_per_shortfall = 2
 
 pub type Method {
   pub readonly findings: List<Finding>,
+  // How many of the random samples have a total tilt that's at least as large as hers.
+  pub readonly as_tilted: Size,
   pub readonly fruit_picked: Size,
   pub readonly vines_picked: Size,
 }
@@ -39,8 +41,12 @@ pub fn assess(canopy: Canopy, picks: [Fruit], samples: [List<Fruit>]) -> Method 
     finding == balance.examine(canopy, Factor.all[i], picks, samples)
   }
 
+  claim result.as_tilted
+    == samples.count(sample => total_tilt(canopy, sample) >= total_tilt(canopy, picks))
+
   Method {
     findings: Factor.all.map(factor => balance.examine(canopy, factor, picks, samples)),
+    as_tilted: tilt.count_as_tilted(canopy, picks, samples),
     fruit_picked: picks.size,
     vines_picked: count_vines(picks),
   }
@@ -68,7 +74,17 @@ spec fn is_picked_from(vine_number: Int, picks: [Fruit]) -> Bool {
   any fruit in picks { fruit / 24 == vine_number }
 }
 
-pub fn Method.off_for_zones(self) -> Int { @findings.sum(finding => points_off(finding.verdict())) }
+// Whether her leans are a habit together, though none is on its own.
+pub fn Method.has_habit_of_leans(self) -> Bool {
+  claim result == (@as_tilted <= 10 and every finding in @findings { finding.verdict() != :habit })
+
+  @as_tilted <= habit_limit and not @findings.any(finding => finding.verdict() == :habit)
+}
+
+pub fn Method.off_for_zones(self) -> Int {
+  for_leans = if @has_habit_of_leans() { points_off(:habit) } else { 0 }
+  @findings.sum(finding => points_off(finding.verdict())) + for_leans
+}
 
 pub fn Method.off_for_size(self) -> Int {
   max(0, tray_size - @fruit_picked) * points_off_per_shortfall
@@ -81,15 +97,16 @@ pub fn Method.off_for_spread(self) -> Int {
 pub fn Method.score(self) -> Int {
   spec habits = @findings.count(finding => finding.verdict() == :habit)
   spec doubts = @findings.count(finding => finding.verdict() == :doubtful)
+  spec together = if habits == 0 and @as_tilted <= 10 { 25 } else { 0 }
   spec shortfall = max(0, 30 - @fruit_picked) + max(0, 15 - @vines_picked)
-  claim result == max(0, 100 - 25 * habits - 5 * doubts - 2 * shortfall)
+  claim result == max(0, 100 - 25 * habits - together - 5 * doubts - 2 * shortfall)
   claim 0 <= result <= 100
 
   max(0, full_marks - @off_for_zones() - @off_for_size() - @off_for_spread())
 }
 
 pub fn Method.is_sound(self) -> Bool {
-  spec has_habit = any finding in @findings { finding.verdict() == :habit }
+  spec has_habit = @as_tilted <= 10 or any finding in @findings { finding.verdict() == :habit }
 
   // Nobody passes with a habit, and nobody who takes a full, well spread sample fails without one.
   claim if has_habit { not result }

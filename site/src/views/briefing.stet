@@ -1,6 +1,6 @@
 // What a new sampler is told before she sets off.
 import widgets/dialog
-import ../rules/balance { covering_size }
+import ../rules/balance { covering_size, habit_limit }
 import ../rules/block { fruit_count }
 import ../rules/method { enough_vines, full_marks, pass_mark, points_off, points_off_per_shortfall }
 import ../rules/walk { time_across_rows, time_along_row, tray_size }
@@ -38,6 +38,7 @@ pub view Briefing(on.close) {
       "Your method starts at {full_marks}, and {pass_mark} is a pass. "
       "Favoring part of the crop costs {points_off(:habit)} for each habit, or {points_off(:doubtful)} if it's doubtful. "
       "A tray of {covering_size} or more that leaves out a whole zone always shows a habit. "
+      "Small leans by slope, edge and shade add up. If no single lean is a habit, but at most {habit_limit} of the random samples tilt as much in total, they cost {points_off(:habit)} together. "
       "Each fruit short of {tray_size} costs {points_off_per_shortfall}, and so does each vine short of {enough_vines}. "
       "One fruit from each vine is safest, since handfuls soon make a sample lopsided."
     </p>

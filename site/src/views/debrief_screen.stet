@@ -5,7 +5,7 @@ import ../rules/debrief { Debrief }
 import ../rules/notebook { earlier_score }
 import ../rules/walk { Walk }
 import ../session
-import ./findings { FindingCard }
+import ./findings { FindingCard, LeansCard }
 import ./logbook { Logbook }
 import ./luck_chart { LuckChart }
 import ./verdicts { CallCard, MethodCard, headline }
@@ -47,7 +47,16 @@ pub view DebriefScreen(block_number: Int, walk: Walk, debrief: Debrief) {
         "random samples were as lopsided, and is doubtful if at most {doubtful_limit} were. "
         "Each bar is your picks, and its tick is the zone's share."
       </p>
+      <p class="lead">
+        "Small leans add up too. A tilt is how much more you favored one end than the other, going by their fair counts: "
+        "foot or top, edge or interior, and deep shade or full sun. "
+        "If no single lean is a habit, together they are one if at most {habit_limit} of the random samples "
+        "tilted as much over all three."
+      </p>
       <div class="pair">
+        if debrief.method.has_habit_of_leans() {
+          <LeansCard method={debrief.method} crop={debrief.crop}/>
+        }
         for finding in debrief.method.findings key finding.factor {
           <FindingCard finding={finding} crop={debrief.crop}/>
         }

@@ -1,7 +1,8 @@
 // The figures here were worked out separately, from a list of block 1's fruit and random samples.
 import test_tabs { BrowserTab, css, open_tab, wait }
 import ../trainees {
-  pick_29_above_the_foot, pick_above_the_foot, pick_lazily, pick_three_rows, pick_with_small_leans,
+  leaning_route, pick_29_above_the_foot, pick_above_the_foot, pick_lazily, pick_three_rows,
+  pick_with_small_leans,
 }
 
 with test_tabs
@@ -13,8 +14,8 @@ fn lazy_debrief() -> BrowserTab {
   tab
 }
 
-fn zone_rows(tab: BrowserTab) -> List<Text> {
-  tab.texts(css(".finding td")).chunks(5).map(cells => cells.join(" | "))
+fn zone_rows(tab: BrowserTab, card: Str = ".finding") -> List<Text> {
+  tab.texts(css("{card} td")).chunks(5).map(cells => cells.join(" | "))
 }
 
 test "every habit is shown with each zone's count beside its share" {
@@ -157,6 +158,103 @@ test "leaning to the top, the edge and the sun at once isn't put down to bad luc
   expect tab.texts(css(".finding .badge")) == List.filled(4, "Within luck")
   expect tab.texts(css("#logbook td")) == ["1", "30", "75", "Ready, wrong"]
   expect tab.is_visible("1 block walked: 0 sound methods, 0 right calls")
+
+  expect tab.texts(css(".leans .badge")) == ["Habit, −25"]
+  expect tab.texts(css(".leans .evidence"))
+    == [said_of_leans("at the top of the slope, on the edge of the block and in full sun", 2)]
+  expect tab.has_text(css(".leans .advice"), "Before you set off, plan how many fruit to take")
+  expect zone_rows(tab, card: ".leans") == [
+    "Foot | 4 (13%) | 25% | 7.5 | 5.62",
+    "Mid-slope | 12 (40%) | 42% | 12.5 | 5.82",
+    "Top | 14 (47%) | 33% | 10.0 | 6.44",
+    "Edge | 17 (57%) | 38% | 11.3 | 6.33",
+    "One vine in | 9 (30%) | 29% | 8.8 | 5.86",
+    "Interior | 4 (13%) | 33% | 10.0 | 5.69",
+    "Deep shade | 8 (27%) | 34% | 10.1 | 5.53",
+    "Dappled | 11 (37%) | 36% | 10.9 | 6.00",
+    "Full sun | 11 (37%) | 30% | 9.0 | 6.46",
+  ]
+
+  expect tab.has_text(
+    css(".debrief"),
+    "together they are one if at most 10 of the random samples tilted as much over all three.",
+  )
+}
+
+fn said_of_leans(places: Str, as_tilted: Int) -> Text {
+  "No single lean is a habit, but together they are. You favored fruit {places}. "
+    + "{as_tilted} of the 1,000 random samples tilted as much."
+}
+
+test "leans are a habit when exactly 10 random samples tilted as much" {
+  set_time_limit(120s)
+  tab = open_block(8)
+  pick_with_small_leans(tab)
+  tab.click("Call it ready")
+  expect tab.texts(css("#method .big-figure")) == ["75 out of 100, not yet sound"]
+  expect tab.texts(css(".leans .evidence"))
+    == [said_of_leans("at the top of the slope, on the edge of the block and in full sun", 10)]
+}
+
+test "leans cost nothing and show nothing when 11 random samples tilted as much" {
+  set_time_limit(120s)
+  tab = open_block(7)
+  pick_with_small_leans(tab)
+  tab.click("Call it unready")
+  expect tab.texts(css("#method .big-figure")) == ["100 out of 100, sound"]
+  expect tab.texts(css("h2")) == ["A sound sample, and the right call."]
+  expect tab.count(css(".leans, .habit")) == 0
+}
+
+test "leans together cost 25 on top of a doubt, whichever way she calls" {
+  set_time_limit(120s)
+  call = each("ready", "unready")
+  tab = open_block(5)
+  pick_with_small_leans(tab)
+  tab.click("Call it {call}")
+  expect tab.texts(css("#method .big-figure")) == ["70 out of 100, not yet sound"]
+  expect tab.texts(css("#method dd")) == ["−30", "nothing off", "nothing off"]
+  expect tab.texts(css(".edge-finding .badge")) == ["Doubtful, −5"]
+  expect tab.texts(css(".leans .evidence"))
+    == [said_of_leans("at the top of the slope, on the edge of the block and in deep shade", 7)]
+  expect tab.texts(css(".leans td b"))[6..] == ["11", "12", "7"]
+  if call == "ready" {
+    expect tab.texts(css("h2")) == ["The right call, from a sample you couldn't trust."]
+  }
+}
+
+test "leans together never add to a division's habit" {
+  set_time_limit(120s)
+  tab = open_tab("/")
+  for (row, vines) in leaning_route {
+    for vine in vines {
+      tab.click("Row {row}, vine {vine}")
+      tab.click("Fruit 1")
+    }
+  }
+
+  tab.click("Call it ready")
+  expect tab.texts(css(".finding .badge"))
+    == ["Within luck", "Within luck", "Habit, −25", "Habit, −25"]
+  expect tab.texts(css("#method .big-figure")) == ["50 out of 100, not yet sound"]
+  expect tab.count(css(".leans")) == 0
+}
+
+test "a small tray's leans add up too, and no end is named where the tilt is zero" {
+  set_time_limit(120s)
+  tab = open_tab("/")
+  for fruit in [5, 15, 113, 136, 143, 202, 208, 219, 281, 329, 490, 622] {
+    tab.click("Row {fruit / 288 + 1}, vine {fruit / 24 % 12 + 1}")
+    tab.click("Fruit {fruit % 24 + 1}")
+  }
+
+  for target in ["Call it ready", "Make the call"] { tab.click(target) }
+
+  // The foot and the top are each one over their fair counts of 3 and 4.
+  expect tab.texts(css(".leans td b")) == ["4", "3", "5", "9", "3", "0", "2", "3", "7"]
+  expect tab.texts(css(".leans .evidence"))
+    == [said_of_leans("on the edge of the block and in full sun", 9)]
+  expect tab.texts(css("#method dd")) == ["−30", "−36", "−12"]
 }
 
 test "the whole crop is revealed, with the readings that the walk gave" {

@@ -1,13 +1,14 @@
-// This is the only view that names a habit, and it always draws the zones' counts and shares too.
+// Only these views name a habit, and they always draw the zones' counts and shares too.
 import fields
 import extra/data_table
 import ../rules/balance { Finding, Verdict, covering_size }
 import ../rules/crop { Crop }
-import ../rules/method { points_off }
+import ../rules/method { Method, points_off }
+import ../rules/tilt
 import ../rules/zones { Factor }
 import ./words
 
-data ZoneRow { zone: Text, picked: Int, fair: F64, share: F64, sugar: Text }
+data ZoneRow { zone: Text, picked: Int, of_sample: F64, fair: F64, share: F64, sugar: Text }
 ZoneRow is fields.Fields
 
 const columns = [
@@ -22,6 +23,7 @@ fn rows_of(finding: Finding, crop: Crop) -> List<ZoneRow> {
   finding.tallies.map(tally => ZoneRow {
     zone: tally.zone.label,
     picked: tally.picked,
+    of_sample: F64(tally.picked) / F64(finding.sample_size()),
     fair: finding.fair_count(tally),
     share: tally.share(),
     sugar: crop.average_in(tally.zone)?.text() else "–",
@@ -29,37 +31,62 @@ fn rows_of(finding: Finding, crop: Crop) -> List<ZoneRow> {
 }
 
 pub view FindingCard(finding: Finding, crop: Crop) {
-  live rows = rows_of(finding, crop)
-  live table = data_table.table(@rows, row => row.zone, columns)
   live verdict = finding.verdict()
-  live size = F64(finding.sample_size())
 
   <article class="finding panel {finding.factor.name}-finding {@verdict.name}">
     <header>
       <h4>{finding.factor.label}</h4>
-      <span class="badge {tone(@verdict)}">
-        {@verdict.label}
-        if points_off(@verdict) > 0 { ", −{points_off(@verdict)}" }
-      </span>
+      <Badge verdict={@verdict}/>
     </header>
     <div>
       <p class="evidence">{evidence(finding)}</p>
       if @verdict != :luck { <p class="advice">{advice(finding.factor)}</p> }
     </div>
-    <data_table.Table table={@table} label={finding.factor.label} cards={false}>
-      view cell(row, field) {
-        match field {
-          "zone" => <ZoneBar name={row.zone} picked={F64(row.picked) / @size} share={row.share}/>
-          "picked" => <span>
-            <b>"{row.picked}"</b>" ({words.percent(F64(row.picked) / @size)})"
-          </span>
-          "share" => "{words.percent(row.share)}"
-          "fair" => "{row.fair.to_fixed(1)}"
-          else => "{row.sugar}"
-        }
-      }
-    </data_table.Table>
+    <ZoneTable label={finding.factor.label} rows={rows_of(finding, crop)}/>
   </article>
+}
+
+pub view LeansCard(method: Method, crop: Crop) {
+  live findings = method.findings.filter(finding => tilt.factors.has(finding.factor))
+
+  <article class="leans panel habit">
+    <header><h4>"Your leans together"</h4><Badge verdict={:habit}/></header>
+    <div>
+      <p class="evidence">{evidence_of_leans(@findings, method.as_tilted)}</p>
+      <p class="advice">
+        "Before you set off, plan how many fruit to take from each end of the slope, from the edge and the interior, and from sun and shade."
+      </p>
+    </div>
+    <ZoneTable
+      label="Your leans together"
+      rows={@findings.flat_map(finding => rows_of(finding, crop))}
+    />
+  </article>
+}
+
+view Badge(verdict: Verdict) {
+  <span class="badge {tone(verdict)}">
+    {verdict.label}
+    if points_off(verdict) > 0 { ", −{points_off(verdict)}" }
+  </span>
+}
+
+view ZoneTable(label: Str, rows: List<ZoneRow>) {
+  live table = data_table.table(rows, row => row.zone, columns)
+
+  <data_table.Table table={@table} label={label} cards={false}>
+    view cell(row, field) {
+      match field {
+        "zone" => <ZoneBar name={row.zone} picked={row.of_sample} share={row.share}/>
+        "picked" => <span>
+          <b>"{row.picked}"</b>" ({words.percent(row.of_sample)})"
+        </span>
+        "share" => "{words.percent(row.share)}"
+        "fair" => "{row.fair.to_fixed(1)}"
+        else => "{row.sugar}"
+      }
+    }
+  </data_table.Table>
 }
 
 view ZoneBar(name: Str, picked: F64, share: F64) {
@@ -88,6 +115,12 @@ fn evidence(finding: Finding) -> Text {
   "A fair count {named.zone.place} is {finding.fair_count(named).to_fixed(1)}, "
     + "and you picked {named.picked} there. "
     + "{words.of_the_samples(finding.as_lopsided)} {comparison}"
+}
+
+fn evidence_of_leans(findings: [Finding], as_tilted: Int) -> Text {
+  places = findings.filter_map(tilt.favored_end).map(zone => zone.place)
+  "No single lean is a habit, but together they are. You favored fruit {words.listed(places)}. "
+    + "{words.of_the_samples(as_tilted)} tilted as much."
 }
 
 table advice(factor: Factor) -> Str {

@@ -50,6 +50,16 @@ test "a score of exactly 80 is sound in both the debrief and the logbook" {
   expect tab.is_visible("1 block walked: 1 sound method, 1 right call")
 }
 
+fn saved_moves(picks: [Int]) -> Text {
+  var moves = ""
+  for fruit in picks {
+    (row, bay) = (fruit / 288, fruit / 24 % 12)
+    moves += "\{\"go\":\{\"row\":{row},\"bay\":{bay}}},\{\"pick\":{fruit}},"
+  }
+
+  moves
+}
+
 // A save at block 2's debrief, from when a full tray with nothing from the foot scored 95.
 fn earlier_save() -> Text {
   picks = [
@@ -57,14 +67,8 @@ fn earlier_save() -> Text {
     942, 973, 1004, 1011, 1042, 1073, 1080, 1375, 1334, 1317, 1276, 1259, 1242,
   ]
 
-  var moves = ""
-  for fruit in picks {
-    (row, bay) = (fruit / 288, fruit / 24 % 12)
-    moves += "\{\"go\":\{\"row\":{row},\"bay\":{bay}}},\{\"pick\":{fruit}},"
-  }
-
   `{"block_number":2,"moves":[`
-    + moves
+    + saved_moves(picks)
     + `{"call":"ready"}],"log":[`
     + `{"block_number":1,"fruit_picked":1,"score":14,"call":"unready","is_right":true},`
     + `{"block_number":2,"fruit_picked":30,"score":95,"call":"ready","is_right":true}]}`
@@ -83,6 +87,29 @@ test "a walk that was called under an earlier rule opens, and the logbook keeps 
   for target in ["Walk block 3", "Fruit 1", "Call it ready", "Make the call"] { tab.click(target) }
   expect tab.texts(css("#logbook .badge")) == ["14", "95", "14"]
   expect tab.count(css("#earlier-score")) == 0
+}
+
+test "small leans that scored 100 under an earlier rule now get 75, and the logbook keeps 100" {
+  set_time_limit(120s)
+  picks = [
+    7, 62, 141, 148, 179, 210, 217, 248, 279, 862, 821, 804, 787, 746, 729, 592,
+    1775, 1806, 1837, 1868, 1875, 1906, 1961, 1968, 1999, 2270, 2253, 2212, 2171, 2106,
+  ]
+
+  tab = open_tab("/")
+  tab.store(
+    :local,
+    "notebook",
+    `{"block_number":1,"moves":[`
+      + saved_moves(picks)
+      + `{"call":"ready"}],"log":[`
+      + `{"block_number":1,"fruit_picked":30,"score":100,"call":"ready","is_right":false}]}`,
+  )
+  tab.reload()
+  expect tab.texts(css("#method .big-figure")) == ["75 out of 100, not yet sound"]
+  expect tab.texts(css("#logbook .badge")) == ["100"]
+  expect tab.texts(css("#earlier-score"))
+    == ["You called this block under an earlier rule, and the logbook keeps its score of 100."]
 }
 
 test "another block's score is never put down to an earlier rule" {

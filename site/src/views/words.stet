@@ -14,6 +14,17 @@ pub fn of_the_samples(count: Int) -> Text {
   "{number} of the {sample_count.with_commas()} random samples"
 }
 
+pub fn listed(items: [Str]) -> Text {
+  if items.size < 2 { return items.join("") }
+  "{items[..items.size - 1].join(", ")} and {items[items.size - 1]}"
+}
+
+test listed {
+  ["a"]           => "a"
+  ["a", "b"]      => "a and b"
+  ["a", "b", "c"] => "a, b and c"
+}
+
 pub fn duration(seconds: Int) -> Text {
   if seconds < 60 { return "{seconds} s" }
   if seconds % 60 == 0 { "{seconds / 60} min" } else { "{seconds / 60} min {seconds % 60} s" }
