@@ -140,3 +140,16 @@ pub proof fn tilting_beyond_luck_fails(canopy: Canopy, picks: [Fruit], samples: 
   require samples.count(sample => total_tilt(canopy, sample) >= total_tilt(canopy, picks)) <= 10
   claim not assess(canopy, picks, samples).is_sound()
 }
+
+// Nobody is failed for her leans while a tray that tilts as much or more is passed.
+pub proof fn less_tilted_is_never_judged_worse(
+  canopy: Canopy,
+  fairer: [Fruit],
+  other: [Fruit],
+  samples: [List<Fruit>],
+) {
+  require total_tilt(canopy, fairer) <= total_tilt(canopy, other)
+  claim if assess(canopy, fairer, samples).has_habit_of_leans() {
+    not assess(canopy, other, samples).is_sound()
+  }
+}

@@ -53,3 +53,18 @@ pub spec fn total_tilt(canopy: Canopy, sample: [Fruit]) -> Int {
 spec fn over_share(canopy: Canopy, zone: Zone, sample: [Fruit]) -> Int {
   canopy.count_in(sample, zone) * 2304 - sample.size * canopy.count_in(block.all_fruit(), zone)
 }
+
+// She's said to favor the end that's further over its fair count, and neither if they're level.
+pub proof fn favored_end_is_further_over(
+  canopy: Canopy,
+  factor: Factor,
+  picks: [Fruit],
+  samples: [List<Fruit>],
+) {
+  spec named = favored_end(balance.examine(canopy, factor, picks, samples))
+  spec first = factor.zones()[0]
+  spec last = factor.zones()[2]
+  claim if over_share(canopy, first, picks) > over_share(canopy, last, picks) { named == first }
+  claim if over_share(canopy, first, picks) < over_share(canopy, last, picks) { named == last }
+  claim if over_share(canopy, first, picks) == over_share(canopy, last, picks) { named is none }
+}
