@@ -7,8 +7,8 @@ import ./views/briefing { Briefing }
 import ./views/debrief_screen { DebriefScreen }
 import ./views/walk_screen { WalkScreen }
 
-// These two go through the notebook's rules, and no handler can save anything another way.
-claim never uses Storage.set except [session.make, session.move_on]
+// These three go through the notebook's rules, and no handler can save anything another way.
+claim never uses Storage.set except [session.make, session.make_call, session.move_on]
 
 view Page() {
   var shows_briefing = false

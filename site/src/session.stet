@@ -2,8 +2,8 @@
 import storage
 import widgets/toasts
 import ./rules/crop { Crop }
-import ./rules/notebook { Notebook, replay }
-import ./rules/walk { Move, Refusal }
+import ./rules/notebook { Notebook, Tray, replay }
+import ./rules/walk { Call, Move, Refusal }
 
 live saved = storage.slot("notebook", Notebook {})
 
@@ -20,7 +20,17 @@ tested claim @readings == @saved.value.readings()
 pub fn move_on() { @saved.change(it => it.move_on()) }
 
 pub fn make(move: Move) {
-  refusal = @saved.change(it => it.record(move)) else return
+  // A call has to say which tray it's meant for, so it goes through make_call.
+  proved require move is not :call(_)
+
+  if @saved.change(it => it.record(move)) is some(refusal) { explain(refusal) }
+}
+
+pub fn make_call(call: Call, seen: Tray) {
+  if @saved.change(it => it.record_call(call, seen)) is some(refusal) { explain(refusal) }
+}
+
+fn explain(refusal: Refusal) {
   if explanation(refusal) is some(text) { warn(text) }
 }
 

@@ -90,6 +90,21 @@ pub fn Notebook.record(edit self, move: Move) -> Refusal? {
   none
 }
 
+// What a call is made on.
+pub data Tray { block_number: Int, picks: List<Fruit> }
+
+// Writes down a call that she chose while she was looking at the tray `seen`.
+pub fn Notebook.record_call(edit self, call: Call, seen: Tray) -> Refusal? {
+  // A call, which is final, never covers any fruit or block but those that she saw.
+  claim if result is none {
+    @block_number == seen.block_number and replay(@moves).picks == seen.picks
+  } else {
+    identical(self, old self)
+  }
+
+  @record(:call(call))
+}
+
 // A replay starts from a new walk, and each move that's saved takes it one move further.
 proof fn replay_carries_on(moves: [Move], move: Move, longer: [Move]) {
   require longer == moves + [move]

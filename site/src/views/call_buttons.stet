@@ -1,4 +1,5 @@
 import widgets/dialog
+import ../rules/notebook { Tray }
 import ../rules/walk { Call, Walk, tray_size }
 import ../session
 
@@ -6,10 +7,10 @@ pub view CallButtons(walk: Walk) {
   action call(choice: Call) {
     skip if running
 
-    block_number = session.block_number
+    seen = Tray { block_number: session.block_number, picks: walk.picks }
     if walk.can_pick_more() {
       is_sure = await dialog.confirm(
-        "Call it {choice.name} on {walk.picks.size} of {tray_size} fruit?",
+        "Call it {choice.name} on {seen.picks.size} of {tray_size} fruit?",
         detail: "There's still time to pick more, and a call is final.",
         accept: "Make the call",
         decline: "Keep picking",
@@ -18,7 +19,7 @@ pub view CallButtons(walk: Walk) {
     }
 
     // Another tab may have gone on to the next block while the question was open.
-    if session.block_number == block_number { session.make(:call(choice)) }
+    if session.block_number == seen.block_number { session.make_call(choice, seen) }
   }
 
   <div class="stack" style.gap="0.5rem">

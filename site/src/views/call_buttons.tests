@@ -1,4 +1,5 @@
 import test_tabs { css, open_tab }
+import ../trainees { pick_lazily }
 
 with test_tabs
 
@@ -28,4 +29,30 @@ test "the call is made if another tab only walks while the question is open" {
   first.click("Make the call")
   expect first.texts(css("#logbook td")) == ["1", "1", "14", "Ready, wrong"]
   expect first.count(css(".toast")) == 0
+}
+
+// A tab that's frozen in the background misses what the others save.
+test "no call is made on any other tray, whether or not this tab has heard of it" {
+  set_time_limit(120s)
+  tab = open_tab("/")
+  for target in ["Fruit 1", "Call it ready"] { tab.click(target) }
+  save = each(
+    `{"block_number":1,"moves":[{"pick":0},{"pick":1}],"log":[]}`,
+    `{"block_number":1,"moves":[{"pick":1}],"log":[]}`,
+    `{"block_number":2,"moves":[{"pick":0}],"log":[]}`,
+    `{"block_number":2,"moves":[],"log":[]}`,
+  )
+  tab.store(:local, "notebook", save, is_heard: each(true, false))
+  tab.click("Make the call")
+  expect tab.stored(:local, "notebook") == save
+  expect tab.is_visible(tray_changed)
+}
+
+test "a full tray's call, which asks no question, isn't made on a later block's tray" {
+  set_time_limit(120s)
+  tab = open_tab("/")
+  pick_lazily(tab)
+  tab.store(:local, "notebook", `{"block_number":2,"moves":[{"pick":0}]}`, is_heard: false)
+  tab.click("Call it ready")
+  expect tab.is_visible("Is block 2 ready to harvest?") and tab.is_visible(tray_changed)
 }
