@@ -6,7 +6,8 @@ slope, shade and distance from the edge, and the quickest fruit to get is low do
 
 1. **Walk.** Choose a vine on the map, or use the arrow keys. The clock moves only when you act.
 2. **Pick.** Choose a fruit, or Tab to it and press Enter. It's tested at once, and it counts.
-3. **Call** the block ready or unready.
+3. **Call** the block ready or unready. If another tab has changed your tray since you were asked,
+   no call is made. The page says so, and you can call again.
 4. **Read the debrief.** It shows every fruit's sugar, and sets your picks beside 1,000 random
    samples of the same size.
 

@@ -51,5 +51,6 @@ table explanation(refusal: Refusal) -> Str? {
   :out_of_reach   => "Walk to that vine first."
   :tray_full      => "Your tray is full. Make your call."
   :tray_empty     => "Test at least one fruit before you call."
+  :tray_changed   => "Your tray changed in another tab, so no call was made. Check it, and call again."
   :no_time        => "There isn't time for that before the courier leaves."
 }

@@ -102,7 +102,25 @@ pub fn Notebook.record_call(edit self, call: Call, seen: Tray) -> Refusal? {
     identical(self, old self)
   }
 
+  // She's told that the tray changed just when it did, unless it's too late to call again.
+  // Otherwise it's a call like any other, wherever she has walked meanwhile.
+  spec was = replay(old @moves)
+  spec is_same = old @block_number == seen.block_number and was.picks == seen.picks
+  claim if is_same or was.call is not none {
+    result == was.refusal(:call(call)) and identical(self, recorded(old self, :call(call)))
+  } else {
+    result == :tray_changed
+  }
+
+  walk = replay(@moves)
+  tray = Tray { block_number: @block_number, picks: walk.picks }
+  if walk.call is none and tray != seen { return :tray_changed }
   @record(:call(call))
+}
+
+fn recorded(take notebook: Notebook, move: Move) -> Notebook {
+  _ = notebook.record(move)
+  notebook
 }
 
 // A replay starts from a new walk, and each move that's saved takes it one move further.

@@ -11,3 +11,8 @@ test "calling twice logs once, and moving on twice skips no block" {
   entry = Entry { block_number: 1, fruit_picked: 1, score: 14, call: :ready, is_right: false }
   expect notebook == Notebook { block_number: 2, log: [entry] }
 }
+
+test "she isn't told to call again on a changed tray that's been called already" {
+  var notebook = Notebook { moves: [:pick(0), :pick(1), :call(:unready)] }
+  expect notebook.record_call(:ready, Tray { block_number: 1, picks: [0] }) == :already_called
+}

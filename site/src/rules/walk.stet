@@ -34,6 +34,7 @@ pub type Refusal =
   | out_of_reach
   | tray_full
   | tray_empty
+  | tray_changed
   | no_time
 
 pub type Walk {

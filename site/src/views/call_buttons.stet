@@ -7,6 +7,7 @@ pub view CallButtons(walk: Walk) {
   action call(choice: Call) {
     skip if running
 
+    // Another tab may change the tray while the question is open.
     seen = Tray { block_number: session.block_number, picks: walk.picks }
     if walk.can_pick_more() {
       is_sure = await dialog.confirm(
@@ -18,8 +19,7 @@ pub view CallButtons(walk: Walk) {
       if not is_sure { return }
     }
 
-    // Another tab may have gone on to the next block while the question was open.
-    if session.block_number == seen.block_number { session.make_call(choice, seen) }
+    session.make_call(choice, seen)
   }
 
   <div class="stack" style.gap="0.5rem">
