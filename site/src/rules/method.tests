@@ -1,0 +1,75 @@
+// Measures how many full trays fail though they're picked by lot. That takes more trays than
+// there's time to assess, so a quick model of README.md's rules judges them, and is compared with
+// `assess`.
+import random
+import ./crop { Crop }
+import ./lottery
+
+// The twelve zones' counts, in the order of their table.
+fn zone_counts(canopy: Canopy, sample: [Fruit]) -> List<Int> {
+  var counts = List.filled(12, 0)
+  for fruit in sample {
+    for factor in Factor.all { counts[Int(canopy.zone_of(fruit, factor))] += 1 }
+  }
+
+  counts
+}
+
+// How lopsided a full tray is in each division, and then its total tilt.
+fn measures(counts: [Int], in_crop: [Int]) -> List<Int> {
+  over = List.filled_by(12, zone => counts[zone] * 2304 - 30 * in_crop[zone])
+  var all = List<Int>()
+  for at in 0..12 by 3 {
+    all.push(max(over[at].abs(), max(over[at + 1].abs(), over[at + 2].abs())))
+  }
+
+  all.push((over[0] - over[2]).abs() + (over[3] - over[5]).abs() + (over[9] - over[11]).abs())
+  all
+}
+
+const trays_per_block = 20_000
+
+fn percent_failed(number: Int) -> F64 {
+  canopy = Crop.grow(number).canopy
+  all_fruit = block.all_fruit()
+  in_crop = zone_counts(canopy, all_fruit)
+  samples = lottery.draw_samples(number, 30)
+
+  // At most 10 random samples reach a measure that's over the eleventh largest of theirs.
+  measured = samples.map(sample => measures(zone_counts(canopy, sample), in_crop))
+  limits = List.filled_by(5, i => measured.map(five => five[i]).sorted()[1000 - 11])
+
+  // The crop and the random samples come from streams 0 and 1.
+  var rng = random.stream(number, 2), failed = 0
+  for tray in 0..trays_per_block {
+    picks = rng.sample(all_fruit, 30)
+    counts = zone_counts(canopy, picks)
+    hers = measures(counts, in_crop)
+    has_habit = counts.has(0) or [0, 1, 2, 3, 4].any(i => hers[i] > limits[i])
+    if has_habit { failed += 1 }
+    if tray < 25 or (has_habit and failed <= 25) {
+      expect assess(canopy, picks, samples).is_sound() == not has_habit
+    }
+  }
+
+  100.0 * F64(failed) / F64(trays_per_block)
+}
+
+fn is_within_three_errors(found: F64, percent: F64, trays: Int) -> Bool {
+  (found - percent).abs() <= 3.0 * (percent * (100.0 - percent) / F64(trays)).sqrt()
+}
+
+test "on blocks 1 to 12, 4.1% of the full trays that are picked by lot fail" {
+  set_time_limit(120s)
+
+  // These were worked out separately, from four million trays a block.
+  percents = [5.11, 4.03, 3.11, 4.51, 4.67, 4.91, 4.03, 2.93, 4.23, 4.45, 3.80, 3.28]
+  var overall = 0.0
+  for i, percent in percents {
+    found = percent_failed(i + 1)
+    expect is_within_three_errors(found, percent, trays_per_block)
+    overall += found / 12.0
+  }
+
+  expect is_within_three_errors(overall, 4.1, 12 * trays_per_block)
+}
