@@ -23,20 +23,17 @@ If the save can't be read, the page says so, and your next move starts afresh.
 Stet's pages are experimental, and this one has been tried only in Chromium. The orchard is a
 teaching model, and its figures aren't field data.
 
-## Open questions
+## Limits
 
-1. **Should a nearly empty zone be a habit?** Picking 30 by lot takes at most one from the foot only
-   twice in a thousand trays. Yet counts of 1, 16 and 13 by slope are at worst doubtful on each of
-   the first forty blocks, since as wide a gap is common in the larger zones. Weighing each zone's
-   gap by how rare it is would be stricter, and would change other trays' verdicts too.
-2. **Is it too harsh that about one tray in thirty that's picked by lot fails?** A tray gets four
-   verdicts, and each is a false habit about once in a hundred. A lower `habit_limit` in
-   site/src/rules/balance.stet would fail fewer, and let more real habits through.
-3. **Should an earlier block's debrief be kept?** Going on to the next block keeps only its line in
-   the logbook, so the route and the zones' counts can't be seen again.
-4. **Will anyone rely on the logbook as a record?** It's only a trainee's own notes. A save that's
-   edited by hand can show any score or list a block twice, and one that's set to block 2^63 − 1
-   can't show its debrief. A browser that's killed can also lose its last minute of moves.
+- **A nearly empty zone has no rule of its own.** One tray can't show every habit, so one fruit of 30
+  from the foot can still pass.
+- **Some trays that are picked by lot fail.** On blocks 1 to 12, that's 4.1% of full trays, or one in
+  24 or 25. It runs from 2.9% on block 8 to 5.1% on block 1.
+- **Earlier debriefs aren't kept.** Going on to the next block keeps only a line in the logbook, so
+  the route and the zones' counts can't be seen again.
+- **The logbook is only a trainee's own notes.** A save that's edited by hand stays as it is. It can
+  show any score or list a block twice, and one that's set to block 2^63 − 1 can't show its debrief.
+  A browser that's killed can also lose its last minute of moves.
 
 ## How a method is scored
 
@@ -67,8 +64,8 @@ gets its own card, with the nine zones' counts and shares. Nothing is rounded be
 and the rule holds for any size of tray. It has no "doubtful", and never adds to a division's habit.
 
 A verdict is evidence and not certainty. Someone who picks by lot is wrongly told of a habit in about
-one verdict in a hundred, and on some blocks in one in seventy. The random samples take single fruit,
-so a lean that comes from taking handfuls can count as a habit too.
+one division's verdict in a hundred, and on some blocks in one in seventy. The random samples take
+single fruit, so a lean that comes from taking handfuls can count as a habit too.
 
 The logbook keeps the score that each block got when it was called. A debrief is always worked out by
 today's rules, and says so above the logbook if that gives a different score.
@@ -95,16 +92,26 @@ just when there's no fruit left that she has the room and the time to fetch.
 **The method is scored apart from the call.** It's proved that the same picks in the same block meet
 the same random samples and get the same score, whatever the sugar and the call were. The scoring is
 proved to be as it's given above: the number of random samples that were as lopsided, the verdict,
-the count of vines and the points. It's also proved that a method with a habit never passes, that 30
-fruit from 15 or more vines with no habit always does, and that a tray is never judged worse in a
-division than a more lopsided one, against the same samples, unless it has 20 or more and leaves out
-a zone.
+the count of vines and the points. It's also proved that a method with a habit, in a division or of
+leans together, never passes, that 30 fruit from 15 or more vines with neither always does, and that
+a tray is never judged worse in a division than a more lopsided one, against the same samples, unless
+it has 20 or more and leaves out a zone.
+
+**Nobody passes whose total tilt is matched or exceeded by at most 10 of the random samples.** This
+is proved for any size of tray, any crop and any random samples. So is the count of samples that
+tilted as much, when that costs 25 and when it costs nothing, and which end she favored in a
+division. It's also proved that nobody is failed for her leans together while a tray that tilts as
+much passes against the same samples. That the card shows just when the 25 is taken, with the right
+three divisions, their ends and their counts, is only tested.
 
 **Every fruit has the same chance in a random sample.** It's proved that each of the 1,000 samples
 has as many fruit as her tray, and is an unaltered draw by Stet's `Rng.sample` from a list that has
 every fruit once. That the generator is fair is only tested, on forty blocks: each fruit is drawn
 about as often, sweet fruit isn't favored, and no sample repeats. How seldom picking by lot is called
-a habit is only tested too: by exact probabilities on one block, and for empty zones on forty.
+a habit is only tested too: by exact probabilities on one block, and for empty zones on forty. The
+shares of full trays that fail, under Limits, were measured on four million trays a block. A test
+checks them to within three standard errors on 20,000 a block, with a quick model of the scoring,
+which it compares with the real scoring on about 25 passing and 25 failing trays of each block.
 
 **Nobody who leaves out a zone passes.** This is proved for all twelve zones, with any size of tray,
 any crop and any random samples. It's also proved that the zone that's named as left out is empty,
@@ -122,13 +129,21 @@ with the method and the call, and that rounding never moves an average across 6.
 are rounded down. The digits that are printed, the chart and the two counts beside it are only
 tested.
 
+**A call covers only the tray that she saw.** It's proved that every call names a block and its
+picks, and is made only if those are the saved ones. If they are, it's a call like any other, wherever
+she has walked. If not, nothing changes, and the reason given is that the tray changed, or else that
+the block has been called already. That the page names the tray that it asked about, and shows the
+reason, is only tested. The browser doesn't lock the save, so if two tabs save within a few
+milliseconds, one's move can be lost.
+
 **The logbook agrees with the debrief.** It's proved that a call adds one entry, with its debrief's
 score and result, that no other move adds one, and that neither a move nor going on to the next block
 changes one. So is that a call that's just been made is never put down to an earlier rule, and that
 replaying the saved moves gives the walk that she made. The compiler checks that the page saves only
-through `make` and `move_on` in site/src/session.stet. Those two, reloading, using two tabs, the
-logbook's totals and noticing a score from an earlier rule are only tested. As a save is read, its
-fruit and vines are checked to be in the block, but its block number and logbook are taken on trust.
+through `make`, `make_call` and `move_on` in site/src/session.stet. Those three, reloading, using two
+tabs, the logbook's totals and noticing a score from an earlier rule are only tested. As a save is
+read, its fruit and vines are checked to be in the block, but its block number and logbook are taken
+on trust.
 
 The proofs are about calls that return, and don't rule out a panic. Nothing that the page draws is
 proved. Page tests read its figures back, and compare them with answers that were worked out
