@@ -10,8 +10,10 @@ slope, shade and distance from the edge, and the quickest fruit to get is low do
    no call is made. The page says so, and you can call again.
 4. **Read the debrief.** It shows every fruit's sugar, and sets your picks beside 1,000 random
    samples of the same size.
+5. **Open your record** at any time. It says whether you're signed off to sample alone, looks for
+   habits across your latest five blocks, and reopens earlier debriefs.
 
-Each block has its own crop, which is the same for everyone, so a class can compare walks. Your walk
+Each block has its own crop, which is the same for everyone, so a class can compare walks. Your walks
 and your logbook are saved in the browser. To start again at block 1, clear the site's data.
 If the save can't be read, the page says so, and your next move starts afresh.
 
@@ -29,8 +31,6 @@ teaching model, and its figures aren't field data.
   from the foot can still pass.
 - **Some trays that are picked by lot fail.** On blocks 1 to 12, that's 4.1% of full trays, or one in
   24 or 25. It runs from 2.9% on block 8 to 5.1% on block 1.
-- **Earlier debriefs aren't kept.** Going on to the next block keeps only a line in the logbook, so
-  the route and the zones' counts can't be seen again.
 - **The logbook is only a trainee's own notes.** A save that's edited by hand stays as it is. It can
   show any score or list a block twice, and one that's set to block 2^63 − 1 can't show its debrief.
   A browser that's killed can also lose its last minute of moves.
@@ -69,6 +69,34 @@ single fruit, so a lean that comes from taking handfuls can count as a habit too
 
 The logbook keeps the score that each block got when it was called. A debrief is always worked out by
 today's rules, and says so above the logbook if that gives a different score.
+
+## Her record
+
+She can open and leave her record at any time. Looking back changes no walk, clock or logbook, and
+reveals nothing of a block that she hasn't called.
+
+**Earlier debriefs.** A walk is kept from the moment that it's called, and its line in the logbook
+reopens its whole debrief, by today's rules. A save from before walks were kept still loads, and keeps
+the walk whose debrief it was left at. Its other lines say that they weren't kept, and count for
+nothing below.
+
+**Habits across blocks.** Her latest five kept walks are pooled, or all of them if she has fewer,
+whatever their sizes and scores. With fewer than two there are no verdicts.
+
+- A zone's pooled count is the sum of her counts, and its fair count is the sum of each walk's exact
+  fair count. Its share is that fair count over all the fruit pooled.
+- There are 1,000 random records. The first pools the first random sample of each of those debriefs,
+  the second pools the second, and so on.
+- The pool is judged against them just as one tray is: in each division, for an empty zone in 20 or
+  more fruit, and for leans together. It gets no points, and changes no block's score. Its tables
+  have no sugar, which differs from block to block.
+
+**She's signed off** just when five walks are pooled, at least four of them are sound by today's
+rules, the latest is sound, and the pool shows no habit. Doubtful doesn't stop her, and neither sugar
+nor her calls count. It's worked out afresh after each call, so she can lose it.
+
+The record lists every condition that she hasn't met. With fewer than five walks, having too few
+sound ones is a reason of its own only once two aren't sound. Until then, she only needs more walks.
 
 ## The rules, and how they're checked
 
