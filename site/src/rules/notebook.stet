@@ -1,17 +1,25 @@
-// What's saved in the browser. A walk is kept as its moves, and is replayed through the rules, so
-// neither a reload nor an edited save can put a fruit in the tray twice.
+// What's saved in the browser. This block's walk is saved as its moves, and is replayed through the
+// rules, so neither a reload nor an edited save can put a fruit in the tray twice.
 import fields
 import json { Json }
 import ./block { Fruit }
 import ./brix { Brix }
 import ./crop { Crop }
 import ./debrief { Debrief }
+import ./kept { Kept, keep }
 import ./walk { Call, Move, Refusal, Walk }
 
 pub data Entry { block_number: Int, fruit_picked: Int, score: Int, call: Call, is_right: Bool }
 pub Entry is fields.Fields
 
-pub data Notebook { block_number: Int = 1, moves: List<Move> = [], log: List<Entry> = [] }
+pub data Notebook {
+  block_number: Int = 1,
+  moves: List<Move> = [],
+  log: List<Entry> = [],
+  // The walks that she has gone on from. An old save has none, however long its logbook is.
+  earlier: List<Kept> = [],
+}
+
 pub Notebook is Json
 
 pub fn replay(moves: [Move]) -> Walk {
@@ -33,6 +41,22 @@ pub fn Notebook.debrief(self) -> Debrief? {
   walk = replay(@moves)
   call = try walk.call
   Debrief(@block_number, Crop.grow(@block_number), walk.picks, call)
+}
+
+// This block's walk, once she has called.
+pub fn Notebook.called(self) -> Kept? {
+  // A kept walk's debrief is the one that she got when she called.
+  claim (result is none) == (@debrief() is none)
+  claim if result is some(walk) and @debrief() is some(debrief) {
+    identical(walk.debrief(), debrief)
+  }
+
+  keep(@block_number, replay(@moves))
+}
+
+// All the walks that she can look back at, with the latest last.
+pub fn Notebook.kept(self) -> List<Kept> {
+  if @called() is some(walk) { @earlier + [walk] } else { @earlier }
 }
 
 // The logbook's score for this block, if its debrief now gives another.
@@ -73,6 +97,13 @@ pub fn Notebook.record(edit self, move: Move) -> Refusal? {
         ]
   } else {
     @log == old @log
+  }
+
+  // A walk is kept from the moment that it's called, and no sooner. No move changes a kept walk.
+  claim if move is :call(_) and result is none {
+    @called() is some(walk) and @kept() == old @kept() + [walk]
+  } else {
+    @kept() == old @kept()
   }
 
   // Nobody who calls today is told that she called under an earlier rule.
@@ -153,7 +184,10 @@ pub fn Notebook.move_on(edit self) {
     @block_number == old @block_number + 1 and @moves.is_empty() and @log == old @log
   }
 
-  if replay(@moves).call is none { return }
+  claim @kept() == old @kept()
+
+  walk = @called() else return
+  @earlier.push(walk)
   @block_number += 1
   @moves.clear()
 }

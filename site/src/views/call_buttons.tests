@@ -14,7 +14,7 @@ test "no call is made if another tab picks while the question is open, and she c
   first.click("Make the call")
   expect first.is_visible("Is block 1 ready to harvest?") and first.is_visible(tray_changed)
   expect first.stored(:local, "notebook")
-    == `{"block_number":1,"moves":[{"pick":0},{"pick":1}],"log":[]}`
+    == `{"block_number":1,"moves":[{"pick":0},{"pick":1}],"log":[],"earlier":[]}`
 
   first.click("Call it ready")
   expect first.is_visible("Call it ready on 2 of 30 fruit?")
