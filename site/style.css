@@ -30,6 +30,7 @@ h3 { font-size: 1.35rem }
 .masthead h1 { display: flex; align-items: center; gap: 0.5rem; margin-right: auto; font-size: 1.1rem }
 .masthead img { width: 1.75rem }
 
+.lead { max-width: 52rem; margin: 0.25rem 0 0.75rem; font-size: 1rem }
 .panel { padding: 1rem 1.25rem; border: 1px solid var(--border); border-radius: var(--radius); background: var(--card) }
 
 /* This table has three divisions, of three zones each. */
@@ -54,6 +55,14 @@ h3 { font-size: 1.35rem }
 @media (width < 1240px) {
   .panel :is(th, td) { padding-inline: 0.2rem }
   .panel :is(th, td, th *) { white-space: normal; font-size: 0.8rem }
+}
+
+/* A phone's masthead has room for both buttons' words, but not for their icons too. */
+@media (width < 520px) {
+  .masthead { gap: 0 }
+  .masthead h1 { font-size: 1rem; line-height: 1.1 }
+  .masthead button { flex: none; padding-inline: 0.5rem }
+  .masthead button svg { display: none }
 }
 
 @media (prefers-reduced-motion: reduce) {

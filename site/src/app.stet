@@ -2,9 +2,11 @@ import icons { Icon }
 import widgets/dialog
 import widgets/toasts
 import widgets/tooltips
+import ./screens
 import ./session
 import ./views/briefing { Briefing }
 import ./views/debrief_screen { DebriefScreen }
+import ./views/record_screen { EarlierDebrief, RecordScreen }
 import ./views/walk_screen { WalkScreen }
 
 // These three go through the notebook's rules, and no handler can save anything another way.
@@ -16,6 +18,9 @@ view Page() {
   <div class="page">
     <header id="masthead" class="masthead">
       <h1><img src="/kiwifruit.svg" alt=""/>"Orchard Sampling Walk"</h1>
+      <button class="ghost" on.click={screens.show(:record)}>
+        <Icon name={icons.clipboard_list}/>"Your record"
+      </button>
       <button class="ghost" on.click={@shows_briefing = true}>
         <Icon name={icons.info}/>"How it works"
       </button>
@@ -26,13 +31,12 @@ view Page() {
           "Your saved walk and logbook couldn't be read. Your next move starts afresh from block 1."
         </p>
       }
-      if session.debrief is some(debrief) {
-        <DebriefScreen
-          key={session.block_number}
-          block_number={session.block_number}
-          walk={session.walk}
-          debrief={debrief}
-        />
+      if screens.shown is :earlier_debrief(number) and session.kept_walk(number) is some(walk) {
+        <EarlierDebrief key={number} walk={walk}/>
+      } else if screens.shown != :own_block {
+        <RecordScreen/>
+      } else if session.called is some(walk) and session.debrief is some(debrief) {
+        <DebriefScreen key={walk.block_number} walk={walk} debrief={debrief}/>
       } else {
         <WalkScreen walk={session.walk}/>
       }

@@ -2,6 +2,7 @@
 import storage
 import widgets/toasts
 import ./rules/crop { Crop }
+import ./rules/kept { Kept }
 import ./rules/notebook { Notebook, Tray, replay }
 import ./rules/walk { Call, Move, Refusal }
 
@@ -14,8 +15,12 @@ pub live walk = replay(@saved.value.moves)
 pub live readings = @crop.readings_of(@walk.picks)
 pub live debrief = @saved.value.debrief()
 pub live log = @saved.value.log
+pub live called = @saved.value.called()
+live kept = @saved.value.kept()
 
 tested claim @readings == @saved.value.readings()
+
+pub fn kept_walk(number: Int) -> Kept? { @kept.last_where(walk => walk.block_number == number) }
 
 pub fn move_on() { @saved.change(it => it.move_on()) }
 

@@ -1,5 +1,15 @@
 // Walks that several page tests start from.
-import test_tabs { BrowserTab }
+import json
+import test_tabs { BrowserTab, open_tab }
+import ./rules/notebook { Notebook }
+import ./rules/walks { Plan }
+
+pub fn open_save(notebook: Notebook) -> BrowserTab {
+  tab = open_tab("/")
+  tab.store(:local, "notebook", json.encode(notebook))
+  tab.reload()
+  tab
+}
 
 // She takes the six lowest fruit from each of the five vines nearest the gate.
 pub fn pick_lazily(tab: BrowserTab) {
@@ -43,18 +53,11 @@ pub fn pick_twenty(tab: BrowserTab) {
   ])
 }
 
-pub const leaning_route: List<(Int, List<Int>)> = [
-  (1, [1, 3, 6, 7, 8, 9, 10, 11, 12]),
-  (3, [12, 11, 10, 9, 8, 7, 1]),
-  (7, [2, 4, 5, 6, 7, 8, 10, 11, 12]),
-  (8, [11, 10, 9, 7, 4]),
-]
-
 // She favors the top and the edge, though neither by enough to be a habit on its own.
-pub fn pick_with_small_leans(tab: BrowserTab) { pick_along(tab, leaning_route) }
+pub fn pick_with_small_leans(tab: BrowserTab) { pick_along(tab, Plan.c.legs()) }
 
 // Each leg is a row, and the vines in it that she takes one fruit from.
-fn pick_along(tab: BrowserTab, legs: [(Int, List<Int>)]) {
+pub fn pick_along(tab: BrowserTab, legs: [(Int, List<Int>)]) {
   var place = 0
   for (row, vines) in legs {
     for vine in vines {

@@ -59,15 +59,15 @@ pub fn Notebook.kept(self) -> List<Kept> {
   if @called() is some(walk) { @earlier + [walk] } else { @earlier }
 }
 
-// The logbook's score for this block, if its debrief now gives another.
+// The logbook's score for a block, if its debrief now gives another.
 pub fn earlier_score(log: [Entry], block_number: Int, debrief: Debrief) -> Int? {
   claim if result is some(score) {
     score != debrief.method.score()
       and any entry in log { entry.block_number == block_number and entry.score == score }
   }
 
-  entry = try log.last()
-  if entry.block_number != block_number or entry.score == debrief.method.score() { return none }
+  entry = try log.last_where(line => line.block_number == block_number)
+  if entry.score == debrief.method.score() { return none }
   entry.score
 }
 

@@ -27,7 +27,7 @@ test "the call is made if another tab only walks while the question is open" {
   for target in ["Fruit 1", "Call it ready"] { first.click(target) }
   second.click("Row 1, vine 2")
   first.click("Make the call")
-  expect first.texts(css("#logbook td")) == ["1", "1", "14", "Ready, wrong"]
+  expect first.texts(css("#logbook td")) == ["1", "1", "14", "Ready, wrong", "This one"]
   expect first.count(css(".toast")) == 0
 }
 

@@ -2,8 +2,8 @@ import icons { Icon }
 import ../rules/balance { covering_size, doubtful_limit, habit_limit }
 import ../rules/block { fruit_count }
 import ../rules/debrief { Debrief }
+import ../rules/kept { Kept }
 import ../rules/notebook { earlier_score }
-import ../rules/walk { Walk }
 import ../session
 import ./findings { FindingCard, LeansCard }
 import ./logbook { Logbook }
@@ -11,14 +11,22 @@ import ./luck_chart { LuckChart }
 import ./verdicts { CallCard, MethodCard, headline }
 import ./whole_crop { WholeCrop }
 
-pub view DebriefScreen(block_number: Int, walk: Walk, debrief: Debrief) {
+pub view DebriefScreen(walk: Kept, debrief: Debrief) {
+  <Debriefing title="Debrief for block {walk.block_number}" walk={walk} debrief={debrief}>
+    view at_top() { <NextBlock label="Walk block {walk.block_number + 1}"/> }
+    view at_end() { <NextBlock label="Walk the next block"/> }
+  </Debriefing>
+}
+
+// The slots are for the buttons that lead away from it.
+pub view Debriefing(title: Str, walk: Kept, debrief: Debrief, at_top: view(), at_end: view()) {
   <div class="debrief">
     <header>
       <div>
-        <p class="muted">"Debrief for block {block_number}"</p>
+        <p class="muted">{title}</p>
         <h2 tabindex="-1" autofocus>{headline(debrief.outcome())}</h2>
       </div>
-      <NextBlock label="Walk block {block_number + 1}"/>
+      at_top()
     </header>
     <div class="pair">
       <MethodCard method={debrief.method}/>
@@ -67,14 +75,14 @@ pub view DebriefScreen(block_number: Int, walk: Walk, debrief: Debrief) {
       <p class="lead">
         "A call can come off by luck. Over many blocks, it's the method that tells."
       </p>
-      if earlier_score(session.log, block_number, debrief) is some(score) {
+      if earlier_score(session.log, walk.block_number, debrief) is some(score) {
         <p id="earlier-score" class="lead">
           "You called this block under an earlier rule, and the logbook keeps its score of {score}."
         </p>
       }
-      <Logbook entries={session.log}/>
+      <Logbook entries={session.log} open_block={walk.block_number}/>
     </section>
-    <div><NextBlock label="Walk the next block"/></div>
+    <div class="row">at_end()</div>
   </div>
 }
 

@@ -1,8 +1,8 @@
 // The figures here were worked out separately, from a list of block 1's fruit and random samples.
 import test_tabs { BrowserTab, css, open_tab, wait }
+import ../rules/walks { Plan }
 import ../trainees {
-  leaning_route, pick_29_above_the_foot, pick_above_the_foot, pick_lazily, pick_three_rows,
-  pick_with_small_leans,
+  pick_29_above_the_foot, pick_above_the_foot, pick_lazily, pick_three_rows, pick_with_small_leans,
 }
 
 with test_tabs
@@ -109,7 +109,7 @@ test "a full tray with nothing from the foot shows a habit, and fails" {
   expect tab.texts(css("h2")) == ["The right call, from a sample you couldn't trust."]
   expect tab.texts(css(".big-figure"))
     == ["75 out of 100, not yet sound", "Right You said ready, and it was ready"]
-  expect tab.texts(css("#logbook td")) == ["2", "30", "75", "Ready, right"]
+  expect tab.texts(css("#logbook td")) == ["2", "30", "75", "Ready, right", "This one"]
   expect tab.texts(css(".habit .evidence")) == [
     "A fair count at the foot of the slope is 7.5, and you picked 0 there. "
       + "None of the 1,000 random samples left that zone out. "
@@ -156,7 +156,7 @@ test "leaning to the top, the edge and the sun at once isn't put down to bad luc
   expect tab.texts(css("#method .big-figure")) == ["75 out of 100, not yet sound"]
   expect tab.texts(css("#method dd")) == ["−25", "nothing off", "nothing off"]
   expect tab.texts(css(".finding .badge")) == List.filled(4, "Within luck")
-  expect tab.texts(css("#logbook td")) == ["1", "30", "75", "Ready, wrong"]
+  expect tab.texts(css("#logbook td")) == ["1", "30", "75", "Ready, wrong", "This one"]
   expect tab.is_visible("1 block walked: 0 sound methods, 0 right calls")
 
   expect tab.texts(css(".leans .badge")) == ["Habit, −25"]
@@ -226,7 +226,7 @@ test "leans together cost 25 on top of a doubt, whichever way she calls" {
 test "leans together never add to a division's habit" {
   set_time_limit(120s)
   tab = open_tab("/")
-  for (row, vines) in leaning_route {
+  for (row, vines) in Plan.c.legs() {
     for vine in vines {
       tab.click("Row {row}, vine {vine}")
       tab.click("Fruit 1")

@@ -1,15 +1,19 @@
 import extra/data_table
 import ../rules/method { pass_mark }
 import ../rules/notebook { Entry }
+import ../screens
+import ../session
 
 const columns = [
   data_table.column("block_number", "Block"),
   data_table.column("fruit_picked", "Fruit"),
   data_table.column("score", "Method"),
   data_table.column("is_right", "Call", numeric: true),
+  data_table.column("debrief", "Debrief", numeric: true, has_data: false),
 ]
 
-pub view Logbook(entries: List<Entry>) {
+// `open_block` is the one whose debrief this is drawn in, if any.
+pub view Logbook(entries: List<Entry>, open_block: Int? = none) {
   live table = data_table.table(
     entries,
     entry => "{entry.block_number}",
@@ -28,12 +32,33 @@ pub view Logbook(entries: List<Entry>) {
         match field {
           "score" => <span class="badge {tone(entry.score >= pass_mark)}">"{entry.score}"</span>
           "is_right" => <span class="status {tone(entry.is_right)}">{call_text(entry)}</span>
+          "debrief" => <Reopen
+            number={entry.block_number}
+            is_open={open_block == entry.block_number}
+          />
           else => "{@table.cell_text(entry, field)}"
         }
       }
     </data_table.Table>
     if @table.page_count > 1 { <data_table.Footer table={@table}/> }
   </div>
+}
+
+view Reopen(number: Int, is_open: Bool) {
+  fn reopen() {
+    is_own = session.called?.block_number == number
+    screens.show(if is_own { :own_block } else { :earlier_debrief(number) })
+  }
+
+  if is_open {
+    <span class="muted">"This one"</span>
+  } else if session.kept_walk(number) is none {
+    <span class="muted">"Not kept"</span>
+  } else {
+    <button class="small" aria-label="Open block {number}'s debrief" on.click={reopen()}>
+      "Open"
+    </button>
+  }
 }
 
 fn call_text(entry: Entry) -> Text {

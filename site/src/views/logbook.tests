@@ -17,7 +17,7 @@ test "each block is logged once, with its method apart from its call" {
   expect tab.texts(css("#call dd"))[1] == "6.46 °Brix"
   expect tab.is_visible("2 blocks walked: 1 sound method, 2 right calls")
   expect tab.texts(css("#logbook td"))
-    == ["2", "30", "0", "Ready, right", "1", "30", "100", "Unready, right"]
+    == ["2", "30", "0", "Ready, right", "This one", "1", "30", "100", "Unready, right", "Open"]
 }
 
 test "a question left open in one tab doesn't call the next block" {
@@ -37,7 +37,7 @@ test "a wrong call is logged as wrong" {
   for target in ["Fruit 5", "Call it ready", "Make the call"] { tab.click(target) }
   expect tab.is_visible("Your sample led you astray.")
   expect tab.is_visible("1 block walked: 0 sound methods, 0 right calls")
-  expect tab.texts(css("#logbook td")) == ["1", "1", "14", "Ready, wrong"]
+  expect tab.texts(css("#logbook td")) == ["1", "1", "14", "Ready, wrong", "This one"]
 }
 
 test "a score of exactly 80 is sound in both the debrief and the logbook" {

@@ -1,7 +1,7 @@
 // The whole crop, with every fruit's sugar showing.
 import ../rules/block { Fruit, Vine }
 import ../rules/crop { Crop }
-import ../rules/walk { Walk }
+import ../rules/kept { Kept }
 import ./block_map { Route, VineButton }
 import ./field { Field, Picture }
 import ./hillside { Point, Spot, spot_of }
@@ -10,8 +10,8 @@ import ./sweetness { CutFruit, band_count, band_of }
 import ./vine_scene { VineScene }
 import ./words
 
-pub view WholeCrop(crop: Crop, walk: Walk, samples: [List<Fruit>]) {
-  var vine = walk.here
+pub view WholeCrop(crop: Crop, walk: Kept, samples: [List<Fruit>]) {
+  var vine = walk.route().last() else block.gate
 
   // This is the random sample that's shown in place of the trainee's, if any is.
   var drawn: Int? = none
@@ -38,7 +38,7 @@ pub view WholeCrop(crop: Crop, walk: Walk, samples: [List<Fruit>]) {
         aria-label="The whole crop"
       >
         <Scenery is_dusk={true}/>
-        if @drawn is none { <Route stops={walk.stops}/> }
+        if @drawn is none { <Route stops={walk.route()}/> }
         <Dots crop={crop} marked={@marked}/>
         for other in block.all_vines() key other.number() {
           <VineButton vine={other} is_current={other == @vine} on.visit={@vine = other}>

@@ -1,0 +1,118 @@
+import json
+import test_tabs { BrowserTab, css, open_tab }
+import ../rules/notebook { Notebook }
+import ../rules/walks { Plan, after_walks, take_walks }
+import ../trainees { open_save, pick_along }
+
+with test_tabs
+
+// The route, and all the words and figures above the logbook.
+fn debrief_shown(tab: BrowserTab) -> List<Text> {
+  route = tab.attribute(css(".route"), "points") else panic("no route is drawn")
+  tab.texts(css("h2, #method, #call, figure, .luck-chart, .finding, .leans")) + [route]
+}
+
+test "an earlier debrief is as it was, and looking back in mid-walk changes nothing" {
+  set_time_limit(120s)
+  tab = open_tab("/")
+  pick_along(tab, Plan.d.legs())
+  tab.click("Call it unready")
+  as_called = debrief_shown(tab)
+  expect tab.texts(css("#method .big-figure")) == ["95 out of 100, sound"]
+  expect tab.count(css("#looking-back")) == 0
+  for target in ["Walk block 2", "Fruit 1"] { tab.click(target) }
+  save = tab.stored(:local, "notebook")
+
+  tab.click("Your record")
+  tab.press("right")
+  expect tab.texts(css("#logbook td")) == ["1", "30", "95", "Unready, right", "Open"]
+  tab.click("Open block 1's debrief")
+  expect debrief_shown(tab) == as_called and tab.is_visible("Earlier debrief for block 1")
+  expect tab.texts(css("#looking-back"))
+    == ["You're looking back at block 1. Block 2 is as you left it."]
+  expect tab.texts(css(".debrief .primary")) == ["Back to your record", "Back to the record"]
+
+  tab.press("right")
+  for key in ["right", "up"] { tab.press_in(css("#field"), key) }
+  expect tab.is_visible("Under row 6, vine 6")
+  for target in ["Back to your record", "Back to block 2"] { tab.click(target) }
+  expect tab.is_visible("Is block 2 ready to harvest?") and tab.is_visible("Under row 1, vine 1")
+  expect tab.texts(css("#time-left, #tray-count")) == ["59 min 30 s", "1 of 30 fruit, from 1 vine"]
+  expect tab.stored(:local, "notebook") == save
+
+  tab.reload()
+  for target in ["Your record", "Open block 1's debrief"] { tab.click(target) }
+  expect debrief_shown(tab) == as_called
+}
+
+// The save as it was written before walks were kept.
+fn as_old_save(notebook: Notebook) -> BrowserTab {
+  tab = open_tab("/")
+  save = json.encode(Notebook { ..notebook, earlier: [] }).replace(`,"earlier":[]`, "")
+  expect not save.contains("earlier")
+  tab.store(:local, "notebook", save)
+  tab.reload()
+  tab
+}
+
+test "an old save keeps the walk that it was left at, and its other lines say they weren't kept" {
+  set_time_limit(120s)
+  tab = as_old_save(after_walks([:e, :e, :d]))
+  tab.click("Walk block 4")
+  pick_along(tab, Plan.d.legs())
+  for target in ["Call it ready", "Your record"] { tab.click(target) }
+  expect tab.texts(css("#logbook td:first-child")) == ["4", "3", "2", "1"]
+  expect tab.texts(css("#logbook td:last-child")) == ["Open", "Open", "Not kept", "Not kept"]
+
+  tab.click("Open block 3's debrief")
+  expect tab.is_visible("Earlier debrief for block 3") and tab.count(css("#earlier-score")) == 0
+  expect tab.texts(css(".slope-finding td b")) == ["1", "19", "10"]
+
+  // Block 4 is her own, so its debrief leads on.
+  for target in ["Back to the record", "Open block 4's debrief"] { tab.click(target) }
+  expect tab.is_visible("Debrief for block 4") and tab.is_visible("Walk block 5")
+}
+
+test "a reopened debrief goes by today's rules, and says so if its line has another score" {
+  set_time_limit(120s)
+  var notebook = after_walks([:c])
+  notebook.log[0].score = 100
+  take_walks(edit notebook, [:e, :e, :c, :e])
+  tab = open_save(notebook)
+  expect tab.count(css("#earlier-score")) == 0
+  tab.click("Your record")
+  expect tab.texts(css("#logbook .badge")) == ["100", "75", "100", "100", "100"]
+
+  tab.click("Open block 1's debrief")
+  expect tab.texts(css("#method .big-figure")) == ["75 out of 100, not yet sound"]
+  expect tab.texts(css("#earlier-score"))
+    == ["You called this block under an earlier rule, and the logbook keeps its score of 100."]
+}
+
+test "the keyboard can open the record and an earlier debrief, and then walk on" {
+  set_time_limit(120s)
+  tab = open_save(after_walks([:start_of_e]))
+  tab.click("Walk block 2")
+  tab.press_in("Your record", "enter")
+  expect tab.is_focused(css("h2", text: "Your record"))
+  tab.press_in("Open block 1's debrief", "enter")
+  expect tab.is_focused(css(".debrief h2"))
+
+  // The way back is the first stop after each heading.
+  for key in ["tab", "enter", "tab", "enter", "right"] { tab.press(key) }
+  expect tab.is_visible("Is block 2 ready to harvest?") and tab.is_visible("Under row 1, vine 2")
+}
+
+test "an earlier debrief stays open while another tab walks, and closes if the save is cleared" {
+  set_time_limit(120s)
+  first = open_save(after_walks([:start_of_e]))
+  second = open_tab("/")
+  for target in ["Walk block 2", "Your record", "Open block 1's debrief"] { first.click(target) }
+  for target in ["Fruit 1", "Call it ready", "Make the call"] { second.click(target) }
+  expect first.is_visible("Earlier debrief for block 1")
+  expect first.texts(css("#logbook td:last-child")) == ["Open", "This one"]
+
+  first.store(:local, "notebook", none)
+  expect first.texts(css("h2")) == ["Your record"] and first.count(css(".dots")) == 0
+  expect first.is_visible("Each block that you call gets a line here, which reopens its debrief.")
+}
