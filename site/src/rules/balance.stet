@@ -1,5 +1,6 @@
 // Tells habit from luck, by asking how often a random sample is as lopsided as the trainee's.
 import ./block { Fruit, fruit_count }
+import ./census { Census, Comparison, Tally, compare }
 import ./zones { Canopy, Factor, Zone }
 
 // These are numbers of random samples, out of the thousand.
@@ -16,8 +17,6 @@ pub table Verdict | label: Str {
   habit           | "Habit"
 }
 
-pub data Tally { key zone: Zone, picked: Size, in_crop: Size }
-
 // A verdict can only be had from a Finding, and only this module can make one. So whatever shows a
 // verdict has the counts and shares of all the factor's zones to show with it.
 pub type Finding {
@@ -29,75 +28,78 @@ pub type Finding {
 }
   claim @tallies.size == 3 and every i in 0..3 { @tallies[i].zone == @factor.zones()[i] }
 
-pub fn examine(canopy: Canopy, factor: Factor, picks: [Fruit], samples: [List<Fruit>]) -> Finding {
+pub fn examine(comparison: Comparison, factor: Factor) -> Finding {
   claim result.factor == factor
-  claim every tally in result.tallies {
-    tally.picked == picks.count(fruit => canopy.zone_of(fruit, factor) == tally.zone)
-      and tally.in_crop == canopy.count_in(block.all_fruit(), tally.zone)
-  }
-
-  // No pick is left out of the counts, or counted twice.
-  claim result.sample_size() == picks.size
-
-  // A zone is said to be left out just when a tray of 20 or more has an empty one. The zone that's
-  // named is empty, and the number that's quoted is of the random samples in which it's empty too.
+  claim every tally in result.tallies { tally == comparison.own.tally(tally.zone) }
   claim (result.left_out() is not none)
-    == (picks.size >= 20 and any tally in result.tallies { tally.picked == 0 })
+    == (result.sample_size() >= 20 and any tally in result.tallies { tally.picked == 0 })
   claim if result.left_out() is some(empty) {
-    empty.zone.factor == factor
-      and canopy.count_in(picks, empty.zone) == 0
-      and result.as_lopsided == samples.count(sample => canopy.count_in(sample, empty.zone) == 0)
-  }
-
-  // Otherwise that number is of the random samples that were at least as lopsided.
-  claim if result.left_out() is none {
-    result.as_lopsided
-      == samples.count(sample => lean(canopy, factor, sample) >= lean(canopy, factor, picks))
-  }
-
-  tallies = factor.zones().map(zone => Tally {
-    zone,
-    picked: canopy.count_in(picks, zone),
-    in_crop: canopy.count_in(block.all_fruit(), zone),
-  })
-
-  prove tallies.sum(tally => tally.picked) == picks.size by {
-    zones.counts_add_up(canopy, factor, picks)
-  }
-
-  as_lopsided = if left_out_of(tallies) is some(empty) {
-    samples.count(sample => canopy.count_in(sample, empty.zone) == 0)
+    result.tallies.has(empty)
+      and empty.picked == 0
+      and result.as_lopsided
+        == comparison.random.count(other => other.tally(empty.zone).picked == 0)
   } else {
-    count_as_lopsided(canopy, tallies, picks, samples)
+    result.as_lopsided
+      == comparison.random.count(other => gap(other, factor) >= gap(comparison.own, factor))
+  }
+
+  tallies = factor.zones().map(zone => comparison.own.tally(zone))
+  as_lopsided = if left_out_of(tallies) is some(empty) {
+    comparison.random.count(other => other.tally(empty.zone).picked == 0)
+  } else {
+    own_gap = widest_gap(comparison.own, factor)
+    comparison.random.count(other => widest_gap(other, factor) >= own_gap)
   }
 
   Finding { factor, tallies, as_lopsided }
 }
 
-fn count_as_lopsided(
+// How lopsided a census is, as README.md defines it, in 2,304ths of a fruit.
+spec fn gap(counted: Census, factor: Factor) -> Int {
+  three = factor.zones()
+  max(gap_in(counted, three[0]), max(gap_in(counted, three[1]), gap_in(counted, three[2])))
+}
+
+spec fn gap_in(counted: Census, zone: Zone) -> Int {
+  (counted.tally(zone).picked * 2304 - counted.tally(zone).fair).abs()
+}
+
+// This is what examining comes to for one tray, in terms of its fruit.
+pub proof fn one_tray_is_examined_truly(
   canopy: Canopy,
-  tallies: [Tally],
+  factor: Factor,
   picks: [Fruit],
   samples: [List<Fruit>],
-) -> Size {
-  claim every factor: Factor {
-    if has_shares_of(tallies, canopy, factor) {
-      result == samples.count(sample => lean(canopy, factor, sample) >= lean(canopy, factor, picks))
-    }
+) {
+  spec finding = examine(compare(canopy, picks, samples), factor)
+  claim every tally in finding.tallies {
+    tally.picked == picks.count(fruit => canopy.zone_of(fruit, factor) == tally.zone)
+      and tally.fair == picks.size * canopy.count_in(block.all_fruit(), tally.zone)
   }
 
-  own_gap = widest_gap(canopy, tallies, picks)
-  samples.count(sample => widest_gap(canopy, tallies, sample) >= own_gap)
-}
+  // No pick is left out of the counts, or counted twice.
+  claim finding.sample_size() == picks.size
 
-spec fn has_shares_of(tallies: [Tally], canopy: Canopy, factor: Factor) -> Bool {
-  tallies.size == 3 and every i in 0..3 {
-    tallies[i].zone == factor.zones()[i]
-      and tallies[i].in_crop == canopy.count_in(block.all_fruit(), tallies[i].zone)
+  // A zone is said to be left out just when a tray of 20 or more has an empty one. The zone that's
+  // named is empty, and the number that's quoted is of the random samples in which it's empty too.
+  claim (finding.left_out() is not none)
+    == (picks.size >= 20 and any tally in finding.tallies { tally.picked == 0 })
+  claim if finding.left_out() is some(empty) {
+    empty.zone.factor == factor
+      and canopy.count_in(picks, empty.zone) == 0
+      and finding.as_lopsided == samples.count(sample => canopy.count_in(sample, empty.zone) == 0)
   }
+
+  // Otherwise that number is of the random samples that were at least as lopsided.
+  claim if finding.left_out() is none {
+    finding.as_lopsided
+      == samples.count(sample => lean(canopy, factor, sample) >= lean(canopy, factor, picks))
+  }
+
+  zones.counts_add_up(canopy, factor, picks)
 }
 
-// How lopsided a sample is, as README.md defines it, in 2,304ths of a fruit.
+// The same as `gap`, for one sample.
 spec fn lean(canopy: Canopy, factor: Factor, sample: [Fruit]) -> Int {
   three = factor.zones()
   max(
@@ -119,47 +121,26 @@ fn left_out_of(tallies: [Tally]) -> Tally? {
 }
 
 // How lopsided a sample is: the furthest that any zone's count is from its share.
-fn widest_gap(canopy: Canopy, tallies: [Tally], sample: [Fruit]) -> Int {
-  claim every factor: Factor {
-    if has_shares_of(tallies, canopy, factor) { result == lean(canopy, factor, sample) }
-  }
+fn widest_gap(counted: Census, factor: Factor) -> Int {
+  claim result == gap(counted, factor)
 
-  var widest = 0
-  for at, tally in tallies {
-    invariant if every known in tallies {
-      known.in_crop == canopy.count_in(block.all_fruit(), known.zone)
-    } {
-      (every i in 0..at { off_share(canopy, tallies[i].zone, sample) <= widest })
-        and (widest == 0 or any i in 0..at { off_share(canopy, tallies[i].zone, sample) == widest })
-    }
-
-    recounted = Tally { ..tally, picked: canopy.count_in(sample, tally.zone) }
-    widest = max(widest, recounted.surplus(sample.size).abs())
-  }
-
-  widest
+  [first, middle, last] = factor.zones().map(zone => counted.tally(zone).surplus().abs())
+    else panic("a factor has three zones")
+  max(first, max(middle, last))
 }
-
-// How far the count is over its share. It's multiplied by the crop's size to keep it whole.
-pub fn Tally.surplus(self, sample_size: Int) -> Int {
-  @picked * fruit_count - sample_size * @in_crop
-}
-
-pub fn Tally.share(self) -> F64 { F64(@in_crop) / F64(fruit_count) }
 
 pub fn Finding.sample_size(self) -> Int { @tallies.sum(tally => tally.picked) }
 
-// The number of picks that would match the zone's share of the crop.
-pub fn Finding.fair_count(self, tally: Tally) -> F64 { tally.share() * F64(@sample_size()) }
+// The zone's fair count over all the fruit that was picked.
+pub fn Finding.share(self, tally: Tally) -> F64 {
+  F64(tally.fair) / F64(@sample_size() * fruit_count)
+}
 
 pub fn Finding.furthest_off(self) -> Tally {
   claim @tallies.has(result)
-  claim every tally in @tallies {
-    tally.surplus(@sample_size()).abs() <= result.surplus(@sample_size()).abs()
-  }
+  claim every tally in @tallies { tally.surplus().abs() <= result.surplus().abs() }
 
-  size = @sample_size()
-  @tallies.max_by(tally => tally.surplus(size).abs()) else panic("a factor has three zones")
+  @tallies.max_by(tally => tally.surplus().abs()) else panic("a factor has three zones")
 }
 
 pub fn Finding.left_out(self) -> Tally? { left_out_of(@tallies) }
@@ -182,8 +163,11 @@ pub proof fn fairer_is_never_judged_worse(
 ) {
   require lean(canopy, factor, fairer) <= lean(canopy, factor, other)
 
-  spec hers = examine(canopy, factor, fairer, samples)
-  spec theirs = examine(canopy, factor, other, samples)
+  spec hers = examine(compare(canopy, fairer, samples), factor)
+  spec theirs = examine(compare(canopy, other, samples), factor)
   claim if hers.left_out() is none and hers.verdict() == :habit { theirs.verdict() == :habit }
   claim if hers.left_out() is none and theirs.verdict() == :luck { hers.verdict() == :luck }
+
+  one_tray_is_examined_truly(canopy, factor, fairer, samples)
+  one_tray_is_examined_truly(canopy, factor, other, samples)
 }

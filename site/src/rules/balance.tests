@@ -7,21 +7,24 @@ fn on_slope(foot: Size, middle: Size, top: Size) -> List<Fruit> {
   all[0..foot] + all[72..72 + middle] + all[192..192 + top]
 }
 
+fn examine_tray(canopy: Canopy, factor: Factor, picks: [Fruit], samples: [List<Fruit>]) -> Finding {
+  examine(compare(canopy, picks, samples), factor)
+}
+
 fn slope_finding(picks: [Fruit]) -> Finding {
-  examine(Crop.grow(1).canopy, :slope, picks, lottery.draw_samples(1, picks.size))
+  examine_tray(Crop.grow(1).canopy, :slope, picks, lottery.draw_samples(1, picks.size))
 }
 
 test "a finding has each zone's count beside its share" {
   finding = slope_finding(on_slope(11, 1, 12))
   expect finding.tallies.map(tally => tally.picked) == [11, 1, 12]
-  expect finding.tallies.map(tally => finding.fair_count(tally).to_fixed(1))
-    == ["6.0", "10.0", "8.0"]
+  expect finding.tallies.map(tally => tally.fair_count().to_fixed(1)) == ["6.0", "10.0", "8.0"]
   expect finding.furthest_off().zone == :mid_slope
 }
 
 test "a random sample that's exactly as lopsided counts in the trainee's favor" {
   samples = [on_slope(6, 10, 8), on_slope(6, 8, 10), on_slope(3, 12, 9), on_slope(7, 9, 8)]
-  expect examine(Crop.grow(1).canopy, :slope, on_slope(8, 9, 7), samples).as_lopsided == 2
+  expect examine_tray(Crop.grow(1).canopy, :slope, on_slope(8, 9, 7), samples).as_lopsided == 2
 }
 
 test "the verdict changes after 10 and after 50 in a thousand" {
@@ -41,28 +44,28 @@ test "on each of forty blocks, an empty foot is a habit, and a light one is luck
   number = each(1..=40)
   canopy = Crop.grow(number).canopy
   samples = lottery.draw_samples(number, 30)
-  finding = examine(canopy, :slope, on_slope(0, 17, 13), samples)
+  finding = examine_tray(canopy, :slope, on_slope(0, 17, 13), samples)
   expect finding.verdict() == :habit and finding.left_out()?.zone == :foot
   expect finding.as_lopsided <= habit_limit
-  expect examine(canopy, :slope, on_slope(5, 14, 11), samples).verdict() == :luck
+  expect examine_tray(canopy, :slope, on_slope(5, 14, 11), samples).verdict() == :luck
 }
 
 test "a zone that's left out is named, and compared with the samples that left it out too" {
   samples = [on_slope(0, 15, 15), on_slope(15, 15, 0), on_slope(1, 28, 1), on_slope(1, 1, 28)]
-  finding = examine(Crop.grow(1).canopy, :slope, on_slope(0, 25, 5), samples)
+  finding = examine_tray(Crop.grow(1).canopy, :slope, on_slope(0, 25, 5), samples)
   expect finding.left_out()?.zone == :foot and finding.as_lopsided == 1
 }
 
 test "an empty zone among three fruit is within luck" {
-  finding = examine(Crop.grow(2).canopy, :slope, on_slope(0, 2, 1), lottery.draw_samples(2, 3))
+  finding = examine_tray(Crop.grow(2).canopy, :slope, on_slope(0, 2, 1), lottery.draw_samples(2, 3))
   expect finding.verdict() == :luck and finding.left_out() is none
 }
 
 test "a tray of 19 is judged by its widest gap, and a tray of 20 by its empty zone" {
   canopy = Crop.grow(1).canopy
-  nineteen = examine(canopy, :slope, on_slope(0, 11, 8), [on_slope(1, 17, 1)])
+  nineteen = examine_tray(canopy, :slope, on_slope(0, 11, 8), [on_slope(1, 17, 1)])
   expect nineteen.left_out() is none and nineteen.as_lopsided == 1
-  twenty = examine(canopy, :slope, on_slope(0, 11, 9), [on_slope(1, 18, 1)])
+  twenty = examine_tray(canopy, :slope, on_slope(0, 11, 9), [on_slope(1, 18, 1)])
   expect twenty.left_out()?.zone == :foot and twenty.as_lopsided == 0
 }
 
@@ -103,7 +106,7 @@ test "someone who really picks by lot is seldom told that she has a habit" {
   var habits = 0
   for picks in lottery.draw_samples(99, 30)[..50] {
     habits += Factor.all.count(
-      factor => examine(canopy, factor, picks, samples).verdict() == :habit
+      factor => examine_tray(canopy, factor, picks, samples).verdict() == :habit
     )
   }
 
@@ -117,12 +120,13 @@ fn chance_of_habit(canopy: Canopy, factor: Factor, size: Size, samples: [List<Fr
       .map(zone => block.all_fruit().filter(fruit => canopy.is_in(fruit, zone)))
     else panic("a factor has three zones")
 
-  var chance = 0.0
+  var comparison = compare(canopy, [], samples), chance = 0.0
   for from_first in 0..=size {
     for from_second in 0..=size - from_first {
       from_third = size - from_first - from_second
       picks = first[..from_first] + second[..from_second] + third[..from_third]
-      if examine(canopy, factor, picks, samples).verdict() == :habit {
+      comparison.own = compare(canopy, picks, []).own
+      if examine(comparison, factor).verdict() == :habit {
         chance += ways(first.size, from_first) * ways(second.size, from_second)
           * ways(third.size, from_third) / ways(2304, size)
       }

@@ -7,7 +7,7 @@ fn lazy_picks() -> List<Fruit> {
 
 test "a lazy sample scores nothing, even though its call is right" {
   debrief = debrief_of(lazy_picks(), :unready)
-  expect debrief.method.findings.all(finding => finding.verdict() == :habit)
+  expect debrief.method.habits.findings.all(finding => finding.verdict() == :habit)
   expect debrief.method.off_for_zones() == 100 and debrief.method.off_for_spread() == 20
   expect debrief.method.score() == 0 and debrief.is_call_right()
   expect debrief.outcome() == :lucky

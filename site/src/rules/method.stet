@@ -1,6 +1,8 @@
 // Scores how a sample was picked. This module is never given a reading or a call.
-import ./balance { Finding, Verdict, habit_limit }
+import ./balance { Verdict }
 import ./block { Fruit }
+import ./census { compare }
+import ./habits { Habits }
 import ./tilt { total_tilt }
 import ./walk { tray_size }
 import ./zones { Canopy, Factor, Zone }
@@ -20,33 +22,26 @@ pub table points_off(verdict: Verdict) -> Int {
 pub const points_off_per_shortfall = 2
 
 pub type Method {
-  pub readonly findings: List<Finding>,
-  // How many of the random samples have a total tilt that's at least as large as hers.
-  pub readonly as_tilted: Size,
+  pub readonly habits: Habits,
   pub readonly fruit_picked: Size,
   pub readonly vines_picked: Size,
 }
-  claim @findings.size == 4
 
 pub fn assess(canopy: Canopy, picks: [Fruit], samples: [List<Fruit>]) -> Method {
   claim result.fruit_picked == picks.size
   claim result.vines_picked == count_vines(picks)
 
   // Every factor is examined, and on all of the picks.
-  claim every i, finding in result.findings {
+  claim every i, finding in result.habits.findings {
     finding.factor == Factor.all[i] and finding.sample_size() == picks.size
   }
 
-  claim every i, finding in result.findings {
-    finding == balance.examine(canopy, Factor.all[i], picks, samples)
-  }
-
-  claim result.as_tilted
+  claim identical(result.habits, Habits(compare(canopy, picks, samples)))
+  claim result.habits.as_tilted
     == samples.count(sample => total_tilt(canopy, sample) >= total_tilt(canopy, picks))
 
   Method {
-    findings: Factor.all.map(factor => balance.examine(canopy, factor, picks, samples)),
-    as_tilted: tilt.count_as_tilted(canopy, picks, samples),
+    habits: Habits(compare(canopy, picks, samples)),
     fruit_picked: picks.size,
     vines_picked: count_vines(picks),
   }
@@ -74,16 +69,9 @@ spec fn is_picked_from(vine_number: Int, picks: [Fruit]) -> Bool {
   any fruit in picks { fruit / 24 == vine_number }
 }
 
-// Whether her leans are a habit together, though none is on its own.
-pub fn Method.has_habit_of_leans(self) -> Bool {
-  claim result == (@as_tilted <= 10 and every finding in @findings { finding.verdict() != :habit })
-
-  @as_tilted <= habit_limit and not @findings.any(finding => finding.verdict() == :habit)
-}
-
 pub fn Method.off_for_zones(self) -> Int {
-  for_leans = if @has_habit_of_leans() { points_off(:habit) } else { 0 }
-  @findings.sum(finding => points_off(finding.verdict())) + for_leans
+  for_leans = if @habits.has_habit_of_leans() { points_off(:habit) } else { 0 }
+  @habits.findings.sum(finding => points_off(finding.verdict())) + for_leans
 }
 
 pub fn Method.off_for_size(self) -> Int {
@@ -95,9 +83,9 @@ pub fn Method.off_for_spread(self) -> Int {
 }
 
 pub fn Method.score(self) -> Int {
-  spec habits = @findings.count(finding => finding.verdict() == :habit)
-  spec doubts = @findings.count(finding => finding.verdict() == :doubtful)
-  spec together = if habits == 0 and @as_tilted <= 10 { 25 } else { 0 }
+  spec habits = @habits.findings.count(finding => finding.verdict() == :habit)
+  spec doubts = @habits.findings.count(finding => finding.verdict() == :doubtful)
+  spec together = if habits == 0 and @habits.as_tilted <= 10 { 25 } else { 0 }
   spec shortfall = max(0, 30 - @fruit_picked) + max(0, 15 - @vines_picked)
   claim result == max(0, 100 - 25 * habits - together - 5 * doubts - 2 * shortfall)
   claim 0 <= result <= 100
@@ -106,7 +94,8 @@ pub fn Method.score(self) -> Int {
 }
 
 pub fn Method.is_sound(self) -> Bool {
-  spec has_habit = @as_tilted <= 10 or any finding in @findings { finding.verdict() == :habit }
+  spec has_habit = @habits.as_tilted <= 10
+    or any finding in @habits.findings { finding.verdict() == :habit }
 
   // Nobody passes with a habit, and nobody who takes a full, well spread sample fails without one.
   claim if has_habit { not result }
@@ -129,7 +118,7 @@ pub proof fn leaving_out_a_zone_fails(
 ) {
   require canopy.count_in(picks, zone) == 0
   claim if picks.size >= 20 {
-    balance.examine(canopy, zone.factor, picks, samples).verdict() == :habit
+    balance.examine(compare(canopy, picks, samples), zone.factor).verdict() == :habit
   }
 
   claim not assess(canopy, picks, samples).is_sound()
@@ -149,7 +138,7 @@ pub proof fn less_tilted_is_never_judged_worse(
   samples: [List<Fruit>],
 ) {
   require total_tilt(canopy, fairer) <= total_tilt(canopy, other)
-  claim if assess(canopy, fairer, samples).has_habit_of_leans() {
+  claim if assess(canopy, fairer, samples).habits.has_habit_of_leans() {
     not assess(canopy, other, samples).is_sound()
   }
 }

@@ -1,49 +1,52 @@
 // Adds up a sample's leans, since several that are each within luck can still be a habit together.
 import ./balance { Finding }
-import ./block { Fruit, fruit_count }
+import ./block { Fruit }
+import ./census { Census, Comparison, compare }
 import ./zones { Canopy, Factor, Zone }
 
 // Height isn't here, since it affects sugar only through shade.
 pub const factors = [Factor.slope, Factor.edge, Factor.light]
 
 // How many of the random samples have a total tilt that's at least as large as hers.
-pub fn count_as_tilted(canopy: Canopy, picks: [Fruit], samples: [List<Fruit>]) -> Size {
-  claim result == samples.count(sample => total_tilt(canopy, sample) >= total_tilt(canopy, picks))
+pub fn count_as_tilted(comparison: Comparison) -> Size {
+  claim result == comparison.random.count(other => tilt_of(other) >= tilt_of(comparison.own))
 
-  crop_leads = factors.map(factor => lead(canopy, factor, block.all_fruit()))
-  own_tilt = sum_of_tilts(canopy, crop_leads, picks)
-  samples.count(sample => sum_of_tilts(canopy, crop_leads, sample) >= own_tilt)
+  own_tilt = sum_of_tilts(comparison.own)
+  comparison.random.count(other => sum_of_tilts(other) >= own_tilt)
 }
 
-// A tilt is how far a sample's lead is from its share of the crop's. It's multiplied by the crop's
-// size to keep it whole.
-fn sum_of_tilts(canopy: Canopy, crop_leads: [Int], sample: [Fruit]) -> Int {
-  proved require crop_leads == factors.map(factor => lead(canopy, factor, block.all_fruit()))
-  claim result == total_tilt(canopy, sample)
+fn sum_of_tilts(counted: Census) -> Int {
+  claim result == tilt_of(counted)
 
   var total = 0
-  for i, factor in factors {
-    total += (lead(canopy, factor, sample) * fruit_count - sample.size * crop_leads[i]).abs()
+  for factor in factors {
+    [first, _, last] = factor.zones()
+    total += (counted.tally(last).surplus() - counted.tally(first).surplus()).abs()
   }
 
   total
 }
 
-// How many more fruit are from the factor's last zone than from its first.
-fn lead(canopy: Canopy, factor: Factor, sample: [Fruit]) -> Int {
-  [first, _, last] = factor.zones()
-  canopy.count_in(sample, last) - canopy.count_in(sample, first)
-}
-
 // The end zone that's further over its fair count, which needn't be the one with more picks.
 pub fn favored_end(finding: Finding) -> Zone? {
   (first, last) = (finding.tallies[0], finding.tallies[2])
-  toward_last = last.surplus(finding.sample_size()) - first.surplus(finding.sample_size())
+  toward_last = last.surplus() - first.surplus()
   if toward_last == 0 { return none }
   if toward_last > 0 { last.zone } else { first.zone }
 }
 
-// A sample's total tilt, as README.md defines it, in 2,304ths of a fruit.
+// A census's total tilt, as README.md defines it, in 2,304ths of a fruit.
+pub spec fn tilt_of(counted: Census) -> Int {
+  (over_fair(counted, :foot) - over_fair(counted, :top)).abs()
+    + (over_fair(counted, :outer) - over_fair(counted, :inner)).abs()
+    + (over_fair(counted, :shade) - over_fair(counted, :sun)).abs()
+}
+
+spec fn over_fair(counted: Census, zone: Zone) -> Int {
+  counted.tally(zone).picked * 2304 - counted.tally(zone).fair
+}
+
+// The same as `tilt_of`, for one sample.
 pub spec fn total_tilt(canopy: Canopy, sample: [Fruit]) -> Int {
   (over_share(canopy, :foot, sample) - over_share(canopy, :top, sample)).abs()
     + (over_share(canopy, :outer, sample) - over_share(canopy, :inner, sample)).abs()
@@ -61,7 +64,7 @@ pub proof fn favored_end_is_further_over(
   picks: [Fruit],
   samples: [List<Fruit>],
 ) {
-  spec named = favored_end(balance.examine(canopy, factor, picks, samples))
+  spec named = favored_end(balance.examine(compare(canopy, picks, samples), factor))
   spec first = factor.zones()[0]
   spec last = factor.zones()[2]
   claim if over_share(canopy, first, picks) > over_share(canopy, last, picks) { named == first }

@@ -7,7 +7,9 @@ const leaning_picks: List<Fruit> = [
 ]
 
 fn as_tilted_on(number: Int, picks: [Fruit]) -> Size {
-  count_as_tilted(Crop.grow(number).canopy, picks, lottery.draw_samples(number, picks.size))
+  count_as_tilted(
+    compare(Crop.grow(number).canopy, picks, lottery.draw_samples(number, picks.size))
+  )
 }
 
 test "the same picks are compared with each block's own shade and random samples" {
@@ -16,13 +18,13 @@ test "the same picks are compared with each block's own shade and random samples
 }
 
 test "a random sample that's exactly as tilted counts in the trainee's favor" {
-  expect count_as_tilted(Crop.grow(1).canopy, leaning_picks, [leaning_picks]) == 1
+  expect count_as_tilted(compare(Crop.grow(1).canopy, leaning_picks, [leaning_picks])) == 1
 }
 
 fn favored_on_slope(foot: Size, middle: Size, top: Size) -> Zone? {
   all = block.all_fruit()
   picks = all[0..foot] + all[72..72 + middle] + all[192..192 + top]
-  favored_end(balance.examine(Crop.grow(1).canopy, :slope, picks, []))
+  favored_end(balance.examine(compare(Crop.grow(1).canopy, picks, []), :slope))
 }
 
 // The top is larger than the foot, so she can pick more there and still favor the foot.

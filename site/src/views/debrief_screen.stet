@@ -62,10 +62,10 @@ pub view Debriefing(title: Str, walk: Kept, debrief: Debrief, at_top: view(), at
         "tilted as much over all three."
       </p>
       <div class="pair">
-        if debrief.method.has_habit_of_leans() {
+        if debrief.method.habits.has_habit_of_leans() {
           <LeansCard method={debrief.method} crop={debrief.crop}/>
         }
-        for finding in debrief.method.findings key finding.factor {
+        for finding in debrief.method.habits.findings key finding.factor {
           <FindingCard finding={finding} crop={debrief.crop}/>
         }
       </div>

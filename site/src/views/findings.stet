@@ -24,8 +24,8 @@ fn rows_of(finding: Finding, crop: Crop) -> List<ZoneRow> {
     zone: tally.zone.label,
     picked: tally.picked,
     of_sample: F64(tally.picked) / F64(finding.sample_size()),
-    fair: finding.fair_count(tally),
-    share: tally.share(),
+    fair: tally.fair_count(),
+    share: finding.share(tally),
     sugar: crop.average_in(tally.zone)?.text() else "–",
   })
 }
@@ -47,12 +47,12 @@ pub view FindingCard(finding: Finding, crop: Crop) {
 }
 
 pub view LeansCard(method: Method, crop: Crop) {
-  live findings = method.findings.filter(finding => tilt.factors.has(finding.factor))
+  live findings = method.habits.findings.filter(finding => tilt.factors.has(finding.factor))
 
   <article class="leans panel habit">
     <header><h4>"Your leans together"</h4><Badge verdict={:habit}/></header>
     <div>
-      <p class="evidence">{evidence_of_leans(@findings, method.as_tilted)}</p>
+      <p class="evidence">{evidence_of_leans(@findings, method.habits.as_tilted)}</p>
       <p class="advice">
         "Before you set off, plan how many fruit to take from each end of the slope, from the edge and the interior, and from sun and shade."
       </p>
@@ -112,7 +112,7 @@ fn evidence(finding: Finding) -> Text {
     (finding.furthest_off(), "strayed as far from the shares.")
   }
 
-  "A fair count {named.zone.place} is {finding.fair_count(named).to_fixed(1)}, "
+  "A fair count {named.zone.place} is {named.fair_count().to_fixed(1)}, "
     + "and you picked {named.picked} there. "
     + "{words.of_the_samples(finding.as_lopsided)} {comparison}"
 }

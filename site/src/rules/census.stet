@@ -1,0 +1,49 @@
+// Counts fruit by zone. Habits are judged from these counts alone.
+import ./block { Fruit, fruit_count }
+import ./zones { Canopy, Zone }
+
+// `fair` is the zone's exact fair count, which is multiplied by the crop's size to keep it whole.
+pub data Tally { key zone: Zone, picked: Int, fair: Int }
+
+// How far the count is over its fair count, multiplied in the same way.
+pub fn Tally.surplus(self) -> Int { @picked * fruit_count - @fair }
+
+// The number of picks that would match the zone's share of the crop.
+pub fn Tally.fair_count(self) -> F64 { F64(@fair) / F64(fruit_count) }
+
+// Both lists are in the order of the zones' table.
+pub type Census { picked: List<Int>, fair: List<Int> } where picked.size == 12 and fair.size == 12
+
+pub fn Census.tally(self, zone: Zone) -> Tally {
+  Tally { zone, picked: @picked[Int(zone)], fair: @fair[Int(zone)] }
+}
+
+// Her census, and those of the random samples that it's set beside.
+pub data Comparison { own: Census, random: List<Census> }
+
+pub fn compare(canopy: Canopy, picks: [Fruit], samples: [List<Fruit>]) -> Comparison {
+  claim is_census_of(result.own, canopy, picks)
+  claim result.random.size == samples.size
+  claim every i, sample in samples { is_census_of(result.random[i], canopy, sample) }
+
+  in_crop = count_zones(canopy, block.all_fruit())
+  Comparison {
+    own: take_census(canopy, in_crop, picks),
+    random: samples.map(sample => take_census(canopy, in_crop, sample)),
+  }
+}
+
+pub spec fn is_census_of(census: Census, canopy: Canopy, sample: [Fruit]) -> Bool {
+  every zone: Zone {
+    census.tally(zone).picked == canopy.count_in(sample, zone)
+      and census.tally(zone).fair == sample.size * canopy.count_in(block.all_fruit(), zone)
+  }
+}
+
+fn take_census(canopy: Canopy, in_crop: [Int], sample: [Fruit]) -> Census {
+  Census { picked: count_zones(canopy, sample), fair: in_crop.map(count => sample.size * count) }
+}
+
+fn count_zones(canopy: Canopy, sample: [Fruit]) -> List<Int> {
+  Zone.all.map(zone => Int(canopy.count_in(sample, zone)))
+}
