@@ -1,5 +1,6 @@
-// Counts fruit by zone. Habits are judged from these counts alone.
+// Counts fruit by zone. Habits are judged from these counts alone, for one tray or a pool of them.
 import ./block { Fruit, fruit_count }
+import ./lottery { sample_count }
 import ./zones { Canopy, Zone }
 
 // `fair` is the zone's exact fair count, which is multiplied by the crop's size to keep it whole.
@@ -46,4 +47,33 @@ fn take_census(canopy: Canopy, in_crop: [Int], sample: [Fruit]) -> Census {
 
 fn count_zones(canopy: Canopy, sample: [Fruit]) -> List<Int> {
   Zone.all.map(zone => Int(canopy.count_in(sample, zone)))
+}
+
+// Adds up several trays. The first random record pools each one's first random sample, and so on.
+pub fn pool(trays: [Comparison]) -> Comparison {
+  require every tray in trays { tray.random.size == sample_count }
+  claim is_sum_of(result.own, trays.map(tray => tray.own))
+  claim result.random.size == 1000
+  claim every i in 0..1000 { is_sum_of(result.random[i], trays.map(tray => tray.random[i])) }
+
+  Comparison {
+    own: add_up(trays.map(tray => tray.own)),
+    random: List.filled_by(sample_count, i => add_up(trays.map(tray => tray.random[i]))),
+  }
+}
+
+pub spec fn is_sum_of(total: Census, parts: [Census]) -> Bool {
+  every zone: Zone {
+    total.tally(zone).picked == parts.sum(part => part.tally(zone).picked)
+      and total.tally(zone).fair == parts.sum(part => part.tally(zone).fair)
+  }
+}
+
+fn add_up(parts: [Census]) -> Census {
+  claim is_sum_of(result, parts)
+
+  Census {
+    picked: Zone.all.map(zone => parts.sum(part => part.tally(zone).picked)),
+    fair: Zone.all.map(zone => parts.sum(part => part.tally(zone).fair)),
+  }
 }

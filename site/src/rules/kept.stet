@@ -2,6 +2,8 @@
 import ./block { Fruit, Vine, bay_count, row_count }
 import ./crop { Crop }
 import ./debrief { Debrief }
+import ./lottery
+import ./method { Method, assess }
 import ./walk { Call, Walk, tray_size }
 
 // Every move saves every kept walk again, so a stop is saved as one number to keep that quick.
@@ -33,4 +35,11 @@ pub fn Kept.route(self) -> List<Vine> {
 
 pub fn Kept.debrief(self) -> Debrief {
   Debrief(@block_number, Crop.grow(@block_number), @picks, @call)
+}
+
+// Its method by today's rules, without the rest of its debrief.
+pub fn Kept.method(self) -> Method {
+  claim identical(result, @debrief().method)
+
+  assess(Crop.grow(@block_number).canopy, @picks, lottery.draw_samples(@block_number, @picks.size))
 }

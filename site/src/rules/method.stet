@@ -1,7 +1,7 @@
 // Scores how a sample was picked. This module is never given a reading or a call.
 import ./balance { Verdict }
 import ./block { Fruit }
-import ./census { compare }
+import ./census { Comparison, compare }
 import ./habits { Habits }
 import ./tilt { total_tilt }
 import ./walk { tray_size }
@@ -22,6 +22,8 @@ pub table points_off(verdict: Verdict) -> Int {
 pub const points_off_per_shortfall = 2
 
 pub type Method {
+  // The counts that the habits were found in, which her record pools.
+  pub readonly comparison: Comparison,
   pub readonly habits: Habits,
   pub readonly fruit_picked: Size,
   pub readonly vines_picked: Size,
@@ -36,12 +38,15 @@ pub fn assess(canopy: Canopy, picks: [Fruit], samples: [List<Fruit>]) -> Method 
     finding.factor == Factor.all[i] and finding.sample_size() == picks.size
   }
 
-  claim identical(result.habits, Habits(compare(canopy, picks, samples)))
+  claim identical(result.comparison, compare(canopy, picks, samples))
+  claim identical(result.habits, Habits(result.comparison))
   claim result.habits.as_tilted
     == samples.count(sample => total_tilt(canopy, sample) >= total_tilt(canopy, picks))
 
+  comparison = compare(canopy, picks, samples)
   Method {
-    habits: Habits(compare(canopy, picks, samples)),
+    habits: Habits(comparison),
+    comparison,
     fruit_picked: picks.size,
     vines_picked: count_vines(picks),
   }

@@ -1,0 +1,72 @@
+import ./balance { Finding }
+import ./block
+import ./walks { Plan, after_walks }
+
+fn record_after(plans: [Plan]) -> Record { Record(after_walks(plans).kept()) }
+
+fn habits_in(record: Record) -> Habits { record.habits else panic("there are no verdicts") }
+
+fn counts(finding: Finding) -> List<Int> { finding.tallies.map(tally => tally.picked) }
+
+fn fair_counts(finding: Finding) -> List<Text> {
+  finding.tallies.map(tally => tally.fair_count().to_fixed(1))
+}
+
+fn as_lopsided(record: Record) -> List<Size> {
+  habits_in(record).findings.map(finding => finding.as_lopsided)
+}
+
+fn verdicts(record: Record) -> List<Str> {
+  habits_in(record).findings.map(finding => finding.verdict().name)
+}
+
+fn scores(record: Record) -> List<Int> { record.walks.map(walk => walk.method.score()) }
+
+fn blocks(record: Record) -> List<Int> { record.walks.map(walk => walk.block_number) }
+
+test "a token fruit from the foot passes each block, and is a habit over two" {
+  expect record_after([]).habits is none and record_after([:d]).habits is none
+  record = record_after([:d, :d])
+  [slope, _, _, shade] = habits_in(record).findings else panic("there are four divisions")
+  expect scores(record) == [95, 95]
+  expect counts(slope) == [2, 38, 20] and fair_counts(slope) == ["15.0", "25.0", "20.0"]
+  expect counts(shade) == [22, 19, 19] and fair_counts(shade) == ["20.2", "21.4", "18.4"]
+  expect as_lopsided(record) == [0, 526, 938, 816]
+  expect verdicts(record) == ["habit", "luck", "luck", "luck"]
+}
+
+test "a habit leaves the pool as fair walks take the place of earlier ones" {
+  before = record_after([:d, :d, :d, :d, :d, :e, :e])
+  expect blocks(before) == [3, 4, 5, 6, 7] and counts(habits_in(before).findings[0]) == [19, 81, 50]
+  expect as_lopsided(before)[0] == 2 and verdicts(before)[0] == "habit"
+
+  after = record_after([:d, :d, :d, :d, :d, :e, :e, :e])
+  expect blocks(after) == [4, 5, 6, 7, 8] and counts(habits_in(after).findings[0]) == [26, 74, 50]
+  expect as_lopsided(after)[0] == 103 and verdicts(after)[0] == "luck"
+}
+
+test "pooled leans are a habit together when exactly 10 random records tilted as much" {
+  record = record_after([:c, :e, :c, :e, :e])
+  expect scores(record) == [75, 100, 100, 100, 100] and as_lopsided(record) == [361, 90, 815, 311]
+  expect habits_in(record).as_tilted == 10 and habits_in(record).has_habit_of_leans()
+}
+
+test "a walk of one fruit is pooled like any other" {
+  record = record_after([:e, :e, :e, :e, :start_of_e])
+  slope = habits_in(record).findings[0]
+  expect scores(record)[4] == 14 and slope.sample_size() == 121 and counts(slope) == [33, 48, 40]
+  expect as_lopsided(record) == [843, 983, 776, 429]
+}
+
+// Every fruit is from mid-slope or the top of the first row.
+fn above_the_foot(block_number: Int, size: Size) -> Kept {
+  picks = block.all_fruit()[72..288].filter(fruit => fruit % 21 == 0)[..size]
+  Kept { block_number, stops: [], picks, call: :ready }
+}
+
+test "an empty zone is a habit from 20 pooled fruit on, though no tray has that many" {
+  nineteen = Record([above_the_foot(1, 10), above_the_foot(2, 9)])
+  expect habits_in(nineteen).findings[0].left_out() is none
+  twenty = Record([above_the_foot(1, 10), above_the_foot(2, 10)])
+  expect habits_in(twenty).findings[0].left_out()?.zone == :foot and verdicts(twenty)[0] == "habit"
+}
