@@ -33,6 +33,12 @@ h3 { font-size: 1.35rem }
 .lead { max-width: 52rem; margin: 0.25rem 0 0.75rem; font-size: 1rem }
 .panel { padding: 1rem 1.25rem; border: 1px solid var(--border); border-radius: var(--radius); background: var(--card) }
 
+.pair { display: grid; grid-template-columns: repeat(2, minmax(0, 1fr)); gap: 1rem }
+
+@media (width < 760px) {
+  .pair { grid-template-columns: minmax(0, 1fr) }
+}
+
 /* This table has three divisions, of three zones each. */
 .leans tr:is(:nth-child(3), :nth-child(6)) td { border-bottom: 1px solid var(--foreground) }
 

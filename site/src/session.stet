@@ -4,6 +4,7 @@ import widgets/toasts
 import ./rules/crop { Crop }
 import ./rules/kept { Kept }
 import ./rules/notebook { Notebook, Tray, replay }
+import ./rules/record { Record }
 import ./rules/walk { Call, Move, Refusal }
 
 live saved = storage.slot("notebook", Notebook {})
@@ -17,6 +18,7 @@ pub live debrief = @saved.value.debrief()
 pub live log = @saved.value.log
 pub live called = @saved.value.called()
 live kept = @saved.value.kept()
+pub live record = Record(@kept)
 
 tested claim @readings == @saved.value.readings()
 

@@ -2,8 +2,3 @@
 header { display: flex; flex-wrap: wrap; gap: 0.75rem; align-items: center; justify-content: space-between }
 h2 { font-size: clamp(1.6rem, 3vw, 2.2rem); outline: none; scroll-margin-top: 10rem }
 section { margin-top: 1.25rem }
-.pair { display: grid; grid-template-columns: repeat(2, minmax(0, 1fr)); gap: 1rem }
-
-@media (width < 760px) {
-  .pair { grid-template-columns: minmax(0, 1fr) }
-}

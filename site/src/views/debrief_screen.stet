@@ -5,7 +5,7 @@ import ../rules/debrief { Debrief }
 import ../rules/kept { Kept }
 import ../rules/notebook { earlier_score }
 import ../session
-import ./findings { FindingCard, LeansCard }
+import ./findings { HabitCards }
 import ./logbook { Logbook }
 import ./luck_chart { LuckChart }
 import ./verdicts { CallCard, MethodCard, headline }
@@ -61,14 +61,7 @@ pub view Debriefing(title: Str, walk: Kept, debrief: Debrief, at_top: view(), at
         "If no single lean is a habit, together they are one if at most {habit_limit} of the random samples "
         "tilted as much over all three."
       </p>
-      <div class="pair">
-        if debrief.method.habits.has_habit_of_leans() {
-          <LeansCard method={debrief.method} crop={debrief.crop}/>
-        }
-        for finding in debrief.method.habits.findings key finding.factor {
-          <FindingCard finding={finding} crop={debrief.crop}/>
-        }
-      </div>
+      <HabitCards habits={debrief.method.habits} subject={:tray(debrief.crop)}/>
     </section>
     <section>
       <h3>"Your logbook"</h3>

@@ -3,10 +3,23 @@ import fields
 import extra/data_table
 import ../rules/balance { Finding, Verdict, covering_size }
 import ../rules/crop { Crop }
-import ../rules/method { Method, points_off }
+import ../rules/habits { Habits }
+import ../rules/method { points_off }
 import ../rules/tilt
 import ../rules/zones { Factor }
 import ./words
+
+// A pool gets no points, and has no one crop whose sugar could be shown.
+pub type Subject = tray(Crop) | pool
+
+pub view HabitCards(habits: Habits, subject: Subject) {
+  <div class="pair">
+    if habits.has_habit_of_leans() { <LeansCard habits={habits} subject={subject}/> }
+    for finding in habits.findings key finding.factor {
+      <FindingCard finding={finding} subject={subject}/>
+    }
+  </div>
+}
 
 data ZoneRow { zone: Text, picked: Int, of_sample: F64, fair: F64, share: F64, sugar: Text }
 ZoneRow is fields.Fields
@@ -19,60 +32,62 @@ const columns = [
   data_table.column("sugar", "Zone °Brix", sortable: false, numeric: true),
 ]
 
-fn rows_of(finding: Finding, crop: Crop) -> List<ZoneRow> {
+fn rows_of(finding: Finding, subject: Subject) -> List<ZoneRow> {
   finding.tallies.map(tally => ZoneRow {
     zone: tally.zone.label,
     picked: tally.picked,
     of_sample: F64(tally.picked) / F64(finding.sample_size()),
     fair: tally.fair_count(),
     share: finding.share(tally),
-    sugar: crop.average_in(tally.zone)?.text() else "–",
+    sugar: if subject is :tray(crop) { crop.average_in(tally.zone)?.text() else "–" } else { "" },
   })
 }
 
-pub view FindingCard(finding: Finding, crop: Crop) {
+view FindingCard(finding: Finding, subject: Subject) {
   live verdict = finding.verdict()
 
   <article class="finding panel {finding.factor.name}-finding {@verdict.name}">
     <header>
       <h4>{finding.factor.label}</h4>
-      <Badge verdict={@verdict}/>
+      <Badge verdict={@verdict} subject={subject}/>
     </header>
     <div>
-      <p class="evidence">{evidence(finding)}</p>
+      <p class="evidence">{evidence(finding, subject)}</p>
       if @verdict != :luck { <p class="advice">{advice(finding.factor)}</p> }
     </div>
-    <ZoneTable label={finding.factor.label} rows={rows_of(finding, crop)}/>
+    <ZoneTable label={finding.factor.label} rows={rows_of(finding, subject)} subject={subject}/>
   </article>
 }
 
-pub view LeansCard(method: Method, crop: Crop) {
-  live findings = method.habits.findings.filter(finding => tilt.factors.has(finding.factor))
+view LeansCard(habits: Habits, subject: Subject) {
+  live findings = habits.findings.filter(finding => tilt.factors.has(finding.factor))
 
   <article class="leans panel habit">
-    <header><h4>"Your leans together"</h4><Badge verdict={:habit}/></header>
+    <header><h4>"Your leans together"</h4><Badge verdict={:habit} subject={subject}/></header>
     <div>
-      <p class="evidence">{evidence_of_leans(@findings, method.habits.as_tilted)}</p>
+      <p class="evidence">{evidence_of_leans(@findings, habits.as_tilted, subject)}</p>
       <p class="advice">
         "Before you set off, plan how many fruit to take from each end of the slope, from the edge and the interior, and from sun and shade."
       </p>
     </div>
     <ZoneTable
       label="Your leans together"
-      rows={@findings.flat_map(finding => rows_of(finding, crop))}
+      rows={@findings.flat_map(finding => rows_of(finding, subject))}
+      subject={subject}
     />
   </article>
 }
 
-view Badge(verdict: Verdict) {
+view Badge(verdict: Verdict, subject: Subject) {
   <span class="badge {tone(verdict)}">
     {verdict.label}
-    if points_off(verdict) > 0 { ", −{points_off(verdict)}" }
+    if subject is :tray(_) and points_off(verdict) > 0 { ", −{points_off(verdict)}" }
   </span>
 }
 
-view ZoneTable(label: Str, rows: List<ZoneRow>) {
-  live table = data_table.table(rows, row => row.zone, columns)
+view ZoneTable(label: Str, rows: List<ZoneRow>, subject: Subject) {
+  live shown = columns.filter(column => subject is :tray(_) or column.field != "sugar")
+  live table = data_table.table(rows, row => row.zone, @shown)
 
   <data_table.Table table={@table} label={label} cards={false}>
     view cell(row, field) {
@@ -105,22 +120,27 @@ table tone(verdict: Verdict) -> Literal {
   :habit    => "danger"
 }
 
-fn evidence(finding: Finding) -> Text {
+fn of_the_random(count: Int, subject: Subject) -> Text {
+  if subject is :pool { words.of_the_records(count) } else { words.of_the_samples(count) }
+}
+
+fn evidence(finding: Finding, subject: Subject) -> Text {
+  whole = if subject is :pool { "pool" } else { "tray" }
   (named, comparison) = if finding.left_out() is some(empty) {
-    (empty, "left that zone out. In a tray of {covering_size} or more, that's always a habit.")
+    (empty, "left that zone out. In a {whole} of {covering_size} or more, that's always a habit.")
   } else {
     (finding.furthest_off(), "strayed as far from the shares.")
   }
 
   "A fair count {named.zone.place} is {named.fair_count().to_fixed(1)}, "
     + "and you picked {named.picked} there. "
-    + "{words.of_the_samples(finding.as_lopsided)} {comparison}"
+    + "{of_the_random(finding.as_lopsided, subject)} {comparison}"
 }
 
-fn evidence_of_leans(findings: [Finding], as_tilted: Int) -> Text {
-  places = findings.filter_map(tilt.favored_end).map(zone => zone.place)
+fn evidence_of_leans(findings: [Finding], as_tilted: Int, subject: Subject) -> Text {
+  places = findings.filter_map(tilt.favored_end).map(zone => Text(zone.place))
   "No single lean is a habit, but together they are. You favored fruit {words.listed(places)}. "
-    + "{words.of_the_samples(as_tilted)} tilted as much."
+    + "{of_the_random(as_tilted, subject)} tilted as much."
 }
 
 table advice(factor: Factor) -> Str {

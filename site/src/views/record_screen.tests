@@ -1,10 +1,13 @@
 import json
 import test_tabs { BrowserTab, css, open_tab }
+import ../rules/kept { Kept }
 import ../rules/notebook { Notebook }
 import ../rules/walks { Plan, after_walks, take_walks }
 import ../trainees { open_save, pick_along }
 
 with test_tabs
+
+const no_verdicts = "There are no verdicts until you have 2 kept walks. "
 
 // The route, and all the words and figures above the logbook.
 fn debrief_shown(tab: BrowserTab) -> List<Text> {
@@ -26,6 +29,8 @@ test "an earlier debrief is as it was, and looking back in mid-walk changes noth
   tab.click("Your record")
   tab.press("right")
   expect tab.texts(css("#logbook td")) == ["1", "30", "95", "Unready, right", "Open"]
+  expect tab.texts(css("#pool")) == [no_verdicts + "You have only block 1, so call one more."]
+  expect tab.count(css(".finding")) == 0
   tab.click("Open block 1's debrief")
   expect debrief_shown(tab) == as_called and tab.is_visible("Earlier debrief for block 1")
   expect tab.texts(css("#looking-back"))
@@ -63,6 +68,8 @@ test "an old save keeps the walk that it was left at, and its other lines say th
   for target in ["Call it ready", "Your record"] { tab.click(target) }
   expect tab.texts(css("#logbook td:first-child")) == ["4", "3", "2", "1"]
   expect tab.texts(css("#logbook td:last-child")) == ["Open", "Open", "Not kept", "Not kept"]
+  expect tab.texts(css("#pool")) == ["This pools your 60 fruit from blocks 3 and 4."]
+  expect tab.texts(css(".slope-finding .badge")) == ["Habit"]
 
   tab.click("Open block 3's debrief")
   expect tab.is_visible("Earlier debrief for block 3") and tab.count(css("#earlier-score")) == 0
@@ -115,4 +122,71 @@ test "an earlier debrief stays open while another tab walks, and closes if the s
   first.store(:local, "notebook", none)
   expect first.texts(css("h2")) == ["Your record"] and first.count(css(".dots")) == 0
   expect first.is_visible("Each block that you call gets a line here, which reopens its debrief.")
+  expect first.texts(css("#pool"))
+    == [no_verdicts + "You have none yet. A walk is kept as soon as you call it."]
+}
+
+fn open_record(plans: [Plan]) -> BrowserTab {
+  tab = open_save(after_walks(plans))
+  tab.click("Your record")
+  tab
+}
+
+fn zone_rows(tab: BrowserTab, card: Str) -> List<Text> {
+  tab.texts(css("{card} td")).chunks(4).map(cells => cells.join(" | "))
+}
+
+test "as soon as a second walk is called, the pool's habit is shown with its counts and shares" {
+  set_time_limit(120s)
+  tab = open_save(after_walks([:d]))
+  tab.click("Walk block 2")
+  pick_along(tab, Plan.d.legs())
+  for target in ["Call it ready", "Your record"] { tab.click(target) }
+  expect tab.texts(css("#pool")) == ["This pools your 60 fruit from blocks 1 and 2."]
+  expect tab.texts(css(".finding .badge")) == ["Habit", "Within luck", "Within luck", "Within luck"]
+  expect zone_rows(tab, ".slope-finding") == [
+    "Foot | 2 (3%) | 25% | 15.0",
+    "Mid-slope | 38 (63%) | 42% | 25.0",
+    "Top | 20 (33%) | 33% | 20.0",
+  ]
+
+  expect zone_rows(tab, ".light-finding") == [
+    "Deep shade | 22 (37%) | 34% | 20.2",
+    "Dappled | 19 (32%) | 36% | 21.4",
+    "Full sun | 19 (32%) | 31% | 18.4",
+  ]
+
+  expect tab.texts(css(".habit .evidence")) == [
+    "A fair count at the foot of the slope is 15.0, and you picked 2 there. "
+      + "None of the 1,000 random records strayed as far from the shares.",
+  ]
+
+  expect tab.has_text(css(".habit .advice"), "Plan a route over the whole hill")
+  expect tab.texts(css("#logbook .badge")) == ["95", "95"]
+}
+
+test "pooled leans get their own card, with nine zones and no points" {
+  set_time_limit(120s)
+  tab = open_record([:c, :e, :c, :e, :e])
+  expect tab.texts(css(".finding .badge")) == List.filled(4, "Within luck")
+  expect tab.texts(css(".leans .badge")) == ["Habit"] and zone_rows(tab, ".leans").size == 9
+  expect zone_rows(tab, ".leans")[0] == "Foot | 32 (21%) | 25% | 37.5"
+  expect tab.texts(css(".leans .evidence")) == [
+    "No single lean is a habit, but together they are. You favored fruit at the top of the slope, "
+      + "on the edge of the block and in full sun. 10 of the 1,000 random records tilted as much.",
+  ]
+}
+
+test "a zone that the pool leaves out is named" {
+  set_time_limit(120s)
+  walk = Kept { block_number: 1, stops: [0], picks: Plan.d.picks()[1..11], call: :ready }
+  tab = open_save(Notebook { block_number: 3, earlier: [walk, Kept { ..walk, block_number: 2 }] })
+  tab.click("Your record")
+  evidence = tab.texts(css(".slope-finding.habit .evidence"))[0]
+  expect evidence.starts_with(
+    "A fair count at the foot of the slope is 5.0, and you picked 0 there."
+  )
+  expect evidence.ends_with(
+    "random records left that zone out. In a pool of 20 or more, that's always a habit."
+  )
 }

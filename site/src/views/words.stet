@@ -9,12 +9,15 @@ pub fn whereabouts(vine: Vine) -> Text {
 
 pub fn percent(fraction: F64) -> Text { "{(fraction * 100.0).round().to_fixed(0)}%" }
 
-pub fn of_the_samples(count: Int) -> Text {
+pub fn of_the_samples(count: Int) -> Text { "{of_the_thousand(count)} random samples" }
+pub fn of_the_records(count: Int) -> Text { "{of_the_thousand(count)} random records" }
+
+fn of_the_thousand(count: Int) -> Text {
   number = if count == 0 { "None" } else if count == sample_count { "All" } else { "{count}" }
-  "{number} of the {sample_count.with_commas()} random samples"
+  "{number} of the {sample_count.with_commas()}"
 }
 
-pub fn listed(items: [Str]) -> Text {
+pub fn listed(items: [Text]) -> Text {
   if items.size < 2 { return items.join("") }
   "{items[..items.size - 1].join(", ")} and {items[items.size - 1]}"
 }
