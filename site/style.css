@@ -42,6 +42,9 @@ h3 { font-size: 1.35rem }
 /* This table has three divisions, of three zones each. */
 .leans tr:is(:nth-child(3), :nth-child(6)) td { border-bottom: 1px solid var(--foreground) }
 
+/* The notice above an earlier debrief mustn't cover whatever takes the focus. */
+html:has(#looking-back) { scroll-padding-top: 5rem }
+
 /* In their usual corner, toasts would cover the call buttons. */
 .toasts { --toasts-inset: 0.5rem auto auto 0.5rem }
 

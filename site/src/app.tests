@@ -158,6 +158,11 @@ test "the briefing can be read in mid-walk, and no key walks while it's open" {
     css("dialog"),
     "at most 10 of the random samples tilt as much in total, they cost 25 together",
   )
+  expect tab.has_text(css("dialog"), "pools your latest 5 walks, and judges them as one tray")
+  expect tab.has_text(
+    css("dialog"),
+    "signed off when at least 4 of your latest 5 kept walks are sound",
+  )
   tab.press("right")
   tab.click("Back to the orchard")
   expect tab.count(css("dialog")) == 0 and tab.texts(css("#time-left")) == ["59 min 30 s"]

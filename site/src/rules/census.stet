@@ -54,7 +54,9 @@ pub fn pool(trays: [Comparison]) -> Comparison {
   require every tray in trays { tray.random.size == sample_count }
   claim is_sum_of(result.own, trays.map(tray => tray.own))
   claim result.random.size == 1000
-  claim every i in 0..1000 { is_sum_of(result.random[i], trays.map(tray => tray.random[i])) }
+  claim every i in 0..1000 {
+    is_sum_of(result.random[i], trays.map(tray => tray.random[i]))
+  }
 
   Comparison {
     own: add_up(trays.map(tray => tray.own)),

@@ -31,3 +31,9 @@ pub fn Habits.has_habit_of_leans(self) -> Bool {
 
   @as_tilted <= habit_limit and not @findings.any(finding => finding.verdict() == :habit)
 }
+
+pub fn Habits.has_habit(self) -> Bool {
+  claim result == (@as_tilted <= 10 or any finding in @findings { finding.verdict() == :habit })
+
+  @has_habit_of_leans() or @findings.any(finding => finding.verdict() == :habit)
+}

@@ -1,4 +1,4 @@
-// Her habits across blocks, which one tray is too small to show.
+// Her habits across blocks, which one tray is too small to show, and whether she's signed off.
 import ./census
 import ./habits { Habits }
 import ./kept { Kept }
@@ -6,6 +6,7 @@ import ./method { Method }
 
 pub const pool_size = 5
 pub const fewest_to_judge = 2
+pub const enough_sound = 4
 
 // This is all that the record knows of a walk, so it has neither a reading nor a call to go by.
 pub data Pooled { block_number: Int, method: Method }
@@ -39,4 +40,40 @@ fn pool(walks: [Pooled]) -> Record {
 
   if walks.size < fewest_to_judge { return Record { walks, habits: none } }
   Record { walks, habits: Habits(census.pool(walks.map(walk => walk.method.comparison))) }
+}
+
+pub fn Record.sound_count(self) -> Size { @walks.count(walk => walk.method.is_sound()) }
+
+pub type Unmet = too_few_walks | too_few_sound | latest_not_sound | habit
+
+// Every condition of being signed off that she hasn't met.
+pub fn Record.unmet(self) -> List<Unmet> {
+  claim result.has(:too_few_walks) == (@walks.size < 5)
+  claim result.has(:too_few_sound) == (@walks.size - @sound_count() >= 2)
+  claim result.has(:latest_not_sound)
+    == (@walks.last() is some(latest) and latest.method.score() < 80)
+  claim result.has(:habit) == (@habits is some(habits) and habits.has_habit())
+
+  var unmet = List<Unmet>()
+  if @walks.size < pool_size { unmet.push(:too_few_walks) }
+
+  // The walks that she has yet to take may all be sound, so they aren't held against her twice.
+  if @walks.size - @sound_count() > pool_size - enough_sound { unmet.push(:too_few_sound) }
+  if @walks.last() is some(latest) and not latest.method.is_sound() {
+    unmet.push(:latest_not_sound)
+  }
+
+  if @habits is some(habits) and habits.has_habit() { unmet.push(:habit) }
+  unmet
+}
+
+pub fn Record.is_signed_off(self) -> Bool {
+  claim result
+    == (@walks.size == 5
+      and @walks.count(walk => walk.method.score() >= 80) >= 4
+      and @walks[4].method.score() >= 80
+      and @habits is some(habits)
+      and not habits.has_habit())
+
+  @unmet().is_empty()
 }

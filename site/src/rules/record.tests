@@ -70,3 +70,35 @@ test "an empty zone is a habit from 20 pooled fruit on, though no tray has that 
   twenty = Record([above_the_foot(1, 10), above_the_foot(2, 10)])
   expect habits_in(twenty).findings[0].left_out()?.zone == :foot and verdicts(twenty)[0] == "habit"
 }
+
+fn unmet_after(plans: [Plan]) -> List<Unmet> {
+  record = record_after(plans)
+  expect Record(after_walks(plans, call: :ready).kept()).unmet() == record.unmet()
+  expect record.is_signed_off() == record.unmet().is_empty()
+  record.unmet()
+}
+
+test unmet_after {
+  []                                     => [:too_few_walks]
+  [:start_of_e]                          => [:too_few_walks, :latest_not_sound]
+  [:d, :d]                               => [:too_few_walks, :habit]
+  [:c, :e]                               => [:too_few_walks]
+  [:e, :e, :e, :e]                       => [:too_few_walks]
+  [:start_of_e, :start_of_e, :e]         => [:too_few_walks, :too_few_sound]
+  [:d, :d, :d, :start_of_e, :start_of_e] => [:too_few_sound, :latest_not_sound, :habit]
+  [:d, :d, :d, :d, :d, :e, :e]           => [:habit]
+  [:d, :d, :d, :d, :d, :e, :e, :e]       => []
+  [:c, :e, :c, :e, :e]                   => [:habit]
+  [:e, :e, :e, :e, :start_of_e]          => [:latest_not_sound]
+  [:e, :e, :e, :e, :start_of_e, :e]      => []
+}
+
+test "a doubt and one unsound walk don't stop her, but two unsound walks do" {
+  doubted = record_after([:e, :c, :e, :c, :e])
+  expect scores(doubted) == [100, 100, 100, 75, 100] and doubted.is_signed_off()
+  expect verdicts(doubted)[3] == "doubtful" and as_lopsided(doubted)[3] == 19
+
+  unsound = record_after([:c, :e, :e, :c, :e])
+  expect scores(unsound) == [75, 100, 100, 75, 100] and habits_in(unsound).as_tilted == 30
+  expect unsound.unmet() == [:too_few_sound]
+}

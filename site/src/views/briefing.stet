@@ -3,7 +3,9 @@ import widgets/dialog
 import ../rules/balance { covering_size, habit_limit }
 import ../rules/block { fruit_count }
 import ../rules/method { enough_vines, full_marks, pass_mark, points_off, points_off_per_shortfall }
+import ../rules/record { pool_size }
 import ../rules/walk { time_across_rows, time_along_row, tray_size }
+import ./sign_off
 
 // This is enough to start on, so a first visit needn't open with a dialog.
 pub view Mission() {
@@ -41,6 +43,13 @@ pub view Briefing(on.close) {
       "Small leans by slope, edge and shade add up. If no single lean is a habit, but at most {habit_limit} of the random samples tilt as much in total, they cost {points_off(:habit)} together. "
       "Each fruit short of {tray_size} costs {points_off_per_shortfall}, and so does each vine short of {enough_vines}. "
       "One fruit from each vine is safest, since handfuls soon make a sample lopsided."
+    </p>
+    <p>
+      <strong>"Your record "</strong>
+      "keeps each walk that you call, and reopens its debrief. You can look at any time, and the clock stands still. "
+      "One tray can't show a mild habit, so it also pools your latest {pool_size} walks, and judges them as one tray, for no points. "
+      {sign_off.rule}
+      " It's worked out afresh after each call, so you can lose it."
     </p>
     <footer><button class="primary" on.click={on.close()}>"Back to the orchard"</button></footer>
   </dialog.Dialog>

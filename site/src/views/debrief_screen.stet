@@ -8,18 +8,28 @@ import ../session
 import ./findings { HabitCards }
 import ./logbook { Logbook }
 import ./luck_chart { LuckChart }
+import ./sign_off { SignOffLine }
 import ./verdicts { CallCard, MethodCard, headline }
 import ./whole_crop { WholeCrop }
 
 pub view DebriefScreen(walk: Kept, debrief: Debrief) {
   <Debriefing title="Debrief for block {walk.block_number}" walk={walk} debrief={debrief}>
     view at_top() { <NextBlock label="Walk block {walk.block_number + 1}"/> }
+    view standing() { <SignOffLine record={session.record}/> }
     view at_end() { <NextBlock label="Walk the next block"/> }
   </Debriefing>
 }
 
-// The slots are for the buttons that lead away from it.
-pub view Debriefing(title: Str, walk: Kept, debrief: Debrief, at_top: view(), at_end: view()) {
+// The slots are for the buttons that lead away from it, and for what's true only of her latest
+// block.
+pub view Debriefing(
+  title: Str,
+  walk: Kept,
+  debrief: Debrief,
+  at_top: view(),
+  at_end: view(),
+  standing: view() = view() {},
+) {
   <div class="debrief">
     <header>
       <div>
@@ -32,6 +42,7 @@ pub view Debriefing(title: Str, walk: Kept, debrief: Debrief, at_top: view(), at
       <MethodCard method={debrief.method}/>
       <CallCard debrief={debrief}/>
     </div>
+    standing()
     <section>
       <h3>"The whole crop"</h3>
       <p class="lead">

@@ -8,6 +8,7 @@ import ../session
 import ./debrief_screen { Debriefing }
 import ./findings { HabitCards }
 import ./logbook { Logbook }
+import ./sign_off { SignOffCard }
 import ./words
 
 pub view RecordScreen() {
@@ -16,13 +17,19 @@ pub view RecordScreen() {
       <h2 tabindex="-1" autofocus>"Your record"</h2>
       <Back to={:own_block} label="Back to block {session.block_number}"/>
     </header>
+    <SignOffCard record={session.record}/>
     <PooledHabits record={session.record}/>
     <section>
       <h3>"Your logbook"</h3>
       if session.log.is_empty() {
         <p class="lead">"Each block that you call gets a line here, which reopens its debrief."</p>
       } else {
-        <p class="lead">"Each line has the score that it got when it was called."</p>
+        <p id="about-logbook" class="lead">
+          "Each line has the score that it got when it was called."
+          if session.log.any(entry => session.kept_walk(entry.block_number) is none) {
+            " A walk that wasn't kept can't be reopened, and counts for nothing above."
+          }
+        </p>
         <Logbook entries={session.log}/>
       }
     </section>

@@ -22,7 +22,7 @@ test "an earlier debrief is as it was, and looking back in mid-walk changes noth
   tab.click("Call it unready")
   as_called = debrief_shown(tab)
   expect tab.texts(css("#method .big-figure")) == ["95 out of 100, sound"]
-  expect tab.count(css("#looking-back")) == 0
+  expect tab.count(css("#looking-back")) == 0 and tab.count(css("#sign-off")) == 1
   for target in ["Walk block 2", "Fruit 1"] { tab.click(target) }
   save = tab.stored(:local, "notebook")
 
@@ -30,9 +30,10 @@ test "an earlier debrief is as it was, and looking back in mid-walk changes noth
   tab.press("right")
   expect tab.texts(css("#logbook td")) == ["1", "30", "95", "Unready, right", "Open"]
   expect tab.texts(css("#pool")) == [no_verdicts + "You have only block 1, so call one more."]
-  expect tab.count(css(".finding")) == 0
+  expect tab.count(css(".finding")) == 0 and not tab.has_text(css("#about-logbook"), "wasn't kept")
   tab.click("Open block 1's debrief")
   expect debrief_shown(tab) == as_called and tab.is_visible("Earlier debrief for block 1")
+  expect tab.count(css("#sign-off")) == 0
   expect tab.texts(css("#looking-back"))
     == ["You're looking back at block 1. Block 2 is as you left it."]
   expect tab.texts(css(".debrief .primary")) == ["Back to your record", "Back to the record"]
@@ -70,6 +71,7 @@ test "an old save keeps the walk that it was left at, and its other lines say th
   expect tab.texts(css("#logbook td:last-child")) == ["Open", "Open", "Not kept", "Not kept"]
   expect tab.texts(css("#pool")) == ["This pools your 60 fruit from blocks 3 and 4."]
   expect tab.texts(css(".slope-finding .badge")) == ["Habit"]
+  expect tab.has_text(css("#about-logbook"), "A walk that wasn't kept can't be reopened")
 
   tab.click("Open block 3's debrief")
   expect tab.is_visible("Earlier debrief for block 3") and tab.count(css("#earlier-score")) == 0
@@ -89,6 +91,15 @@ test "a reopened debrief goes by today's rules, and says so if its line has anot
   expect tab.count(css("#earlier-score")) == 0
   tab.click("Your record")
   expect tab.texts(css("#logbook .badge")) == ["100", "75", "100", "100", "100"]
+  expect tab.texts(css(".unmet li"))
+    == ["You need 4 sound walks out of 5, and 2 of yours aren't sound."]
+  expect tab.texts(css(".walks li")) == [
+    "Block 1: 75, not sound",
+    "Block 2: 100, sound",
+    "Block 3: 100, sound",
+    "Block 4: 75, not sound",
+    "Block 5: 100, sound",
+  ]
 
   tab.click("Open block 1's debrief")
   expect tab.texts(css("#method .big-figure")) == ["75 out of 100, not yet sound"]
@@ -163,12 +174,19 @@ test "as soon as a second walk is called, the pool's habit is shown with its cou
 
   expect tab.has_text(css(".habit .advice"), "Plan a route over the whole hill")
   expect tab.texts(css("#logbook .badge")) == ["95", "95"]
+  expect tab.texts(css("h3"))[0] == "You aren't signed off."
+  expect tab.texts(css(".unmet li")) == [
+    "You need 5 kept walks, and you have 2.",
+    "Your pooled walks show a habit, in slope. The counts and shares are below.",
+  ]
 }
 
 test "pooled leans get their own card, with nine zones and no points" {
   set_time_limit(120s)
   tab = open_record([:c, :e, :c, :e, :e])
   expect tab.texts(css(".finding .badge")) == List.filled(4, "Within luck")
+  expect tab.texts(css(".unmet li"))
+    == ["Your pooled walks show a habit, in your leans together. The counts and shares are below."]
   expect tab.texts(css(".leans .badge")) == ["Habit"] and zone_rows(tab, ".leans").size == 9
   expect zone_rows(tab, ".leans")[0] == "Foot | 32 (21%) | 25% | 37.5"
   expect tab.texts(css(".leans .evidence")) == [
@@ -189,4 +207,49 @@ test "a zone that the pool leaves out is named" {
   expect evidence.ends_with(
     "random records left that zone out. In a pool of 20 or more, that's always a habit."
   )
+}
+
+test "the call that signs her off says so, and the next can take it away" {
+  set_time_limit(120s)
+  tab = open_save(after_walks([:d, :d, :d, :d, :d, :e, :e]))
+  expect tab.texts(css("#sign-off strong")) == ["You aren't signed off."]
+  tab.click("Walk block 8")
+  pick_along(tab, Plan.e.legs())
+  tab.click("Call it ready")
+  expect tab.texts(css("#sign-off strong")) == ["You're signed off to sample alone."]
+  tab.click("See your record")
+  expect tab.texts(css("h3"))[0] == "You're signed off to sample alone."
+  expect tab.texts(css("#pool")) == ["This pools your 150 fruit from blocks 4, 5, 6, 7 and 8."]
+  expect tab.count(css(".unmet")) == 0
+
+  // A walk counts only once it's called.
+  for target in ["Back to block 8", "Walk block 9", "Fruit 8", "Your record"] { tab.click(target) }
+  expect tab.texts(css("h3"))[0] == "You're signed off to sample alone."
+  for target in ["Back to your block", "Call it ready", "Make the call"] { tab.click(target) }
+  expect tab.texts(css("#sign-off strong")) == ["You aren't signed off."]
+  tab.click("See your record")
+  expect tab.texts(css(".unmet li")) == ["Your latest walk, on block 9, isn't sound."]
+}
+
+test "a doubtful pool is shown with no points, and she's still signed off" {
+  set_time_limit(120s)
+  tab = open_record([:e, :c, :e, :c, :e])
+  expect tab.texts(css(".light-finding .badge")) == ["Doubtful"]
+  expect tab.has_text(css(".light-finding .evidence"), "there. 19 of the 1,000 random records")
+  expect tab.texts(css("h3"))[0] == "You're signed off to sample alone."
+}
+
+test "on a phone, nothing is cut off from the record or an earlier debrief" {
+  set_time_limit(120s)
+  tab = open_record([:c, :e, :c, :e, :e])
+  tab.resize(each(320, 375), 800)
+  expect not tab.overflows_horizontally(css("html"))
+  for card in [".leans", ".slope-finding", ".edge-finding", ".height-finding", "#logbook"] {
+    expect tab.bounding_box(css("{card} table")).width <= tab.bounding_box(css(card)).width - 20.0
+  }
+
+  tab.click("Open block 1's debrief")
+  expect not tab.overflows_horizontally(css("html"))
+  expect tab.bounding_box(css("h2")).y > 0.0
+  expect not tab.bounding_box(css("h2")).overlaps(tab.bounding_box(css("#looking-back")))
 }
