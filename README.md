@@ -31,6 +31,9 @@ teaching model, and its figures aren't field data.
   from the foot can still pass.
 - **Some trays that are picked by lot fail.** On blocks 1 to 12, that's 4.1% of full trays, or one in
   24 or 25. It runs from 2.9% on block 8 to 5.1% on block 1.
+- **Five full trays that are picked by lot aren't always signed off.** On five blocks in a row out of
+  1 to 12, that's 9.1% of the time, or one time in eleven. It runs from one in 13 on blocks 7 to 11,
+  to one in 9 on blocks 3 to 7.
 - **The logbook is only a trainee's own notes.** A save that's edited by hand stays as it is. It can
   show any score or list a block twice, and one that's set to block 2^63 − 1 can't show its debrief.
   A browser that's killed can also lose its last minute of moves.

@@ -1,9 +1,11 @@
-// Measures how many full trays fail though they're picked by lot. That takes more trays than
-// there's time to assess, so a quick model of README.md's rules judges them, and is compared with
-// `assess`.
+// Measures how many full trays fail, and how many records aren't signed off, though they're picked
+// by lot. That takes more trays than there's time to assess, so a quick model of README.md's rules
+// judges them, and is compared with `assess` and `Record`.
 import random
 import ./crop { Crop }
+import ./kept { Kept }
 import ./lottery
+import ./record { Record }
 
 // The twelve zones' counts, in the order of their table.
 fn zone_counts(canopy: Canopy, sample: [Fruit]) -> List<Int> {
@@ -15,7 +17,7 @@ fn zone_counts(canopy: Canopy, sample: [Fruit]) -> List<Int> {
   counts
 }
 
-// How lopsided a full tray is in each division, and then its total tilt.
+// How lopsided a full tray, or a pool of them, is in each division, and then its total tilt.
 fn measures(counts: [Int], in_crop: [Int]) -> List<Int> {
   over = List.filled_by(12, zone => counts[zone] * 2304 - 30 * in_crop[zone])
   var all = List<Int>()
@@ -72,4 +74,76 @@ test "on blocks 1 to 12, 4.1% of the full trays that are picked by lot fail" {
   }
 
   expect is_within_three_errors(overall, 4.1, 12 * trays_per_block)
+}
+
+// The counts of some full trays, and those of their crops, each added up.
+data Sums { counts: List<Int> = List.filled(12, 0), in_crop: List<Int> = List.filled(12, 0) }
+
+fn Sums.add(edit self, more: Sums) {
+  for zone in 0..12 {
+    @counts[zone] += more.counts[zone]
+    @in_crop[zone] += more.in_crop[zone]
+  }
+}
+
+fn limits_of(random_sums: [Sums]) -> List<Int> {
+  measured = random_sums.map(sums => measures(sums.counts, sums.in_crop))
+  List.filled_by(5, i => measured.map(five => five[i]).sorted()[1000 - 11])
+}
+
+fn Sums.has_habit(self, limits: [Int]) -> Bool {
+  hers = measures(@counts, @in_crop)
+  @counts.has(0) or [0, 1, 2, 3, 4].any(i => hers[i] > limits[i])
+}
+
+data ModelBlock { number: Int, canopy: Canopy, in_crop: List<Int>, limits: List<Int> }
+
+fn percent_not_signed_off(first_block: Int, records: Int) -> F64 {
+  all_fruit = block.all_fruit()
+  var blocks = List<ModelBlock>(), random_records = List.filled(1000, Sums {})
+  for number in first_block..first_block + 5 {
+    canopy = Crop.grow(number).canopy
+    in_crop = zone_counts(canopy, all_fruit)
+    samples = lottery.draw_samples(number, 30)
+      .map(sample => Sums { counts: zone_counts(canopy, sample), in_crop })
+    for i, sums in samples { random_records[i].add(sums) }
+    blocks.push(ModelBlock { number, canopy, in_crop, limits: limits_of(samples) })
+  }
+
+  limits = limits_of(random_records)
+  var rng = random.stream(first_block, 3), refused = 0
+  for record in 0..records {
+    var pool = Sums {}, walks = List<Kept>(), sound = List<Bool>()
+    for model in blocks {
+      picks = rng.sample(all_fruit, 30)
+      tray = Sums { counts: zone_counts(model.canopy, picks), in_crop: model.in_crop }
+      pool.add(tray)
+      sound.push(not tray.has_habit(model.limits))
+      walks.push(Kept { block_number: model.number, stops: [], picks, call: :ready })
+    }
+
+    is_signed_off =
+      sound.count(is_sound => is_sound) >= 4 and sound[4] and not pool.has_habit(limits)
+    if not is_signed_off { refused += 1 }
+    if record < 5 or (not is_signed_off and refused <= 10) {
+      expect Record(walks).is_signed_off() == is_signed_off
+    }
+  }
+
+  100.0 * F64(refused) / F64(records)
+}
+
+test "on blocks 1 to 12, 9.1% of the records of five full trays by lot aren't signed off" {
+  set_time_limit(120s)
+
+  // These are for blocks 1 to 5, 2 to 6 and so on, from this model with a million records each.
+  percents = [9.46, 10.37, 10.61, 8.50, 9.00, 9.00, 7.85, 8.04]
+  var overall = 0.0
+  for i, percent in percents {
+    found = percent_not_signed_off(i + 1, 5000)
+    expect is_within_three_errors(found, percent, 5000)
+    overall += found / 8.0
+  }
+
+  expect is_within_three_errors(overall, 9.1, 8 * 5000)
 }
