@@ -50,7 +50,7 @@ test "the keyboard can pick, and then walk on" {
   expect tab.texts(css(".picked-count")) == ["2"]
   for key in ["right", "right", "right", "up"] { tab.press(key) }
   expect tab.is_visible("Under row 2, vine 4")
-    and tab.is_visible("Mid-slope · One vine in · 28 to pick")
+    and tab.is_visible("Mid-slope · One vine in · Tray has room for 28")
 }
 
 test "whatever has a tooltip can take the focus, on the walk and in the debrief" {

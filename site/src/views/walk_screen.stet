@@ -37,7 +37,11 @@ pub view WalkScreen(walk: Walk) {
 
 // This is said beside the vine, since the tray is out of sight in a short window.
 fn next_job(walk: Walk) -> Text {
-  if walk.can_pick_more() { "{tray_size - walk.picks.size} to pick" } else { "Time to call" }
+  if walk.can_pick_more() {
+    "Tray has room for {tray_size - walk.picks.size}"
+  } else {
+    "Time to call"
+  }
 }
 
 view Courier(time_left: Int) {
