@@ -3,6 +3,7 @@
 .target { fill: transparent; stroke-width: 3 }
 .fruit:not([aria-disabled="true"]):hover .target, .fruit:focus-visible .target { stroke: #fff }
 
+.height { pointer-events: none }
 .height path { stroke: #fff5; stroke-dasharray: 3 7 }
 .height rect { fill: #10240fd9 }
 .height text { fill: #f4f7e0; font-size: 16px; text-anchor: middle }

@@ -10,9 +10,10 @@ import ./vine_scene { Kiwifruit, VineScene, position_of }
 import ./words
 
 pub view Picking(walk: Walk, readings: [Brix], canopy: Canopy, on.pick: Fruit) {
+  live latest = walk.picks.last_where(fruit => block.vine_of(fruit) == walk.here)
+
   <VineScene vine={walk.here} canopy={canopy}>
-    <Picker latest={walk.picks.last_where(fruit => block.vine_of(fruit) == walk.here)}/>
-    for height in Factor.height.zones() { <HeightLabel height={height}/> }
+    <Picker latest={@latest}/>
     for fruit in walk.here.fruit() {
       <FruitButton
         fruit={fruit}
@@ -20,6 +21,9 @@ pub view Picking(walk: Walk, readings: [Brix], canopy: Canopy, on.pick: Fruit) {
         reading={walk.picks.find(fruit).map(i => readings[i])}
         on.pick={on.pick(fruit)}
       />
+    }
+    for height in Factor.height.zones() {
+      <HeightLabel height={height} is_aside={would_cover_her(height, @latest)}/>
     }
   </VineScene>
 }
@@ -53,27 +57,38 @@ view FruitButton(fruit: Fruit, light: Zone, reading: Brix?, on.pick) {
   </g>
 }
 
-view HeightLabel(height: Zone) {
+view HeightLabel(height: Zone, is_aside: Bool) {
+  live left = if is_aside { 402 } else { 8 }
+
   <g class="height" transform="translate(0 {vine_scene.top_of(height)})">
-    <path d="M204 0H600"/>
-    <rect x="8" y="-13" width="190" height="26" rx="13"/>
-    <text x="103" y="5">"{height.label} · {words.duration(time_to_pick(height))}"</text>
+    <path d={if is_aside { "M0 0H396" } else { "M204 0H600" }}/>
+    <rect x={@left} y="-13" width="190" height="26" rx="13"/>
+    <text x={@left + 95} y="5">"{height.label} · {words.duration(time_to_pick(height))}"</text>
   </g>
 }
 
+// A label shares its lane with her face when she picks from the height above it, on its side.
+fn would_cover_her(label: Zone, latest: Fruit?) -> Bool {
+  fruit = latest else return false
+  (zones.height_of(fruit), label) is (:stretch, :low) | (:ladder, :stretch)
+    and standing_x(fruit) < 235.0
+}
+
+fn standing_x(fruit: Fruit) -> F64 { max(position_of(fruit).x - 44.0, 30.0) }
+
 // She stays where she took her latest fruit from this vine, on whatever she needed to reach it.
 view Picker(latest: Fruit?) {
-  live x = latest.map(fruit => position_of(fruit).x - 44.0) else 200.0
+  live x = latest.map(standing_x) else 200.0
   live height = latest.map(zones.height_of) else Zone.low
 
-  <g class="moving" style.translate="{max(@x, 30.0)}px {vine_scene.ground}px">
+  <g class="moving" style.translate="{@x}px {vine_scene.ground}px">
     if @height == :stretch {
-      <path class="crate" d="M-40 0v-76h80v76ZM-40 -25h80M-40 -50h80"/>
+      <path class="crate" d="M-40 0v-140h80v140ZM-40 -35h80M-40 -70h80M-40 -105h80"/>
     }
     if @height == :ladder {
       <path
         class="ladder"
-        d="M-46 0L-24 -226H24L46 0M-41 -45h82M-37 -90h74M-32 -135h64M-28 -180h56"
+        d="M-46 0L-24 -264H24L46 0M-42 -44h84M-39 -88h78M-35 -132h70M-31 -176h62M-28 -220h56"
       />
     }
     <g class="moving" style.translate="0 {-lift(@height)}px">
@@ -82,8 +97,9 @@ view Picker(latest: Fruit?) {
   </g>
 }
 
+// These bring her face into the clear lane under the fruit that she's reaching for.
 table lift(height: Zone) -> Int {
   :low     => 0
-  :stretch => 76
-  else     => 228
+  :stretch => 140
+  else     => 266
 }

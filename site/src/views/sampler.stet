@@ -12,7 +12,7 @@ pub view Sampler(is_reaching: Bool = false) {
     <rect x="-21" y="-126" width="42" height="64" rx="13" fill="#f4762c"/>
     <path d="M-19 -86h38M-10 -123v37M10 -123v37" stroke="#fff3d6" stroke-width="4"/>
     <path d="M-12 -146Q-27 -138 -22 -120" stroke="#3d2a1e" stroke-width="9"/>
-    <circle cy="-141" r="16" fill="#d99f74"/>
+    <circle class="face" cy="-141" r="16" fill="#d99f74"/>
     <path d="M-3 -142v1M8 -142v1M0 -134q3 2 6 0" stroke="#3d2a1e" stroke-width="2.5"/>
     <path d="M-16 -152a16 17 0 0 1 32 0Z" fill="#f1d78f"/>
     <path d="M-28 -151h56" stroke="#e4c26b" stroke-width="6"/>

@@ -6,7 +6,8 @@ import ./hillside { Point }
 
 pub const ground = 548.0
 
-// Each height's fruit is spread across the picture, a little out of line.
+// Each height's fruit is spread across the picture, a little out of line. Between two heights
+// there's a clear lane, which is where her face comes when she reaches for the upper one.
 pub fn position_of(fruit: Fruit) -> Point {
   height = zones.height_of(fruit)
   level = block.vine_of(fruit).fruit().filter(other => zones.height_of(other) == height)
@@ -14,14 +15,14 @@ pub fn position_of(fruit: Fruit) -> Point {
   var rng = random.new(fruit)
   Point {
     x: 22.0 + across * 540.0 + rng.float() * 16.0,
-    y: top_of(height) + 50.0 + rng.float() * 28.0,
+    y: top_of(height) + 52.0 + rng.float() * 12.0,
   }
 }
 
 pub table top_of(height: Zone) -> F64 {
-  :low     => 250.0
-  :stretch => 135.0
-  else     => 20.0
+  :low     => 268.0
+  :stretch => 142.0
+  else     => 16.0
 }
 
 pub view VineScene(vine: Vine, canopy: Canopy, children: view()) {
@@ -70,7 +71,7 @@ pub view Kiwifruit(light: Zone) {
 const leaf = "M0 -18C-16 -36 -40 -18 -30 6C-24 20 -8 26 0 34C8 26 24 20 30 6C40 -18 16 -36 0 -18V26M0 -4l-17 6M0 -4l17 6"
 
 view Leaves(vine: Vine) {
-  <path fill="#23481f" d="M0 0H600V330Q300 375 0 330Z"/>
+  <path fill="#23481f" d="M0 0H600V340Q300 385 0 340Z"/>
   for i, (placement, lightness) in scatter_leaves(vine) key i {
     <path d={leaf} transform={placement} fill="hsl(108 38% {lightness}%)" stroke="#1d3d1b"/>
   }
