@@ -2,6 +2,7 @@
 import ../rules/block { Vine }
 import ../rules/walk { Walk, time_to_walk }
 import ./hillside { lane_at, spot_of }
+import ./map_marks { EdgeZones, VineNumbers }
 import ./sampler { Sampler }
 import ./scenery { Scenery }
 import ./words
@@ -14,6 +15,8 @@ const vines_per_second = 9.0
 pub view BlockMap(walk: Walk, on.visit: Vine) {
   <svg viewBox="0 0 {hillside.width} {hillside.height}" role="group" aria-label="The block">
     <Scenery/>
+    <EdgeZones/>
+    <VineNumbers/>
     <Route stops={walk.stops}/>
     for vine in vines key vine.number() {
       <VineButton

@@ -1,5 +1,5 @@
 // Where things are in the picture of the block, which is seen from above its first row.
-import ../rules/block { Vine, bay_count }
+import ../rules/block { Vine, bay_count, row_count }
 
 pub const width = 920.0
 pub const height = 570.0
@@ -37,6 +37,14 @@ pub fn points_text(spots: [Spot]) -> Text { spots.map(spot => spot.point().text(
 // The ground along a row, from one headland to the other.
 pub fn contour(row: F64) -> List<Spot> {
   List.filled_by(bay_count + 2, i => Spot { row, bay: F64(i - 1) })
+}
+
+// The outline of all the vines that are at least `inset` from the edge. It runs between their
+// crowns.
+pub fn ring(inset: Int) -> List<Spot> {
+  bays = List.filled_by(bay_count + 1 - 2 * inset, i => F64(inset + i) - 0.6)
+  (near, far) = (F64(inset) - 0.28, F64(row_count - inset) - 0.28)
+  bays.map(bay => Spot { row: near, bay }) + bays.reversed().map(bay => Spot { row: far, bay })
 }
 
 // Every vine that's passed between the stops. Each leg goes along its row, and then across.

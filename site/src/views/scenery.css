@@ -16,6 +16,10 @@ text { text-anchor: middle; font-size: 15px; font-weight: 600 }
 .row-number { fill: #35501f }
 .slope-name { fill: #f8ecd7; letter-spacing: 0.1em; text-transform: uppercase }
 
+@media (width < 760px) {
+  text { font-size: 24px }
+}
+
 .dusk .zenith { stop-color: #232a55 }
 .dusk .horizon { stop-color: #d98d72 }
 .dusk .sun { fill: #f3eeda }
