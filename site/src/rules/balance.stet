@@ -31,8 +31,6 @@ pub type Finding {
 pub fn examine(comparison: Comparison, factor: Factor) -> Finding {
   claim result.factor == factor
   claim every tally in result.tallies { tally == comparison.own.tally(tally.zone) }
-  claim (result.left_out() is not none)
-    == (result.sample_size() >= 20 and any tally in result.tallies { tally.picked == 0 })
   claim if result.left_out() is some(empty) {
     result.tallies.has(empty)
       and empty.picked == 0
@@ -143,7 +141,12 @@ pub fn Finding.furthest_off(self) -> Tally {
   @tallies.max_by(tally => tally.surplus().abs()) else panic("a factor has three zones")
 }
 
-pub fn Finding.left_out(self) -> Tally? { left_out_of(@tallies) }
+pub fn Finding.left_out(self) -> Tally? {
+  claim (result is not none)
+    == (@sample_size() >= 20 and any tally in @tallies { tally.picked == 0 })
+
+  left_out_of(@tallies)
+}
 
 pub fn Finding.verdict(self) -> Verdict {
   claim (result == :habit) == (@left_out() is not none or @as_lopsided <= 10)

@@ -44,6 +44,12 @@ pub fn assess(canopy: Canopy, picks: [Fruit], samples: [List<Fruit>]) -> Method 
     == samples.count(sample => total_tilt(canopy, sample) >= total_tilt(canopy, picks))
 
   comparison = compare(canopy, picks, samples)
+  prove every factor: Factor {
+    balance.examine(comparison, factor).sample_size() == picks.size
+  } by {
+    balance.one_tray_is_examined_truly(canopy, factor, picks, samples)
+  }
+
   Method {
     habits: Habits(comparison),
     comparison,
@@ -127,6 +133,8 @@ pub proof fn leaving_out_a_zone_fails(
   }
 
   claim not assess(canopy, picks, samples).is_sound()
+
+  balance.one_tray_is_examined_truly(canopy, zone.factor, picks, samples)
 }
 
 // Nobody passes whose leans add up to more than luck gives, however small each is on its own.

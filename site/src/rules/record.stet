@@ -1,8 +1,13 @@
 // Her habits across blocks, which one tray is too small to show, and whether she's signed off.
-import ./census
+import ./balance
+import ./census { Comparison }
+import ./crop { Crop }
+import ./debrief { Debrief }
 import ./habits { Habits }
 import ./kept { Kept }
 import ./method { Method }
+import ./tilt
+import ./zones { Factor }
 
 pub const pool_size = 5
 pub const fewest_to_judge = 2
@@ -27,19 +32,23 @@ pub fn Record.new(kept: [Kept]) -> Record {
       and identical(walk.method, kept[skipped + i].debrief().method)
   }
 
-  claim if result.habits is some(habits) {
-    identical(habits, Habits(census.pool(result.walks.map(walk => walk.method.comparison))))
-  }
+  claim if result.habits is some(habits) { identical(habits, Habits(pool_of(result.walks))) }
 
   latest = kept[max(0, kept.size - pool_size)..]
-  pool(latest.map(walk => Pooled { block_number: walk.block_number, method: walk.method() }))
+  judge(latest.map(walk => Pooled { block_number: walk.block_number, method: walk.method() }))
 }
 
-fn pool(walks: [Pooled]) -> Record {
+fn judge(walks: [Pooled]) -> Record {
   require walks.size <= pool_size
 
   if walks.size < fewest_to_judge { return Record { walks, habits: none } }
-  Record { walks, habits: Habits(census.pool(walks.map(walk => walk.method.comparison))) }
+  Record { walks, habits: Habits(pool_of(walks)) }
+}
+
+fn pool_of(walks: [Pooled]) -> Comparison {
+  claim identical(result, census.pool(walks.map(walk => walk.method.comparison)))
+
+  census.pool(walks.map(walk => walk.method.comparison))
 }
 
 pub fn Record.sound_count(self) -> Size { @walks.count(walk => walk.method.is_sound()) }
@@ -76,4 +85,48 @@ pub fn Record.is_signed_off(self) -> Bool {
       and not habits.has_habit())
 
   @unmet().is_empty()
+}
+
+// Nobody is signed off whose pooled walks show a habit, however well each one scored.
+pub proof fn a_pooled_habit_stops_her(kept: [Kept], factor: Factor) {
+  claim if Record(kept) returns record and record.is_signed_off() returns true {
+    if pool_of(record.walks) returns pool and Habits(pool) returns _ {
+      balance.examine(pool, factor).verdict() != :habit and tilt.count_as_tilted(pool) > 10
+    }
+  }
+
+  prove Factor.all[Int(factor)] == factor
+}
+
+// Trainees who made the same picks on the same blocks have the same record, whatever they called.
+pub proof fn calls_do_not_count(one: [Kept], other: [Kept]) {
+  require one.size == other.size
+  require every i, walk in one {
+    walk.block_number == other[i].block_number and walk.picks == other[i].picks
+  }
+
+  claim Record(one).is_signed_off() == Record(other).is_signed_off()
+}
+
+// She'd be signed off just the same if each pooled block had other sugar under the same leaves.
+pub proof fn sugar_does_not_count(kept: [Kept], crops: [Crop], regrown: [Pooled]) {
+  require kept.size == 5 and crops.size == 5 and regrown.size == 5
+  require every i, walk in kept {
+    walk.debrief() returns _
+      and Debrief(walk.block_number, crops[i], walk.picks, walk.call) returns _
+  }
+
+  require every i, walk in kept {
+    identical(crops[i].canopy, walk.debrief().crop.canopy)
+      and regrown[i].block_number == walk.block_number
+      and identical(
+        regrown[i].method,
+        Debrief(walk.block_number, crops[i], walk.picks, walk.call).method,
+      )
+  }
+
+  claim if Record(kept) returns record and judge(regrown) returns other { identical(other, record) }
+
+  prove every i in 0..5 { identical(regrown[i].method, kept[i].debrief().method) }
+  prove if Record(kept) returns record { identical(record.walks, regrown) }
 }
