@@ -105,7 +105,9 @@ pub proof fn calls_do_not_count(one: [Kept], other: [Kept]) {
     walk.block_number == other[i].block_number and walk.picks == other[i].picks
   }
 
-  claim Record(one).is_signed_off() == Record(other).is_signed_off()
+  require every walk in one { walk.debrief() returns _ }
+  require every walk in other { walk.debrief() returns _ }
+  claim if Record(one) returns hers and Record(other) returns theirs { identical(hers, theirs) }
 }
 
 // She'd be signed off just the same if each pooled block had other sugar under the same leaves.
@@ -127,6 +129,5 @@ pub proof fn sugar_does_not_count(kept: [Kept], crops: [Crop], regrown: [Pooled]
 
   claim if Record(kept) returns record and judge(regrown) returns other { identical(other, record) }
 
-  prove every i in 0..5 { identical(regrown[i].method, kept[i].debrief().method) }
   prove if Record(kept) returns record { identical(record.walks, regrown) }
 }
