@@ -43,6 +43,7 @@ test "a habit leaves the pool as fair walks take the place of earlier ones" {
   after = record_after([:d, :d, :d, :d, :d, :e, :e, :e])
   expect blocks(after) == [4, 5, 6, 7, 8] and counts(habits_in(after).findings[0]) == [26, 74, 50]
   expect as_lopsided(after)[0] == 103 and verdicts(after)[0] == "luck"
+  expect after_walks([:d, :d, :d, :d, :d, :e, :e, :e]).log.all(entry => entry.score >= 80)
 }
 
 test "pooled leans are a habit together when exactly 10 random records tilted as much" {

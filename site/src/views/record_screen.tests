@@ -1,7 +1,7 @@
 import json
 import test_tabs { BrowserTab, css, open_tab }
 import ../rules/kept { Kept }
-import ../rules/notebook { Notebook }
+import ../rules/notebook { Entry, Notebook }
 import ../rules/walks { Plan, after_walks, take_walks }
 import ../trainees { open_save, pick_along }
 
@@ -252,4 +252,25 @@ test "on a phone, nothing is cut off from the record or an earlier debrief" {
   expect not tab.overflows_horizontally(css("html"))
   expect tab.bounding_box(css("h2")).y > 0.0
   expect not tab.bounding_box(css("h2")).overlaps(tab.bounding_box(css("#looking-back")))
+}
+
+test "with two hundred kept walks, the latest five are pooled and the first still reopens" {
+  set_time_limit(120s)
+  first = after_walks([:e])
+  var notebook = Notebook { block_number: 201 }
+  for block_number in 1..=200 {
+    notebook.log.push(Entry { ..first.log[0], block_number })
+    notebook.earlier.push(Kept { ..first.kept()[0], block_number })
+  }
+
+  // Every move writes the whole save, so its size is what keeps walking and picking quick.
+  expect json.encode(notebook).size < 75_000
+  tab = open_save(notebook)
+  for target in ["Fruit 1", "Your record"] { tab.click(target) }
+  expect tab.texts(css("#pool"))
+    == ["This pools your 150 fruit from blocks 196, 197, 198, 199 and 200."]
+  expect tab.count(css("#logbook tbody tr")) == 25
+  for target in ["Block", "Open block 1's debrief"] { tab.click(target) }
+  expect tab.is_visible("Earlier debrief for block 1")
+  expect tab.texts(css("#method .big-figure")) == ["100 out of 100, sound"]
 }
