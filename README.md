@@ -34,8 +34,10 @@ teaching model, and its figures aren't field data.
 - **Five full trays that are picked by lot aren't always signed off.** On five blocks in a row out of
   1 to 12, that's 9.1% of the time, or one time in eleven. It runs from one in 13 on blocks 7 to 11,
   to one in 9 on blocks 3 to 7.
+- **Walks from before they were kept are gone.** A tab that's still running that older page also
+  drops the kept walks when it saves, so reload any that's open.
 - **The logbook is only a trainee's own notes.** A save that's edited by hand stays as it is. It can
-  show any score or list a block twice, and one that's set to block 2^63 − 1 can't show its debrief.
+  show any score or walk, or list a block twice, and one that's set to block 2^63 − 1 can't show its debrief.
   A browser that's killed can also lose its last minute of moves.
 
 ## How a method is scored
@@ -176,6 +178,32 @@ tabs, the logbook's totals and noticing a score from an earlier rule are only te
 read, its fruit and vines are checked to be in the block, but its block number and logbook are taken
 on trust.
 
+**A walk is kept from the moment that it's called.** It's proved that a call keeps that walk, with
+its block, route, picks and call, that no other move keeps one, and that neither a move nor going on
+changes one that's kept. So is that its debrief is the one that she'd get at the call, by today's
+rules. As a save is read, each kept walk is checked to have 1 to 30 different fruit of the block. That
+old saves load, that a line opens its own walk, and that looking back saves nothing and shows only
+kept walks, are only tested.
+
+**The pool is judged as one tray is.** One piece of code judges both, so the verdicts and the counts
+of lopsided and tilted records are proved for a pool too. It's proved that the pool is of her latest
+five kept walks, with the counts and the random samples of their debriefs, that counts and exact fair
+counts are summed, that each random record pools the samples of its own number, and that there are
+verdicts just when there are two walks or more. The ends that a pool is said to favor, and its cards,
+are only tested.
+
+**Nobody is signed off whose pooled walks show a habit.** It's proved that she's signed off just when
+the four conditions hold, and which of them are given as unmet. So is that the same picks on the same
+blocks give the same record, whatever was called, and that five walks would give it with any other
+sugar too. That the page shows that answer and words its reasons rightly is only tested. The share of
+records by lot that aren't signed off, under Limits, was measured with the quick model, on a million
+for each five blocks. A test checks it on 5,000 for each, and compares the model with the real record
+on about 15 of those.
+
+**Two hundred kept walks are about as quick as five.** Only the latest five are judged, and the
+logbook is in pages. In Chromium, 200 walks added about 1 ms to a move and 10 to 70 ms to opening the
+record. That was measured by hand, and a test only limits the size of the save.
+
 The proofs are about calls that return, and don't rule out a panic. Nothing that the page draws is
 proved. Page tests read its figures back, and compare them with answers that were worked out
 separately.
@@ -183,9 +211,10 @@ separately.
 ## The code
 
 site/src/rules has the rules, with no vars or views. site/src/session.stet has the state, which is
-the saved list of moves, and site/src/views draws it.
+the saved moves and kept walks, site/src/screens.stet says which screen is open, and site/src/views
+draws it.
 
 The page uses Stet's look, icons, dialog, toasts, tooltips, shortcuts and data_table. It leaves out
 zoomable, whose arrow keys and double click would clash with walking, so a phone gets step buttons
-instead. It leaves out tabs, so that the zones' counts are never hidden from the score that they
-explain.
+instead. It leaves out tabs, so that the zones' counts are never hidden from the score or the
+sign-off that they explain.
