@@ -45,6 +45,8 @@ pub fn Notebook.debrief(self) -> Debrief? {
 
 // This block's walk, once she has called.
 pub fn Notebook.called(self) -> Kept? {
+  claim result == keep(@block_number, replay(@moves))
+
   // A kept walk's debrief is the one that she got when she called.
   claim (result is none) == (@debrief() is none)
   claim if result is some(walk) and @debrief() is some(debrief) {
