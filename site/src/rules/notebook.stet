@@ -45,7 +45,10 @@ pub fn Notebook.debrief(self) -> Debrief? {
 
 // This block's walk, once she has called.
 pub fn Notebook.called(self) -> Kept? {
-  claim result == keep(@block_number, replay(@moves))
+  spec made = replay(@moves)
+  claim if result is some(walk) {
+    walk.block_number == @block_number and walk.route() == made.stops and walk.picks == made.picks
+  }
 
   // A kept walk's debrief is the one that she got when she called.
   claim (result is none) == (@debrief() is none)
