@@ -5,7 +5,9 @@ test 30 of a block's 2,304 fruit, and to say whether the crop averages 6.2 °Bri
 slope, shade and distance from the edge, and the quickest fruit to get is low down and near the gate.
 
 1. **Walk.** Choose a vine on the map, or use the arrow keys. The clock moves only when you act.
+   If you go to the wrong vine, **Undo** takes you back, and so does Ctrl+Z or Cmd+Z.
 2. **Pick.** Choose a fruit, or Tab to it and press Enter. It's tested at once, and it counts.
+   A pick can't be undone.
 3. **Call** the block ready or unready. If another tab has changed your tray since you were asked,
    no call is made. The page says so, and you can call again.
 4. **Read the debrief.** It shows every fruit's sugar, and sets your picks beside 1,000 random
@@ -25,6 +27,13 @@ If the save can't be read, the page says so, and your next move starts afresh.
 Stet's pages are experimental, and this one has been tried only in Chromium. The orchard is a
 teaching model, and its figures aren't field data.
 
+## A question for the owner
+
+**Is it right that Undo stops at a pick?** It was asked to take back "her latest move", and a pick is
+a move too. But a fruit can be picked only once, and nothing leaves the tray. A pick shows its sugar
+at once, so with Undo she could test any fruit for nothing, and keep only the readings that she
+likes. Those rules are kept, so a tap on the wrong fruit still counts, and so does the way to it.
+
 ## Limits
 
 - **A nearly empty zone has no rule of its own.** One tray can't show every habit, so one fruit of 30
@@ -39,6 +48,19 @@ teaching model, and its figures aren't field data.
 - **The logbook is only a trainee's own notes.** A save that's edited by hand stays as it is. It can
   show any score or walk, or list a block twice, and one that's set to block 2^63 − 1 can't show its debrief.
   A browser that's killed can also lose its last minute of moves.
+
+## Undoing a slip
+
+Undo takes back her latest move, if that was to a vine, as if she hadn't made it. She's where she was
+before, the clock has that time back, and the stop is gone from her trail and from the debrief's
+route. Each further press takes back the move before, as far as her latest pick or the start of the
+block, where the button is disabled. A pick and a call are final.
+
+- It costs no time and no points, and there's no redo.
+- A move that was refused isn't a move. If another tab has moved since, the latest move is that one.
+  If that leaves nothing to take back, and this tab hadn't heard, the page says so.
+- Ctrl+Z or Cmd+Z does the same while the walk is showing and no dialog is open.
+- An Undo is saved, and it works on a walk that was saved before there was an Undo.
 
 ## How a method is scored
 
