@@ -181,6 +181,33 @@ fn entry_for(block_number: Int, debrief: Debrief) -> Entry {
   }
 }
 
+// Where her latest move is in the list. An edited save can have refused ones, which aren't moves.
+fn latest_made(moves: [Move]) -> Int? {
+  var walk = Walk(), latest: Int? = none
+  for at, move in moves {
+    if walk.make(move) is none { latest = at }
+  }
+
+  latest
+}
+
+// Only walking can be taken back. She has seen a pick's reading, and mustn't get to throw it away.
+fn move_to_undo(moves: [Move]) -> Int? {
+  at = try latest_made(moves)
+  if moves[at] is :go(_) { at } else { none }
+}
+
+pub fn Notebook.can_undo(self) -> Bool { move_to_undo(@moves) is not none }
+
+// Takes back her latest move, or returns false if there's none that she can take back.
+pub fn Notebook.undo(edit self) -> Bool {
+  at = move_to_undo(@moves) else return false
+
+  // Whatever was refused after it goes too, or a replay might now accept it.
+  @moves.truncate(at)
+  true
+}
+
 pub fn Notebook.move_on(edit self) {
   // A walk that's under way is never thrown away, and a revealed crop is never walked again.
   claim if replay(old @moves).call is none {
