@@ -9,8 +9,8 @@ import ./views/debrief_screen { DebriefScreen }
 import ./views/record_screen { EarlierDebrief, RecordScreen }
 import ./views/walk_screen { WalkScreen }
 
-// These three go through the notebook's rules, and no handler can save anything another way.
-claim never uses Storage.set except [session.make, session.make_call, session.move_on]
+// These four go through the notebook's rules, and no handler can save anything another way.
+claim never uses Storage.set except [session.make, session.make_call, session.undo, session.move_on]
 
 view Page() {
   var shows_briefing = false

@@ -13,6 +13,7 @@ pub live is_unreadable = @saved.is_unreadable
 pub live block_number = @saved.value.block_number
 pub live crop = Crop.grow(@block_number)
 pub live walk = replay(@saved.value.moves)
+pub live can_undo = @saved.value.can_undo()
 pub live readings = @crop.readings_of(@walk.picks)
 pub live debrief = @saved.value.debrief()
 pub live log = @saved.value.log
@@ -35,6 +36,13 @@ pub fn make(move: Move) {
 
 pub fn make_call(call: Call, seen: Tray) {
   if @saved.change(it => it.record_call(call, seen)) is some(refusal) { explain(refusal) }
+}
+
+// The button is disabled unless she can, so this fails only if the tab has missed another's save.
+pub fn undo() {
+  if not @saved.change(it => it.undo()) {
+    warn("Your walk changed in another tab, so there's nothing to take back.")
+  }
 }
 
 fn explain(refusal: Refusal) {

@@ -1,5 +1,6 @@
 /* The columns are in the ratio of the two pictures' widths, which makes them equally tall. */
 #field {
+  position: relative;
   display: grid;
   grid-template-columns: minmax(0, 920fr) minmax(0, 600fr);
   gap: 0 1rem;
@@ -23,7 +24,11 @@ figcaption strong { color: var(--foreground); font-size: 1rem }
 figcaption span { color: var(--muted-foreground) }
 .steps { display: none }
 
+/* These lie on the map's empty corner, or on a phone in a row under it. */
+.controls { position: absolute; grid-area: 2 / 1 / 3 / 2; right: 0.6rem; bottom: 0.6rem }
+
 @media (width < 760px) {
-  .steps { display: grid; grid-row: 3; grid-auto-flow: column; gap: 0.4rem; margin-top: 0.4rem }
+  .controls { position: static; display: flex; grid-area: 3 / 1; gap: 0.8rem; margin-top: 0.4rem }
+  .steps { display: grid; flex: 1; grid-auto-flow: column; gap: 0.4rem }
   #field { grid-template-columns: minmax(0, 1fr) }
 }

@@ -10,7 +10,14 @@ const steps = [
   Command { id: Direction.uphill, label: "Up the hill", keys: "right" },
 ]
 
-pub view Field(vine: Vine, on.visit: Vine, children: view(), takes_focus: Bool = false) {
+// The `tool` is a button that's kept by the map.
+pub view Field(
+  vine: Vine,
+  on.visit: Vine,
+  children: view(),
+  takes_focus: Bool = false,
+  tool: view() = view() {},
+) {
   var listener = shortcuts.Listener()
 
   fn step(event: KeyEvent) {
@@ -30,7 +37,10 @@ pub view Field(vine: Vine, on.visit: Vine, children: view(), takes_focus: Bool =
     on.keydown={step(event)}
   >
     children()
-    <StepButtons vine={vine} on.visit={on.visit(value)}/>
+    <div class="controls">
+      <StepButtons vine={vine} on.visit={on.visit(value)}/>
+      tool()
+    </div>
   </div>
 }
 

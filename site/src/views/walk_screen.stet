@@ -1,3 +1,4 @@
+import icons { Icon }
 import ../rules/walk { Walk, time_allowed, tray_size }
 import ../session
 import ./bench { Bench }
@@ -31,8 +32,22 @@ pub view WalkScreen(walk: Walk) {
         on.pick={session.make(:pick(value))}
       />
     </Picture>
+    view tool() { <UndoButton/> }
   </Field>
   <Bench picks={walk.picks} readings={session.readings}><CallButtons walk={walk}/></Bench>
+}
+
+view UndoButton() {
+  fn undo() {
+    session.undo()
+
+    // A disabled button hears no keys, and the arrows should still walk.
+    if not session.can_undo { Window.focus("field") }
+  }
+
+  <button disabled={not session.can_undo} on.click={undo()}>
+    <Icon name={icons.undo_2}/>"Undo"
+  </button>
 }
 
 // This is said beside the vine, since the tray is out of sight in a short window.

@@ -1,0 +1,167 @@
+import test_tabs { BrowserTab, css, open_blank_tab, open_tab, wait }
+
+with test_tabs
+
+// Where she stands, and what the clock shows.
+fn standing(tab: BrowserTab) -> Text {
+  vine = tab.attribute(css(".vine.here"), "aria-label") else panic("she's not on the map")
+  "{vine}: {tab.texts(css("#time-left")).join("")}"
+}
+
+fn route(tab: BrowserTab) -> Text {
+  tab.attribute(css(".route"), "points") else panic("no route is drawn")
+}
+
+fn click_each(tab: BrowserTab, targets: [Str]) {
+  for target in targets { tab.click(target) }
+}
+
+test "Undo takes back a slip, with its time and its trail" {
+  tab = open_tab("/")
+  no_trail = route(tab)
+  expect tab.is_disabled("Undo")
+  tab.click("Row 8, vine 12")
+  expect standing(tab) == "Row 8, vine 12: 51 min 40 s" and route(tab) != no_trail
+  tab.click("Undo")
+  expect standing(tab) == "Row 1, vine 1: 60 min" and route(tab) == no_trail
+  expect tab.is_disabled("Undo")
+}
+
+test "the arrow keys walk after an Undo, whether or not it leaves the button disabled" {
+  tab = open_tab("/")
+  click_each(tab, ["Row 2, vine 1", "Undo"])
+  tab.press("right")
+  expect standing(tab) == "Row 1, vine 2: 59 min 40 s"
+  click_each(tab, ["Row 2, vine 1", "Undo"])
+  tab.press("right")
+  expect standing(tab) == "Row 1, vine 3: 59 min 20 s"
+}
+
+test "each press counts, in a double click or by the keyboard" {
+  tab = open_tab("/")
+  for _ in 0..5 { tab.press("right") }
+  tab.double_click("Undo")
+  expect standing(tab) == "Row 1, vine 4: 59 min"
+  for _ in 0..2 { tab.press("enter") }
+  expect standing(tab) == "Row 1, vine 2: 59 min 40 s"
+}
+
+fn debrief_shown(tab: BrowserTab) -> List<Text> {
+  tab.texts(css("h2, #method, #call, figure, .luck-chart, .finding, .leans")) + [route(tab)]
+}
+
+test "a walk with a slip that she undid gets the same debrief as one without" {
+  set_time_limit(120s)
+  (tab, steady) = (open_tab("/"), open_tab("/", browser: "another"))
+  click_each(tab, ["Fruit 1", "Row 3, vine 4"])
+  expect standing(tab) == "Row 3, vine 4: 57 min 10 s"
+  tab.click("Undo")
+  expect standing(tab) == "Row 1, vine 1: 59 min 30 s" and tab.texts(css(".reading")) == ["5.9"]
+  click_each(tab, ["Row 2, vine 4", "Fruit 8"])
+  expect standing(tab) == "Row 2, vine 4: 56 min 50 s"
+  click_each(tab, ["Call it ready", "Make the call"])
+  expect tab.is_visible("Your sample averages 6.15")
+  expect tab.texts(css("#method .big-figure")) == ["18 out of 100, not yet sound"]
+
+  click_each(steady, ["Fruit 1", "Row 2, vine 4", "Fruit 8", "Call it ready", "Make the call"])
+  expect debrief_shown(tab) == debrief_shown(steady)
+  click_each(tab, ["Walk block 2", "Your record", "Open block 1's debrief"])
+  expect debrief_shown(tab) == debrief_shown(steady)
+}
+
+test "a refused move isn't one to take back, and Undo can put off the time to call" {
+  set_time_limit(120s)
+  tab = open_tab("/")
+  for place in 1..=7 { tab.click("Fruit {place}") }
+  for vine in ["Row 8, vine 12", "Row 8, vine 12", "Row 8, vine 12", "Row 1, vine 10"] {
+    click_each(tab, [vine, "Row 1, vine 1"])
+  }
+
+  expect standing(tab) == "Row 1, vine 1: 30 s" and tab.is_visible("Foot · Edge · Time to call")
+  tab.click("Row 1, vine 2")
+  expect tab.is_visible("There isn't time for that before the courier leaves.")
+  tab.click("Undo")
+  expect standing(tab) == "Row 1, vine 10: 3 min 30 s"
+  expect tab.is_visible("Top · Edge · Tray has room for 23")
+}
+
+test "Undo stops at her latest pick" {
+  tab = open_tab("/")
+  click_each(tab, ["Row 1, vine 2", "Fruit 2"])
+  expect tab.is_disabled("Undo")
+  click_each(tab, ["Row 1, vine 3", "Undo"])
+  expect tab.is_disabled("Undo") and tab.is_disabled("Fruit 2")
+  expect standing(tab) == "Row 1, vine 2: 59 min 10 s" and tab.texts(css(".reading")) == ["4.9"]
+}
+
+test "Undo takes back another tab's move, if that's the latest" {
+  (first, second) = (open_tab("/"), open_tab("/"))
+  first.click("Row 1, vine 3")
+  second.click("Row 2, vine 3")
+  expect standing(first) == "Row 2, vine 3: 58 min 40 s"
+  first.click("Undo")
+  for tab in [first, second] { expect standing(tab) == "Row 1, vine 3: 59 min 20 s" }
+}
+
+// A tab that's frozen in the background misses what the others save.
+test "a tab that missed another's move takes back that one" {
+  tab = open_tab("/")
+  tab.click("Row 1, vine 3")
+  save = `{"moves":[{"go":{"row":0,"bay":2}},{"go":{"row":1,"bay":2}}]}`
+  tab.store(:local, "notebook", save, is_heard: false)
+  tab.click("Undo")
+  expect standing(tab) == "Row 1, vine 3: 59 min 20 s"
+}
+
+test "a tab that missed another's pick, call or Undo takes nothing back, and says so" {
+  set_time_limit(120s)
+  tab = open_tab("/")
+  click_each(tab, ["Fruit 1", "Row 1, vine 2"])
+  moves = each(
+    `{"pick":0},{"go":{"row":0,"bay":1}},{"pick":24}`,
+    `{"pick":0},{"go":{"row":0,"bay":1}},{"call":"ready"}`,
+    `{"pick":0}`,
+  )
+  save = `{"block_number":1,"moves":[` + moves + `],"log":[],"earlier":[]}`
+  tab.store(:local, "notebook", save, is_heard: false)
+  tab.click("Undo")
+  expect tab.stored(:local, "notebook") == save
+  expect tab.is_visible("Your walk changed in another tab, so there's nothing to take back.")
+}
+
+test "a walk that was saved before there was an Undo can be undone" {
+  tab = open_tab("/")
+  tab.store(
+    :local,
+    "notebook",
+    `{"block_number":1,"moves":[{"go":{"row":1,"bay":0}},{"go":{"row":1,"bay":4}},`
+      + `{"go":{"row":3,"bay":4}}],"log":[],"earlier":[]}`,
+  )
+  tab.reload()
+  click_each(tab, ["Undo", "Undo", "Undo"])
+  expect standing(tab) == "Row 1, vine 1: 60 min" and tab.is_disabled("Undo")
+}
+
+test "Undo is by the map at any width, covers no vine, and doesn't scroll the page" {
+  set_time_limit(120s)
+  tab = open_blank_tab()
+  tab.add_touch_screen()
+  width = each(320, 375, 770, 1280)
+  tab.resize(width, 500)
+  tab.visit("/")
+  tab.tap("Row 4, vine 6")
+  tab.focus("Undo")
+  (button, map) = (tab.bounding_box("Undo"), tab.bounding_box(css("svg[aria-label='The block']")))
+  expect map.y < button.y < map.y + map.height + 12.0 and button.x < map.x + map.width
+  expect not tab.bounding_boxes(css(".vine")).any(vine => vine.overlaps(button))
+  expect not tab.overflows_horizontally(css("html"))
+
+  // If the page jumped, one tap too many could land on a fruit.
+  heading = tab.bounding_box(css("h2"))
+  tab.tap("Undo")
+  wait(1s)
+  expect standing(tab) == "Row 1, vine 1: 60 min" and tab.bounding_box(css("h2")) == heading
+
+  // On a tablet the vine's caption can gain a line, and the map and Undo move with it.
+  if width != 770 { expect tab.bounding_box("Undo") == button }
+}
