@@ -1,5 +1,6 @@
 import icons { Icon }
 import widgets/dialog
+import widgets/shortcuts { Command }
 import widgets/toasts
 import widgets/tooltips
 import ./screens
@@ -12,10 +13,21 @@ import ./views/walk_screen { WalkScreen }
 // These four go through the notebook's rules, and no handler can save anything another way.
 claim never uses Storage.set except [session.make, session.make_call, session.undo, session.move_on]
 
+const undo_command = Command { id: (), label: "Undo", keys: "mod+z" }
+
 view Page() {
   var shows_briefing = false
+  var listener = shortcuts.Listener()
 
-  <div class="page">
+  // This is here so that it's heard wherever the focus is. An open dialog keeps its keys to itself.
+  fn undo_by_key(event: KeyEvent) {
+    if screens.shown != :own_block or not session.can_undo { return }
+    if @listener.press(event, [undo_command]) is none { return }
+    session.undo()
+    Window.focus("field")
+  }
+
+  <div class="page" on.keydown={undo_by_key(event)}>
     <header id="masthead" class="masthead">
       <h1><img src="/kiwifruit.svg" alt=""/>"Orchard Sampling Walk"</h1>
       <button class="ghost" on.click={screens.show(:record)}>

@@ -163,6 +163,8 @@ test "the briefing can be read in mid-walk, and no key walks while it's open" {
     css("dialog"),
     "signed off when at least 4 of your latest 5 kept walks are sound",
   )
+  expect tab.has_text(css("dialog"), "Undo (Ctrl+Z or Cmd+Z) takes you back and returns the time")
+  expect tab.has_text(css("dialog"), "A pick can't be undone")
   tab.press("right")
   tab.click("Back to the orchard")
   expect tab.count(css("dialog")) == 0 and tab.texts(css("#time-left")) == ["59 min 30 s"]

@@ -24,12 +24,13 @@ pub view Briefing(on.close) {
       <li>
         <strong>"Walk. "</strong>
         "Each vine along a row takes {time_along_row} s, and each row that you cross takes {time_across_rows} s. "
-        "You have an hour, and the clock stands still while you think."
+        "You have an hour, and the clock stands still while you think. "
+        "If you go to the wrong vine, Undo (Ctrl+Z or Cmd+Z) takes you back and returns the time, as far as your latest pick."
       </li>
       <li>
         <strong>"Pick. "</strong>
         "Sugar varies with slope, shade and distance from the edge, and high fruit gets more sun. "
-        "Every fruit that you pick is tested, and counts."
+        "Every fruit that you pick is tested, and counts. A pick can't be undone."
       </li>
       <li>
         <strong>"Call. "</strong>

@@ -90,6 +90,7 @@ test "Undo stops at her latest pick" {
   click_each(tab, ["Row 1, vine 2", "Fruit 2"])
   expect tab.is_disabled("Undo")
   click_each(tab, ["Row 1, vine 3", "Undo"])
+  tab.press("ctrl+z")
   expect tab.is_disabled("Undo") and tab.is_disabled("Fruit 2")
   expect standing(tab) == "Row 1, vine 2: 59 min 10 s" and tab.texts(css(".reading")) == ["4.9"]
 }
@@ -164,4 +165,77 @@ test "Undo is by the map at any width, covers no vine, and doesn't scroll the pa
 
   // On a tablet the vine's caption can gain a line, and the map and Undo move with it.
   if width != 770 { expect tab.bounding_box("Undo") == button }
+}
+
+test "an Undo outlasts a reload, and Ctrl+Z or Cmd+Z takes back the move before" {
+  tab = open_tab("/")
+  click_each(tab, ["Row 2, vine 1", "Row 2, vine 5", "Row 4, vine 5"])
+  expect standing(tab) == "Row 4, vine 5: 56 min 40 s"
+  tab.click("Undo")
+  expect standing(tab) == "Row 2, vine 5: 58 min"
+  tab.reload()
+  expect standing(tab) == "Row 2, vine 5: 58 min"
+  tab.press(each("ctrl+z", "meta+z"))
+  expect standing(tab) == "Row 2, vine 1: 59 min 20 s"
+  tab.press("right")
+  expect standing(tab) == "Row 2, vine 2: 59 min"
+}
+
+test "Z alone and the keys for redo do nothing" {
+  tab = open_tab("/")
+  click_each(tab, ["Row 1, vine 2", "Row 1, vine 3", "Undo"])
+  for key in ["z", "ctrl+shift+z", "ctrl+y"] { tab.press(key) }
+  expect standing(tab) == "Row 1, vine 2: 59 min 40 s"
+}
+
+test "Undo keeps to this block, and Ctrl+Z to the walk's screen" {
+  set_time_limit(120s)
+  tab = open_tab("/")
+  click_each(tab, ["Fruit 1", "Call it ready", "Make the call"])
+  tab.press("ctrl+z")
+  tab.click("Walk block 2")
+  expect tab.is_disabled("Undo")
+  tab.press("ctrl+z")
+  tab.click("Row 1, vine 2")
+  for target in ["Your record", "Open block 1's debrief"] {
+    tab.click(target)
+    tab.press("ctrl+z")
+  }
+
+  click_each(tab, ["Back to block 2", "How it works"])
+  tab.press("ctrl+z")
+  tab.click("Back to the orchard")
+  expect standing(tab) == "Row 1, vine 2: 59 min 40 s"
+
+  // The focus has gone back to "How it works", which is outside the orchard.
+  tab.press("ctrl+z")
+  expect standing(tab) == "Row 1, vine 1: 60 min" and tab.is_visible("Is block 2 ready to harvest?")
+  tab.press("up")
+  expect standing(tab) == "Row 2, vine 1: 59 min 20 s"
+  tab.click("Your record")
+  expect tab.texts(css("#logbook td")) == ["1", "1", "14", "Ready, wrong", "Open"]
+}
+
+test "Ctrl+Z does nothing in either dialog, even after a click on its words or a Tab out of it" {
+  set_time_limit(120s)
+  tab = open_tab("/")
+  click_each(tab, ["Fruit 1", "Row 1, vine 2", each("How it works", "Call it ready")])
+  if each(false, true) { tab.click(css("dialog h2")) }
+  for _ in 0..4 {
+    tab.press("ctrl+z")
+    tab.press("tab")
+  }
+
+  tab.press("escape")
+  expect standing(tab) == "Row 1, vine 2: 59 min 10 s"
+  tab.press("ctrl+z")
+  expect standing(tab) == "Row 1, vine 1: 59 min 30 s"
+}
+
+test "Ctrl+Z works when nothing has the focus" {
+  tab = open_tab("/")
+  tab.click("Row 1, vine 2")
+  tab.click(css("h2"))
+  tab.press("ctrl+z")
+  expect standing(tab) == "Row 1, vine 1: 60 min"
 }
