@@ -144,6 +144,15 @@ refused move takes none. So is that a move is refused only for a true reason. Un
 can walk to any other vine that leaves her 30 s. The rule behind "Time to call" is proved to say so
 just when there's no fruit left that she has the room and the time to fetch.
 
+**The clock shows the hour, less the cost of the moves that still stand.** It's proved for any save,
+and so after any Undo, that her time left is the hour less the legs of her trail and the picks in her
+tray.
+
+**A slip that she undid leaves no trace.** It's proved that she can undo any move to a vine that
+she has just made, and that her save is then exactly as it was, so her debrief and her record are too.
+So is that an Undo takes just the last stop off her trail, and never changes her tray, her call, her
+block, her logbook or a kept walk. The button, the keys, reloading and using two tabs are only tested.
+
 **The method is scored apart from the call.** It's proved that the same picks in the same block meet
 the same random samples and get the same score, whatever the sugar and the call were. The scoring is
 proved to be as it's given above: the number of random samples that were as lopsided, the verdict,
@@ -195,10 +204,10 @@ milliseconds, one's move can be lost.
 score and result, that no other move adds one, and that neither a move nor going on to the next block
 changes one. So is that a call that's just been made is never put down to an earlier rule, and that
 replaying the saved moves gives the walk that she made. The compiler checks that the page saves only
-through `make`, `make_call` and `move_on` in site/src/session.stet. Those three, reloading, using two
-tabs, the logbook's totals and noticing a score from an earlier rule are only tested. As a save is
-read, its fruit and vines are checked to be in the block, but its block number and logbook are taken
-on trust.
+through `make`, `make_call`, `undo` and `move_on` in site/src/session.stet. Those four, reloading,
+using two tabs, the logbook's totals and noticing a score from an earlier rule are only tested. As a
+save is read, its fruit and vines are checked to be in the block, but its block number and logbook
+are taken on trust.
 
 **A walk is kept from the moment that it's called.** It's proved that a call keeps that walk, with
 its block, route, picks and call, that no other move keeps one, and that neither a move nor going on

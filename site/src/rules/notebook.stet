@@ -2,12 +2,12 @@
 // rules, so neither a reload nor an edited save can put a fruit in the tray twice.
 import fields
 import json { Json }
-import ./block { Fruit }
+import ./block { Fruit, Vine }
 import ./brix { Brix }
 import ./crop { Crop }
 import ./debrief { Debrief }
 import ./kept { Kept, keep }
-import ./walk { Call, Move, Refusal, Walk }
+import ./walk { Call, Move, Refusal, Walk, time_spent }
 
 pub data Entry { block_number: Int, fruit_picked: Int, score: Int, call: Call, is_right: Bool }
 pub Entry is fields.Fields
@@ -183,12 +183,32 @@ fn entry_for(block_number: Int, debrief: Debrief) -> Entry {
 
 // Where her latest move is in the list. An edited save can have refused ones, which aren't moves.
 fn latest_made(moves: [Move]) -> Int? {
+  claim is_latest(moves, result)
+  claim if moves.last() is some(move) and replay(moves[..moves.size - 1]).refusal(move) is none {
+    result == moves.size - 1
+  }
+
   var walk = Walk(), latest: Int? = none
   for at, move in moves {
+    invariant identical(walk, replay(moves[..at])) and is_latest(moves[..at], latest)
+
+    invariant if at > 0 and replay(moves[..at - 1]).refusal(moves[at - 1]) is none {
+      latest == at - 1
+    }
+
+    proof replay_carries_on(moves[..at], move, moves[..at + 1])
     if walk.make(move) is none { latest = at }
   }
 
   latest
+}
+
+// The move at that place was made, and nothing after it has changed the walk.
+spec fn is_latest(moves: [Move], place: Int?) -> Bool {
+  at = place else return identical(replay(moves), Walk())
+  0 <= at < moves.size
+    and replay(moves[..at]).refusal(moves[at]) is none
+    and identical(replay(moves), after(replay(moves[..at]), moves[at]))
 }
 
 // Only walking can be taken back. She has seen a pick's reading, and mustn't get to throw it away.
@@ -201,11 +221,51 @@ pub fn Notebook.can_undo(self) -> Bool { move_to_undo(@moves) is not none }
 
 // Takes back her latest move, or returns false if there's none that she can take back.
 pub fn Notebook.undo(edit self) -> Bool {
+  spec was = replay(old @moves)
+  claim result == (old self).can_undo()
+  claim if not result { identical(self, old self) }
+
+  // She's one stop back, in the very walk that her latest move was made from.
+  claim if result {
+    was.stops == replay(@moves).stops + [was.here]
+      and identical(after(replay(@moves), :go(was.here)), was)
+  }
+
+  // It never puts a fruit back, reopens a call, or reaches another block or her record.
+  claim replay(@moves).picks == was.picks and replay(@moves).call == was.call
+  claim if was.call is not none { not result }
+  claim identical(self, Notebook { ..old self, moves: @moves }) and @kept() == old @kept()
+
   at = move_to_undo(@moves) else return false
 
   // Whatever was refused after it goes too, or a replay might now accept it.
   @moves.truncate(at)
   true
+}
+
+// She can undo any move to a vine, and it leaves no trace, so no debrief can tell that she made it.
+pub proof fn an_undone_slip_leaves_no_trace(notebook: Notebook, slip: Vine) {
+  require replay(notebook.moves).refusal(:go(slip)) is none
+  claim recorded(notebook, :go(slip)).can_undo()
+  claim identical(undone(recorded(notebook, :go(slip))), notebook)
+}
+
+fn undone(take notebook: Notebook) -> Notebook {
+  _ = notebook.undo()
+  notebook
+}
+
+// This holds for any save, and so after any run of moves and Undos.
+pub proof fn the_clock_counts_the_moves_that_stand(moves: [Move]) {
+  claim replay(moves).time_left == 3600 - time_spent(replay(moves))
+
+  if moves.size > 0 {
+    last = moves.size - 1
+    the_clock_counts_the_moves_that_stand(moves[..last])
+    replay_carries_on(moves[..last], moves[last], moves)
+  } else {
+    prove identical(replay(moves), Walk())
+  }
 }
 
 pub fn Notebook.move_on(edit self) {

@@ -49,6 +49,8 @@ pub type Walk {
     every earlier in 0..later { @picks[earlier] != @picks[later] }
   }
   claim @picks.size <= tray_size and 0 <= @time_left <= time_allowed
+  // Her trail ends where she stands, and each stop on it has taken some of the hour.
+  claim @stops.last() == @here and (@stops.size - 1) * 20 <= time_allowed - @time_left
   // There's no call without a sample, and nobody is left with no sample and no time to pick one.
   claim if @picks.is_empty() { @call is none and @time_left >= quickest_pick }
   // No method, even one that's added later, puts a fruit back, wins time or changes a call.
@@ -77,6 +79,18 @@ spec fn cost_of(move: Move, from: Vine) -> Int {
     :pick(_) => 120
     :call(_) => 0
   }
+}
+
+// The cost of the moves that still stand, which are the legs of her trail and the fruit in her
+// tray.
+pub spec fn time_spent(walk: Walk) -> Int {
+  cost_of_trail(walk.stops) + walk.picks.sum(fruit => cost_of(:pick(fruit), block.gate))
+}
+
+spec fn cost_of_trail(stops: [Vine]) -> Int {
+  if stops.size < 2 { return 0 }
+  last = stops.size - 1
+  cost_of_trail(stops[..last]) + cost_of(:go(stops[last]), stops[last - 1])
 }
 
 // Whether this is a true reason to refuse the move. A walk has to leave time for one low fruit.
@@ -120,6 +134,7 @@ pub fn Walk.make(edit self, move: Move) -> Refusal? {
   }
 
   claim if result is none { @time_left == old @time_left - cost_of(move, old @here) }
+  claim @time_left + time_spent(self) == old @time_left + time_spent(old self)
 
   // With nine minutes left, no vine in the block is too far.
   claim if move is :go(vine) and @call is none and old @time_left >= 540 { @here == vine }
