@@ -263,8 +263,6 @@ pub proof fn the_clock_counts_the_moves_that_stand(moves: [Move]) {
     last = moves.size - 1
     the_clock_counts_the_moves_that_stand(moves[..last])
     replay_carries_on(moves[..last], moves[last], moves)
-  } else {
-    prove identical(replay(moves), Walk())
   }
 }
 
