@@ -127,117 +127,140 @@ sound ones is a reason of its own only once two aren't sound. Until then, she on
 
 ## The rules, and how they're checked
 
-**Each fruit has one fixed value.** It's proved that a fruit has the same reading in every tray of
-its block, at any moment of any walk, and in the crop that the debrief reveals. So is that the
-debrief's average for her sample is that of the readings in her tray. The proof stops at the page,
-which keeps the crop between moves: its readings are compared with the proved ones after every event
-of every page test. Growing a crop is only tested, and a checksum of forty blocks stops a later
-version from changing their fruit unnoticed.
+Each rule says which part of it is proved, and which is only tested. These gaps apply to them all:
 
-**A fruit can be picked only once.** This is proved for the trainee's tray and for each random
-sample. It's also proved that nothing leaves the tray, that she picks only from the vine that she's
-under, that a call is final, and that she's never left with no sample and no time.
+- **The page itself is only tested.** That covers every word, figure, chart, button and key, and the
+  code that hands the save to the rules and shows their answers. Page tests read the figures back,
+  and compare them with answers that were worked out separately.
+- **Saving, reloading and using two tabs are only tested.** The compiler does check that the page
+  saves only through `make`, `make_call`, `undo` and `move_on` in site/src/session.stet.
+- **A pick or a call is final only once it's saved.** If the browser can't save, the page says so and
+  carries on, and a reload goes back to the last save. If two tabs save within a few milliseconds,
+  one tab's move can be lost without warning.
+- **A save is only partly checked as it's read.** Its fruit and vines have to be in the block, and a
+  kept walk has to have 1 to 30 different fruit. Block numbers and the logbook are taken on trust.
+- **The proofs don't rule out a panic,** which is an error that stops an action before it answers.
 
-**A move costs what the page says.** It's proved that she starts with an hour, that walking takes
-20 s a vine and 40 s a row, that a pick takes 30, 60 or 120 s by its height, and that a call or a
-refused move takes none. So is that a move is refused only for a true reason. Until she calls, she
-can walk to any other vine that leaves her 30 s. The rule behind "Time to call" is proved to say so
-just when there's no fruit left that she has the room and the time to fetch.
+### On the walk
 
-**The clock shows the hour, less the cost of the moves that still stand.** It's proved for any save,
-and so after any Undo, that her time left is the hour less the legs of her trail and the picks in her
-tray.
+**Each fruit has one fixed value.**
 
-**A slip that she undid leaves no trace.** It's proved that she can undo any move to a vine that
-she has just made, and that her save is then exactly as it was, so her debrief and her record are too.
-So is that an Undo takes just the last stop off her trail, and never changes her tray, her call, her
-block, her logbook or a kept walk. The button, the keys, reloading and using two tabs are only tested.
+- Proved: a fruit has the same reading in every tray of its block, and in the crop that the debrief
+  reveals. The debrief's average for her sample is the average of the readings in her tray.
+- Only tested: growing a crop, with each fruit's sugar and shade. A checksum of forty blocks would
+  catch a later version that changed them. The page keeps its own copy of the crop, so page tests
+  compare her tray's readings with the proved ones after every event.
 
-**The method is scored apart from the call.** It's proved that the same picks in the same block meet
-the same random samples and get the same score, whatever the sugar and the call were. The scoring is
-proved to be as it's given above: the number of random samples that were as lopsided, the verdict,
-the count of vines and the points. It's also proved that a method with a habit, in a division or of
-leans together, never passes, that 30 fruit from 15 or more vines with neither always does, and that
-a tray is never judged worse in a division than a more lopsided one, against the same samples, unless
-it has 20 or more and leaves out a zone.
+**A fruit can be picked only once.**
 
-**Nobody passes whose total tilt is matched or exceeded by at most 10 of the random samples.** This
-is proved for any size of tray, any crop and any random samples. So is the count of samples that
-tilted as much, when that costs 25 and when it costs nothing, and which end she favored in a
-division. It's also proved that nobody is failed for her leans together while a tray that tilts as
-much passes against the same samples. That the card shows just when the 25 is taken, with the right
-three divisions, their ends and their counts, is only tested.
+- Proved: no fruit is in her tray twice, or in a random sample twice. She picks only from the vine
+  that she's under, nothing leaves the tray, and a call is final.
 
-**Every fruit has the same chance in a random sample.** It's proved that each of the 1,000 samples
-has as many fruit as her tray, and is an unaltered draw by Stet's `Rng.sample` from a list that has
-every fruit once. That the generator is fair is only tested, on forty blocks: each fruit is drawn
-about as often, sweet fruit isn't favored, and no sample repeats. How seldom picking by lot is called
-a habit is only tested too: by exact probabilities on one block, and for empty zones on forty. The
-shares of full trays that fail, under Limits, were measured on four million trays a block. A test
-checks them to within three standard errors on 20,000 a block, with a quick model of the scoring,
-which it compares with the real scoring on about 25 passing and 25 failing trays of each block.
+**Her time left is the hour, less the cost of the moves that still stand.**
 
-**Nobody who leaves out a zone passes.** This is proved for all twelve zones, with any size of tray,
-any crop and any random samples. It's also proved that the zone that's named as left out is empty,
-and that the number that comes with it is the true count of random samples that left it out.
+- Proved: this holds for any save, and so after any Undo. Walking takes 20 s a vine and 40 s a row,
+  and a pick takes 30, 60 or 120 s by its height. A call or a refused move takes no time.
+- Proved: a move is refused only for a true reason. Until she calls, she can walk to any other vine
+  that leaves her 30 s, and she's never left with no sample and no time.
+- Proved: it's "Time to call" just when there's no fruit that she has the room and the time to fetch.
 
-**A claim of bias shows each zone's count beside its share.** It's proved that every verdict comes
-with all three of its zones, with the true number of picks and of fruit in each, and that the counts
-add up to the sample. So is which zone a fruit is in by slope, edge and height. Its shade is grown
-with the crop. Turning counts into shares, the card's words and its table are only tested.
+**A slip that she undid leaves no trace.**
 
-**The call is judged by the whole crop.** It's proved that the averages of the crop, of each zone, of
-her sample and of each random sample count each of their fruit once. So is that a call is marked
-right just when it agrees with the crop's average, that the outcome that picks the headline agrees
-with the method and the call, and that rounding never moves an average across 6.20, since averages
-are rounded down. The digits that are printed, the chart and the two counts beside it are only
-tested.
+- Proved: she can undo any move to a vine that she has just made. Her save is then exactly as it was
+  before the slip, so her debrief and her record are the same too.
+- Proved: an Undo takes just the last stop off her trail. It never changes her tray, her call, her
+  block, her logbook or a kept walk.
 
-**A call covers only the tray that she saw.** It's proved that every call names a block and its
-picks, and is made only if those are the saved ones. If they are, it's a call like any other, wherever
-she has walked. If not, nothing changes, and the reason given is that the tray changed, or else that
-the block has been called already. That the page names the tray that it asked about, and shows the
-reason, is only tested. The browser doesn't lock the save, so if two tabs save within a few
-milliseconds, one's move can be lost.
+**A call covers only the tray that she saw.**
 
-**The logbook agrees with the debrief.** It's proved that a call adds one entry, with its debrief's
-score and result, that no other move adds one, and that neither a move nor going on to the next block
-changes one. So is that a call that's just been made is never put down to an earlier rule, and that
-replaying the saved moves gives the walk that she made. The compiler checks that the page saves only
-through `make`, `make_call`, `undo` and `move_on` in site/src/session.stet. Those four, reloading,
-using two tabs, the logbook's totals and noticing a score from an earlier rule are only tested. As a
-save is read, its fruit and vines are checked to be in the block, but its block number and logbook
-are taken on trust.
+- Proved: every call names a block and a tray. If those are no longer the saved ones, nothing
+  changes, and the reason given is that the tray changed or the block has been called already. If
+  they are, it's a call like any other, even if she has walked on in another tab.
+- Only tested: that the tray which the page names is the one that it asked her about.
 
-**A walk is kept from the moment that it's called.** It's proved that a call keeps that walk, with
-its block, route, picks and call, that no other move keeps one, and that neither a move nor going on
-changes one that's kept. So is that its debrief is the one that she'd get at the call, by today's
-rules. As a save is read, each kept walk is checked to have 1 to 30 different fruit of the block. That
-old saves load, that a line opens its own walk, and that looking back saves nothing and shows only
-kept walks, are only tested.
+### In the debrief
 
-**The pool is judged as one tray is.** One piece of code judges both, so the verdicts and the counts
-of lopsided and tilted records are proved for a pool too. It's proved that the pool is of her latest
-five kept walks, with the counts and the random samples of their debriefs, that counts and exact fair
-counts are summed, that each random record pools the samples of its own number, and that there are
-verdicts just when there are two walks or more. The ends that a pool is said to favor, and its cards,
-are only tested.
+**The method is scored apart from the call.**
 
-**Nobody is signed off whose pooled walks show a habit.** It's proved that she's signed off just when
-the four conditions hold, and which of them are given as unmet. So is that the same picks on the same
-blocks give the same record, whatever was called, and that five walks would give it with any other
-sugar too. That the page shows that answer and words its reasons rightly is only tested. The share of
-records by lot that aren't signed off, under Limits, was measured with the quick model, on a million
-for each five blocks. A test checks it on 5,000 for each, and compares the model with the real record
-on about 15 of those.
+- Proved: the same picks in the same block meet the same random samples and get the same score,
+  whatever the sugar and the call were.
+
+**The score follows "How a method is scored".**
+
+- Proved: the counts of random samples that were as lopsided or tilted as much, each verdict, the end
+  of a division that she favored, the count of vines and the total score.
+- Proved, for any size of tray, any crop and any random samples: nobody passes with a habit, whether
+  it's in one division or in her leans together. Nobody passes who leaves out any of the twelve
+  zones. With no habit, 30 fruit from 15 or more vines always pass.
+- Proved, against the same random samples: in a division, a tray is never judged worse than a more
+  lopsided one, unless it has 20 or more fruit and leaves out a zone. Nobody fails for her leans
+  together while a tray that tilts as much passes.
+- Only tested: how the points lost are split among the debrief's lines, and that the card for leans
+  together shows just when its 25 points are taken.
+
+**A claim of bias shows each zone's count beside its share.**
+
+- Proved: a division's verdict comes with all three of its zones, each with its true count of picks
+  and its exact fair count, and the counts add up to her sample. Each fruit is in the right zone by
+  slope, edge and height.
+- Proved: a zone that's named as left out is empty, and comes with the true count of the random
+  samples that left it out too.
+- Only tested: turning counts into percentages, and the nine zones on the card for leans together.
+
+**Every fruit has the same chance in a random sample.**
+
+- Proved: each of the 1,000 samples has as many fruit as her tray. It's drawn by Stet's `Rng.sample`
+  from a list that has every fruit once, and isn't altered afterward.
+- Only tested: that those draws are fair. On forty blocks, each fruit is drawn about as often, sweet
+  fruit isn't favored, and no sample repeats.
+
+**The call is judged by the whole crop.**
+
+- Proved: a call is marked right just when it agrees with the crop's average. The averages of the
+  crop, of a zone and of a sample count each of their fruit once. They're rounded down, so rounding
+  never moves one across 6.20. The choice of headline agrees with the method and the call.
+- Only tested: the chart, and the two counts of random samples beside it.
+
+### In her record
+
+**The logbook agrees with the debrief.**
+
+- Proved: a call adds one line, with its debrief's score and whether the call was right. Nothing else
+  adds a line or changes one. A call that she has just made is never put down to an earlier rule.
+- Only tested: the logbook's totals, and noticing a score that did come from an earlier rule.
+
+**A walk is kept from the moment that it's called.**
+
+- Proved: a call keeps that walk, with its block, route, picks and call. Nothing else keeps a walk or
+  changes one. Its debrief is the one that she'd get if she made that call today.
+- Only tested: that old saves load, that a line opens its own walk, and that looking back saves
+  nothing and shows only kept walks.
+
+**The pool is judged as one tray is.**
+
+- Proved: it pools her latest five kept walks, by adding up their debriefs' counts and exact fair
+  counts. The first random record pools each debrief's first random sample, and so on.
+- Proved: there are verdicts just when she has two walks or more, and they follow a tray's rules.
+- Only tested: which ends a pool is said to favor.
+
+**Nobody is signed off whose pooled walks show a habit.**
+
+- Proved: she's signed off just when the four conditions under "Her record" hold, and the right ones
+  are listed as unmet. The same picks on the same blocks give the same record, whatever she called.
+  Five walks would give the same record with any other sugar too.
+
+### What's measured, and not proved
+
+**How often fair picking is marked down.** The figures under Limits come from a quick model of the
+scoring, run on four million trays a block, and on a million records for each five blocks. Tests
+repeat that on 20,000 trays and 5,000 records, and have to agree within three standard errors. They
+compare the model with the real scoring on about 50 of each 20,000 trays, half of them failing, and
+about 15 of each 5,000 records. How seldom one division wrongly shows a habit is tested by exact
+probabilities on one block, and for empty zones on forty.
 
 **Two hundred kept walks are about as quick as five.** Only the latest five are judged, and the
 logbook is in pages. In Chromium, 200 walks added about 1 ms to a move and 10 to 70 ms to opening the
 record. That was measured by hand, and a test only limits the size of the save.
-
-The proofs are about calls that return, and don't rule out a panic. Nothing that the page draws is
-proved. Page tests read its figures back, and compare them with answers that were worked out
-separately.
 
 ## The code
 
