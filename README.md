@@ -27,17 +27,12 @@ If the save can't be read, the page says so, and your next move starts afresh.
 Stet's pages are experimental, and this one has been tried only in Chromium. The orchard is a
 teaching model, and its figures aren't field data.
 
-## A question for the owner
-
-**Is it right that Undo stops at a pick?** It was asked to take back "her latest move", and a pick is
-a move too. But a fruit can be picked only once, and nothing leaves the tray. A pick shows its sugar
-at once, so with Undo she could test any fruit for nothing, and keep only the readings that she
-likes. Those rules are kept, so a tap on the wrong fruit still counts, and so does the way to it.
-
 ## Limits
 
 - **A nearly empty zone has no rule of its own.** One tray can't show every habit, so one fruit of 30
   from the foot can still pass.
+- **A milder lean within the slope zones can still pass.** It's a habit only if it goes beyond every
+  one of the random samples. A tray with 3 lower and 20 upper passes on block 1, and fails on block 3.
 - **Some trays that are picked by lot fail.** On blocks 1 to 12, that's 4.1% of full trays, or one in
   24 or 25. It runs from 2.9% on block 8 to 5.1% on block 1.
 - **Five full trays that are picked by lot aren't always signed off.** On five blocks in a row out of
@@ -49,12 +44,24 @@ likes. Those rules are kept, so a tap on the wrong fruit still counts, and so do
   show any score or walk, or list a block twice, and one that's set to block 2^63 − 1 can't show its debrief.
   A browser that's killed can also lose its last minute of moves.
 
+The reviews in REVIEWS.md also found these, and the owner has chosen to leave them:
+
+- **A ring can open a neighboring vine.** On the debrief's map, that's so for 86 of the 2,304 fruit.
+- **High contrast** hides the chart's bars, the zones' bars and the colors in the sugar's key.
+- **Large fonts** can clip the zones' tables, which then have to be scrolled sideways.
+- **Printing** a debrief loses the chart's bars, and the vine's picture covers part of the map.
+- **A damaged save** costs her whole record, and the page offers no way back to it.
+- **The browser's Back button** leaves the page, even from her record. Her walk is still saved.
+- **A vine's tooltip can take a click** that was meant for the vine under it.
+- **On a phone,** the clock and her tray don't fit on one screen, and nothing names a fruit's shade.
+
 ## Undoing a slip
 
 Undo takes back her latest move, if that was to a vine, as if she hadn't made it. She's where she was
 before, the clock has that time back, and the stop is gone from her trail and from the debrief's
 route. Each further press takes back the move before, as far as her latest pick or the start of the
-block, where the button is disabled. A pick and a call are final.
+block, where the button is disabled. A pick and a call are final, or she could test any fruit for
+nothing and keep only the readings that she likes.
 
 - It costs no time and no points, and there's no redo.
 - A move that was refused isn't a move. If another tab has moved since, the latest move is that one.
@@ -90,6 +97,16 @@ large as hers, her leans together are a habit. That costs 25, on top of any othe
 gets its own card, with the nine zones' counts and shares. Nothing is rounded before it's compared,
 and the rule holds for any size of tray. It has no "doubtful", and never adds to a division's habit.
 
+She can also favor one side of every slope zone. Within their zones, vines 1, 4, 5, 9 and 10 are
+**lower**, 2 and 6 are **middle**, and 3, 7, 8, 11 and 12 are **upper**. A tray's **lean** within the
+slope zones is the difference between its lower and upper counts, without its sign.
+
+If she shows no other habit, leans together included, and none of the random samples leans at least as
+far, that's a habit within the slope zones. It costs 25, on top of any other points lost, for any size
+of tray, and has no "doubtful". Its card names the vines that she favored, and shows the three counts
+beside their shares and fair counts. Without the habit there's no card. These three aren't zones, so
+leaving one out isn't a habit in itself.
+
 A verdict is evidence and not certainty. Someone who picks by lot is wrongly told of a habit in about
 one division's verdict in a hundred, and on some blocks in one in seventy. The random samples take
 single fruit, so a lean that comes from taking handfuls can count as a habit too.
@@ -115,8 +132,8 @@ whatever their sizes and scores. With fewer than two there are no verdicts.
 - There are 1,000 random records. The first pools the first random sample of each of those debriefs,
   the second pools the second, and so on.
 - The pool is judged against them just as one tray is: in each division, for an empty zone in 20 or
-  more fruit, and for leans together. It gets no points, and changes no block's score. Its tables
-  have no sugar, which differs from block to block.
+  more fruit, for leans together, and for a lean within the slope zones. It gets no points, and changes
+  no block's score. Its tables have no sugar, which differs from block to block.
 
 **She's signed off** just when five walks are pooled, at least four of them are sound by today's
 rules, the latest is sound, and the pool shows no habit. Doubtful doesn't stop her, and neither sugar
