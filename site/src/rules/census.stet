@@ -1,5 +1,7 @@
-// Counts fruit by zone. Habits are judged from these counts alone, for one tray or a pool of them.
+// Counts fruit by zone and by level. Habits are judged from these counts alone, for one tray or a
+// pool of them.
 import ./block { Fruit, fruit_count }
+import ./levels { Level }
 import ./lottery { sample_count }
 import ./zones { Canopy, Zone }
 
@@ -12,12 +14,15 @@ pub fn Tally.surplus(self) -> Int { @picked * fruit_count - @fair }
 // The number of picks that would match the zone's share of the crop.
 pub fn Tally.fair_count(self) -> F64 { F64(@fair) / F64(fruit_count) }
 
-// Both lists are in the order of the zones' table.
-pub type Census { picked: List<Int>, fair: List<Int> } where picked.size == 12 and fair.size == 12
+// The first two lists are in the order of the zones' table, and the last in that of the levels'.
+pub type Census { picked: List<Int>, fair: List<Int>, by_level: List<Int> }
+  where picked.size == 12 and fair.size == 12 and by_level.size == 3
 
 pub fn Census.tally(self, zone: Zone) -> Tally {
   Tally { zone, picked: @picked[Int(zone)], fair: @fair[Int(zone)] }
 }
+
+pub fn Census.picked_at(self, level: Level) -> Int { @by_level[Int(level)] }
 
 // Her census, and those of the random samples that it's set beside.
 pub data Comparison { own: Census, random: List<Census> }
@@ -38,11 +43,15 @@ pub spec fn is_census_of(census: Census, canopy: Canopy, sample: [Fruit]) -> Boo
   every zone: Zone {
     census.tally(zone).picked == canopy.count_in(sample, zone)
       and census.tally(zone).fair == sample.size * canopy.count_in(block.all_fruit(), zone)
-  }
+  } and every level: Level { census.picked_at(level) == level.count_in(sample) }
 }
 
 fn take_census(canopy: Canopy, in_crop: [Int], sample: [Fruit]) -> Census {
-  Census { picked: count_zones(canopy, sample), fair: in_crop.map(count => sample.size * count) }
+  Census {
+    picked: count_zones(canopy, sample),
+    fair: in_crop.map(count => sample.size * count),
+    by_level: Level.all.map(level => Int(level.count_in(sample))),
+  }
 }
 
 fn count_zones(canopy: Canopy, sample: [Fruit]) -> List<Int> {
@@ -69,6 +78,9 @@ pub spec fn is_sum_of(total: Census, parts: [Census]) -> Bool {
     total.tally(zone).picked == parts.sum(part => part.tally(zone).picked)
       and total.tally(zone).fair == parts.sum(part => part.tally(zone).fair)
   }
+    and every level: Level {
+      total.picked_at(level) == parts.sum(part => part.picked_at(level))
+    }
 }
 
 fn add_up(parts: [Census]) -> Census {
@@ -77,5 +89,6 @@ fn add_up(parts: [Census]) -> Census {
   Census {
     picked: Zone.all.map(zone => parts.sum(part => part.tally(zone).picked)),
     fair: Zone.all.map(zone => parts.sum(part => part.tally(zone).fair)),
+    by_level: Level.all.map(level => parts.sum(part => part.picked_at(level))),
   }
 }
