@@ -1,3 +1,5 @@
+import ./walks { Plan }
+
 fn debrief_of(picks: [Fruit], call: Call) -> Debrief { Debrief(1, Crop.grow(1), picks, call) }
 
 // The six lowest fruit from each of the five vines nearest the gate.
@@ -39,4 +41,44 @@ test "the random samples are counted against the whole crop's average" {
 
   expect debrief.right_by_lot() == 3 and debrief.as_far_off() == 2
   expect debrief.miss_in_hundredths() == 30 and debrief.outcome() == :misled
+}
+
+fn method_on(number: Int, picks: [Fruit]) -> Method {
+  Debrief(number, Crop.grow(number), picks, :unready).method
+}
+
+// Her score, and whether she has a habit within the slope zones.
+fn judged(plan: Plan, number: Int) -> (Int, Bool) {
+  method = method_on(number, plan.picks())
+  (method.score(), method.habits.has_habit_within_zones())
+}
+
+test judged {
+  :f, 4             => (75, true)
+  :f_without_top, 1 => (75, false)
+  :g, 1             => (100, false)
+  :g, 3             => (75, true)
+}
+
+test "keeping to the lowest vine of each slope zone is never put down to bad luck" {
+  set_time_limit(120s)
+  expect not method_on(each(1..=40), Plan.f.picks()).is_sound()
+}
+
+test "a lean within the slope zones costs 25 in a small tray too, on top of all else" {
+  // These 14 fruit are from 8 vines, and are doubtful by slope.
+  method = method_on(1, Plan.f.picks()[..14])
+  expect method.habits.has_habit_within_zones() and method.off_for_zones() == 25 + 5
+  expect method.score() == 100 - 30 - 16 * 2 - 7 * 2
+}
+
+test "a lean within the slope zones never adds to leans together" {
+  // These are walk C's picks, each moved to the nearest upper vine of its zone. They're doubtful in
+  // one division.
+  upper_of = [3, 3, 3, 7, 7, 7, 7, 8, 11, 11, 11, 12]
+  picks = Plan.c.picks()
+    .map(fruit => Fruit(fruit + 24 * (upper_of[fruit / 24 % 12] - 1 - fruit / 24 % 12)))
+  method = method_on(3, picks)
+  expect method.habits.lean.as_far == 0 and method.habits.has_habit_of_leans()
+  expect not method.habits.has_habit_within_zones() and method.score() == 100 - 25 - 5
 }

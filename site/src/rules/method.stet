@@ -3,6 +3,7 @@ import ./balance { Verdict }
 import ./block { Fruit }
 import ./census { Comparison, compare }
 import ./habits { Habits }
+import ./lean { lean_in }
 import ./tilt { total_tilt }
 import ./walk { tray_size }
 import ./zones { Canopy, Factor, Zone }
@@ -42,6 +43,7 @@ pub fn assess(canopy: Canopy, picks: [Fruit], samples: [List<Fruit>]) -> Method 
   claim identical(result.habits, Habits(result.comparison))
   claim result.habits.as_tilted
     == samples.count(sample => total_tilt(canopy, sample) >= total_tilt(canopy, picks))
+  claim result.habits.lean.as_far == samples.count(sample => lean_in(sample) >= lean_in(picks))
 
   comparison = compare(canopy, picks, samples)
   prove every factor: Factor {
@@ -82,7 +84,8 @@ spec fn is_picked_from(vine_number: Int, picks: [Fruit]) -> Bool {
 
 pub fn Method.off_for_zones(self) -> Int {
   for_leans = if @habits.has_habit_of_leans() { points_off(:habit) } else { 0 }
-  @habits.findings.sum(finding => points_off(finding.verdict())) + for_leans
+  within_zones = if @habits.has_habit_within_zones() { points_off(:habit) } else { 0 }
+  @habits.findings.sum(finding => points_off(finding.verdict())) + for_leans + within_zones
 }
 
 pub fn Method.off_for_size(self) -> Int {
@@ -97,8 +100,9 @@ pub fn Method.score(self) -> Int {
   spec habits = @habits.findings.count(finding => finding.verdict() == :habit)
   spec doubts = @habits.findings.count(finding => finding.verdict() == :doubtful)
   spec together = if habits == 0 and @habits.as_tilted <= 10 { 25 } else { 0 }
+  spec within = if habits == 0 and together == 0 and @habits.lean.as_far == 0 { 25 } else { 0 }
   spec shortfall = max(0, 30 - @fruit_picked) + max(0, 15 - @vines_picked)
-  claim result == max(0, 100 - 25 * habits - together - 5 * doubts - 2 * shortfall)
+  claim result == max(0, 100 - 25 * habits - together - within - 5 * doubts - 2 * shortfall)
   claim 0 <= result <= 100
 
   max(0, full_marks - @off_for_zones() - @off_for_size() - @off_for_spread())
@@ -106,6 +110,7 @@ pub fn Method.score(self) -> Int {
 
 pub fn Method.is_sound(self) -> Bool {
   spec has_habit = @habits.as_tilted <= 10
+    or @habits.lean.as_far == 0
     or any finding in @habits.findings { finding.verdict() == :habit }
 
   // Nobody passes with a habit, and nobody who takes a full, well spread sample fails without one.
@@ -154,4 +159,21 @@ pub proof fn less_tilted_is_never_judged_worse(
   claim if assess(canopy, fairer, samples).habits.has_habit_of_leans() {
     not assess(canopy, other, samples).is_sound()
   }
+}
+
+// Nobody passes who leans further within the slope zones than every random sample, however fairly
+// she shares her tray among the zones.
+pub proof fn leaning_beyond_luck_fails(canopy: Canopy, picks: [Fruit], samples: [List<Fruit>]) {
+  require every sample in samples { lean_in(sample) < lean_in(picks) }
+  claim not assess(canopy, picks, samples).is_sound()
+}
+
+// Nobody is accused of that habit if even one sample that was drawn by lot leans as far.
+pub proof fn leaning_within_luck_is_no_habit(
+  canopy: Canopy,
+  picks: [Fruit],
+  samples: [List<Fruit>],
+) {
+  require any sample in samples { lean_in(sample) >= lean_in(picks) }
+  claim not assess(canopy, picks, samples).habits.has_habit_within_zones()
 }

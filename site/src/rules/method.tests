@@ -7,17 +7,20 @@ import ./kept { Kept }
 import ./lottery
 import ./record { Record }
 
-// The twelve zones' counts, in the order of their table.
+// The twelve zones' counts, in the order of their table, and then the lower less the upper vines'.
 fn zone_counts(canopy: Canopy, sample: [Fruit]) -> List<Int> {
-  var counts = List.filled(12, 0)
+  var counts = List.filled(13, 0)
   for fruit in sample {
+    vine = fruit / 24 % 12 + 1
+    if vine is 1 | 4 | 5 | 9 | 10 { counts[12] += 1 } else if vine is not 2 | 6 { counts[12] -= 1 }
     for factor in Factor.all { counts[Int(canopy.zone_of(fruit, factor))] += 1 }
   }
 
   counts
 }
 
-// How lopsided a full tray, or a pool of them, is in each division, and then its total tilt.
+// How lopsided a full tray, or a pool of them, is in each division, then its total tilt, and then
+// its lean within the slope zones.
 fn measures(counts: [Int], in_crop: [Int]) -> List<Int> {
   over = List.filled_by(12, zone => counts[zone] * 2304 - 30 * in_crop[zone])
   var all = List<Int>()
@@ -26,35 +29,42 @@ fn measures(counts: [Int], in_crop: [Int]) -> List<Int> {
   }
 
   all.push((over[0] - over[2]).abs() + (over[3] - over[5]).abs() + (over[9] - over[11]).abs())
+  all.push(counts[12].abs())
   all
+}
+
+// At most 10 random samples reach a measure that's over the eleventh largest of theirs, and none
+// reaches a lean that's over the largest.
+fn limits_from(measured: [List<Int>]) -> List<Int> {
+  List.filled_by(6, i => measured.map(six => six[i]).sorted()[if i == 5 { 999 } else { 1000 - 11 }])
+}
+
+fn shows_habit(counts: [Int], in_crop: [Int], limits: [Int]) -> Bool {
+  hers = measures(counts, in_crop)
+  counts[..12].has(0) or [0, 1, 2, 3, 4, 5].any(i => hers[i] > limits[i])
 }
 
 const trays_per_block = 20_000
 
-fn percent_failed(number: Int) -> F64 {
+fn percent_failed(number: Int, trays: Int) -> F64 {
   canopy = Crop.grow(number).canopy
   all_fruit = block.all_fruit()
   in_crop = zone_counts(canopy, all_fruit)
   samples = lottery.draw_samples(number, 30)
-
-  // At most 10 random samples reach a measure that's over the eleventh largest of theirs.
-  measured = samples.map(sample => measures(zone_counts(canopy, sample), in_crop))
-  limits = List.filled_by(5, i => measured.map(five => five[i]).sorted()[1000 - 11])
+  limits = limits_from(samples.map(sample => measures(zone_counts(canopy, sample), in_crop)))
 
   // The crop and the random samples come from streams 0 and 1.
   var rng = random.stream(number, 2), failed = 0
-  for tray in 0..trays_per_block {
+  for tray in 0..trays {
     picks = rng.sample(all_fruit, 30)
-    counts = zone_counts(canopy, picks)
-    hers = measures(counts, in_crop)
-    has_habit = counts.has(0) or [0, 1, 2, 3, 4].any(i => hers[i] > limits[i])
+    has_habit = shows_habit(zone_counts(canopy, picks), in_crop, limits)
     if has_habit { failed += 1 }
     if tray < 25 or (has_habit and failed <= 25) {
       expect assess(canopy, picks, samples).is_sound() == not has_habit
     }
   }
 
-  100.0 * F64(failed) / F64(trays_per_block)
+  100.0 * F64(failed) / F64(trays)
 }
 
 fn is_within_three_errors(found: F64, percent: F64, trays: Int) -> Bool {
@@ -68,7 +78,7 @@ test "on blocks 1 to 12, 4.1% of the full trays that are picked by lot fail" {
   percents = [5.11, 4.03, 3.11, 4.51, 4.67, 4.91, 4.03, 2.93, 4.23, 4.45, 3.80, 3.28]
   var overall = 0.0
   for i, percent in percents {
-    found = percent_failed(i + 1)
+    found = percent_failed(i + 1, trays_per_block)
     expect is_within_three_errors(found, percent, trays_per_block)
     overall += found / 12.0
   }
@@ -77,24 +87,20 @@ test "on blocks 1 to 12, 4.1% of the full trays that are picked by lot fail" {
 }
 
 // The counts of some full trays, and those of their crops, each added up.
-data Sums { counts: List<Int> = List.filled(12, 0), in_crop: List<Int> = List.filled(12, 0) }
+data Sums { counts: List<Int> = List.filled(13, 0), in_crop: List<Int> = List.filled(13, 0) }
 
 fn Sums.add(edit self, more: Sums) {
-  for zone in 0..12 {
-    @counts[zone] += more.counts[zone]
-    @in_crop[zone] += more.in_crop[zone]
+  for at in 0..13 {
+    @counts[at] += more.counts[at]
+    @in_crop[at] += more.in_crop[at]
   }
 }
 
 fn limits_of(random_sums: [Sums]) -> List<Int> {
-  measured = random_sums.map(sums => measures(sums.counts, sums.in_crop))
-  List.filled_by(5, i => measured.map(five => five[i]).sorted()[1000 - 11])
+  limits_from(random_sums.map(sums => measures(sums.counts, sums.in_crop)))
 }
 
-fn Sums.has_habit(self, limits: [Int]) -> Bool {
-  hers = measures(@counts, @in_crop)
-  @counts.has(0) or [0, 1, 2, 3, 4].any(i => hers[i] > limits[i])
-}
+fn Sums.has_habit(self, limits: [Int]) -> Bool { shows_habit(@counts, @in_crop, limits) }
 
 data ModelBlock { number: Int, canopy: Canopy, in_crop: List<Int>, limits: List<Int> }
 

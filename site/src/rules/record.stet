@@ -5,6 +5,7 @@ import ./crop { Crop }
 import ./debrief { Debrief }
 import ./habits { Habits }
 import ./kept { Kept }
+import ./lean { lean_of }
 import ./method { Method }
 import ./tilt
 import ./zones { Factor }
@@ -91,7 +92,9 @@ pub fn Record.is_signed_off(self) -> Bool {
 pub proof fn a_pooled_habit_stops_her(kept: [Kept], factor: Factor) {
   claim if Record(kept) returns record and record.is_signed_off() returns true {
     if pool_of(record.walks) returns pool and Habits(pool) returns _ {
-      balance.examine(pool, factor).verdict() != :habit and tilt.count_as_tilted(pool) > 10
+      balance.examine(pool, factor).verdict() != :habit
+        and tilt.count_as_tilted(pool) > 10
+        and any other in pool.random { lean_of(other) >= lean_of(pool.own) }
     }
   }
 

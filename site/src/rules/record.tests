@@ -1,5 +1,6 @@
 import ./balance { Finding }
 import ./block
+import ./levels { Level }
 import ./walks { Plan, after_walks }
 
 fn record_after(plans: [Plan]) -> Record { Record(after_walks(plans).kept()) }
@@ -92,6 +93,7 @@ test unmet_after {
   [:c, :e, :c, :e, :e]                   => [:habit]
   [:e, :e, :e, :e, :start_of_e]          => [:latest_not_sound]
   [:e, :e, :e, :e, :start_of_e, :e]      => []
+  [:f, :f, :f, :f, :f]                   => [:too_few_sound, :latest_not_sound, :habit]
 }
 
 test "a doubt and one unsound walk don't stop her, but two unsound walks do" {
@@ -102,4 +104,21 @@ test "a doubt and one unsound walk don't stop her, but two unsound walks do" {
   unsound = record_after([:c, :e, :e, :c, :e])
   expect scores(unsound) == [75, 100, 100, 75, 100] and habits_in(unsound).as_tilted == 30
   expect unsound.unmet() == [:too_few_sound]
+}
+
+test "a lean within the slope zones that passes on each block stops her when it's pooled" {
+  record = record_after([:h, :h, :h, :h, :h])
+  lean = habits_in(record).lean
+  expect scores(record) == [100, 100, 100, 100, 100]
+  expect Level.all.map(level => lean.picked_at(level)) == [35, 30, 85] and lean.as_far == 0
+  expect Level.all.map(level => lean.fair_count(level)) == [62.5, 25.0, 62.5]
+  expect habits_in(record).has_habit_within_zones() and record.unmet() == [:habit]
+
+  even = record_after([:j, :j, :j, :j, :j])
+  expect scores(even) == [100, 100, 100, 100, 100] and even.is_signed_off()
+}
+
+test "opposite leans cancel in the pool, where counts are added and leans aren't" {
+  lean = habits_in(record_after([:f, :g])).lean
+  expect Level.all.map(level => lean.picked_at(level)) == [33, 7, 20] and lean.as_far > 0
 }
