@@ -158,6 +158,14 @@ test "the briefing can be read in mid-walk, and no key walks while it's open" {
     css("dialog"),
     "at most 10 of the random samples tilt as much in total, they cost 25 together",
   )
+  expect tab.has_text(
+    css("dialog"),
+    "vines 1, 4, 5, 9 and 10 are lower, vines 2 and 6 are middle, and the rest are upper",
+  )
+  expect tab.has_text(
+    css("dialog"),
+    "none of the random samples leans as far, that's a habit too, and costs 25",
+  )
   expect tab.has_text(css("dialog"), "pools your latest 5 walks, and judges them as one tray")
   expect tab.has_text(
     css("dialog"),

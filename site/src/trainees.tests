@@ -1,6 +1,7 @@
 // Walks that several page tests start from.
 import json
 import test_tabs { BrowserTab, open_tab }
+import ./rules/block
 import ./rules/notebook { Notebook }
 import ./rules/walks { Plan }
 
@@ -55,6 +56,13 @@ pub fn pick_twenty(tab: BrowserTab) {
 
 // She favors the top and the edge, though neither by enough to be a habit on its own.
 pub fn pick_with_small_leans(tab: BrowserTab) { pick_along(tab, Plan.c.legs()) }
+
+pub fn pick_by_plan(tab: BrowserTab, plan: Plan) {
+  for fruit in plan.picks() {
+    tab.click(block.vine_of(fruit).name())
+    tab.click("Fruit {block.place_on_vine(fruit) + 1}")
+  }
+}
 
 // Each leg is a row, and the vines in it that she takes one fruit from.
 pub fn pick_along(tab: BrowserTab, legs: [(Int, List<Int>)]) {

@@ -39,13 +39,19 @@ pub fn Habits.has_habit_of_leans(self) -> Bool {
 
 // Whether her lean within the slope zones is a habit, which it is only if she shows no other.
 pub fn Habits.has_habit_within_zones(self) -> Bool {
-  claim result == (@lean.as_far == 0 and @as_tilted > 10 and every finding in @findings { finding.verdict() != :habit })
+  claim result
+    == (@lean.as_far == 0
+      and @as_tilted > 10
+      and every finding in @findings { finding.verdict() != :habit })
 
   @lean.as_far == 0 and not @has_habit_across_zones()
 }
 
 pub fn Habits.has_habit(self) -> Bool {
-  claim result == (@lean.as_far == 0 or @as_tilted <= 10 or any finding in @findings { finding.verdict() == :habit })
+  claim result
+    == (@lean.as_far == 0
+      or @as_tilted <= 10
+      or any finding in @findings { finding.verdict() == :habit })
 
   @has_habit_across_zones() or @has_habit_within_zones()
 }

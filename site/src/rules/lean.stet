@@ -42,10 +42,10 @@ pub fn Lean.sample_size(self) -> Int {
 }
 
 // Every block has the same plan, so a level's share is the same in a pool as in a tray.
-pub fn share(level: Level) -> F64 { F64(level.count_in(block.all_fruit())) / F64(fruit_count) }
+pub fn share(level: Level) -> F64 { F64(level.fruit().size) / F64(fruit_count) }
 
 pub fn Lean.fair_count(self, level: Level) -> F64 {
-  F64(@sample_size() * level.count_in(block.all_fruit())) / F64(fruit_count)
+  F64(@sample_size() * level.fruit().size) / F64(fruit_count)
 }
 
 pub fn Lean.favored(self) -> Level? {

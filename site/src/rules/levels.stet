@@ -41,6 +41,8 @@ spec fn is_on_plan(vine: Int, level: Level) -> Bool {
   }
 }
 
+pub fn Level.fruit(self) -> List<Fruit> { block.all_fruit().filter(fruit => @has(fruit)) }
+
 pub fn Level.count_in(self, sample: [Fruit]) -> Size { sample.count(fruit => @has(fruit)) }
 
 // Every fruit is at just one level.
@@ -50,4 +52,4 @@ pub proof fn counts_add_up(sample: [Fruit]) {
 }
 
 expect Level.all.map(level => level.vine_numbers()) == [[1, 4, 5, 9, 10], [2, 6], [3, 7, 8, 11, 12]]
-expect Level.all.map(level => level.count_in(block.all_fruit())) == [960, 384, 960]
+expect Level.all.map(level => level.fruit().size) == [960, 384, 960]

@@ -6,6 +6,7 @@ import ../rules/method { enough_vines, full_marks, pass_mark, points_off, points
 import ../rules/record { pool_size }
 import ../rules/walk { time_across_rows, time_along_row, tray_size }
 import ./sign_off
+import ./words
 
 // This is enough to start on, so a first visit needn't open with a dialog.
 pub view Mission() {
@@ -44,6 +45,11 @@ pub view Briefing(on.close) {
       "Small leans by slope, edge and shade add up. If no single lean is a habit, but at most {habit_limit} of the random samples tilt as much in total, they cost {points_off(:habit)} together. "
       "Each fruit short of {tray_size} costs {points_off_per_shortfall}, and so does each vine short of {enough_vines}. "
       "One fruit from each vine is safest, since handfuls soon make a sample lopsided."
+    </p>
+    <p>
+      "Within their slope zones, {words.vines_at(:lower)} are lower, {words.vines_at(:middle)} are middle, and the rest are upper. "
+      "Your lean is the difference between your lower and upper counts. "
+      "If you show no other habit, and none of the random samples leans as far, that's a habit too, and costs {points_off(:habit)} for any size of tray."
     </p>
     <p>
       <strong>"Your record "</strong>

@@ -70,7 +70,9 @@ pub view Debriefing(
         "Small leans add up too. A tilt is how much more you favored one end than the other, going by their fair counts: "
         "foot or top, edge or interior, and deep shade or full sun. "
         "If no single lean is a habit, together they are one if at most {habit_limit} of the random samples "
-        "tilted as much over all three."
+        "tilted as much over all three. "
+        "With no other habit, favoring the lower or the upper vines within the slope zones is one "
+        "if none of the random samples leaned as far."
       </p>
       <HabitCards habits={debrief.method.habits} subject={:tray(debrief.crop)}/>
     </section>

@@ -2,7 +2,8 @@
 import test_tabs { BrowserTab, css, open_tab, wait }
 import ../rules/walks { Plan }
 import ../trainees {
-  pick_29_above_the_foot, pick_above_the_foot, pick_lazily, pick_three_rows, pick_with_small_leans,
+  pick_29_above_the_foot, pick_above_the_foot, pick_by_plan, pick_lazily, pick_three_rows,
+  pick_with_small_leans,
 }
 
 with test_tabs
@@ -255,6 +256,59 @@ test "a small tray's leans add up too, and no end is named where the tilt is zer
   expect tab.texts(css(".leans .evidence"))
     == [said_of_leans("on the edge of the block and in full sun", 9)]
   expect tab.texts(css("#method dd")) == ["−30", "−36", "−12"]
+}
+
+fn debrief_after(plan: Plan, number: Int) -> BrowserTab {
+  tab = open_block(number)
+  pick_by_plan(tab, plan)
+  tab.click("Call it unready")
+  tab
+}
+
+test "keeping to the lowest vine of each slope zone is a habit, shown with its counts and shares" {
+  set_time_limit(120s)
+  tab = debrief_after(:f, 4)
+  expect tab.texts(css("h2")) == ["Your sample led you astray."]
+  expect tab.texts(css("#method .big-figure")) == ["75 out of 100, not yet sound"]
+  expect tab.texts(css("#method dd")) == ["−25", "nothing off", "nothing off"]
+  expect tab.texts(css("#call dd"))[..2] == ["6.09 °Brix", "6.50 °Brix"]
+  expect tab.texts(css("#logbook td")) == ["4", "30", "75", "Unready, wrong", "This one"]
+  expect tab.texts(css(".habit .badge")) == ["Habit, −25"]
+  expect tab.texts(css(".within-zones .evidence")) == [
+    "You favored the lower vines of the slope zones, which are vines 1, 4, 5, 9 and 10. "
+      + "None of the 1,000 random samples leaned as far.",
+  ]
+
+  expect zone_rows(tab, card: ".within-zones") == [
+    "Lower vines | 30 (100%) | 42% | 12.5 | 6.39",
+    "Middle vines | 0 (0%) | 17% | 5.0 | 6.13",
+    "Upper vines | 0 (0%) | 42% | 12.5 | 6.75",
+  ]
+
+  expect tab.has_text(css(".debrief"), "is one if none of the random samples leaned as far.")
+}
+
+test "a lean within the slope zones gets no card and costs no more beside another habit" {
+  set_time_limit(120s)
+  tab = debrief_after(:f_without_top, 1)
+  expect tab.texts(css("#method .big-figure")) == ["75 out of 100, not yet sound"]
+  expect tab.texts(css(".habit h4")) == ["Slope"] and tab.count(css(".within-zones")) == 0
+}
+
+test "a lean to the upper vines is a habit only where no random sample leans as far" {
+  set_time_limit(120s)
+  matched = debrief_after(:g, 1)
+  expect matched.texts(css("#method .big-figure")) == ["100 out of 100, sound"]
+  expect matched.count(css(".within-zones, .habit")) == 0
+  matched.close()
+
+  tab = debrief_after(:g, 3)
+  expect tab.texts(css("#method .big-figure")) == ["75 out of 100, not yet sound"]
+  expect tab.texts(css(".within-zones td b")) == ["3", "7", "20"]
+  expect tab.texts(css(".within-zones .evidence")) == [
+    "You favored the upper vines of the slope zones, which are vines 3, 7, 8, 11 and 12. "
+      + "None of the 1,000 random samples leaned as far.",
+  ]
 }
 
 test "the whole crop is revealed, with the readings that the walk gave" {

@@ -4,6 +4,8 @@ import extra/data_table
 import ../rules/balance { Finding, Verdict, covering_size }
 import ../rules/crop { Crop }
 import ../rules/habits { Habits }
+import ../rules/lean { Lean }
+import ../rules/levels { Level }
 import ../rules/method { points_off }
 import ../rules/tilt
 import ../rules/zones { Factor }
@@ -15,6 +17,7 @@ pub type Subject = tray(Crop) | pool
 pub view HabitCards(habits: Habits, subject: Subject) {
   <div class="pair">
     if habits.has_habit_of_leans() { <LeansCard habits={habits} subject={subject}/> }
+    if habits.has_habit_within_zones() { <WithinZonesCard found={habits.lean} subject={subject}/> }
     for finding in habits.findings key finding.factor {
       <FindingCard finding={finding} subject={subject}/>
     }
@@ -40,6 +43,21 @@ fn rows_of(finding: Finding, subject: Subject) -> List<ZoneRow> {
     fair: tally.fair_count(),
     share: finding.share(tally),
     sugar: if subject is :tray(crop) { crop.average_in(tally.zone)?.text() else "–" } else { "" },
+  })
+}
+
+fn level_rows(found: Lean, subject: Subject) -> List<ZoneRow> {
+  Level.all.map(level => ZoneRow {
+    zone: level.label,
+    picked: found.picked_at(level),
+    of_sample: F64(found.picked_at(level)) / F64(found.sample_size()),
+    fair: found.fair_count(level),
+    share: lean.share(level),
+    sugar: if subject is :tray(crop) {
+      crop.average_of(level.fruit())?.text() else "–"
+    } else {
+      ""
+    },
   })
 }
 
@@ -75,6 +93,19 @@ view LeansCard(habits: Habits, subject: Subject) {
       rows={@findings.flat_map(finding => rows_of(finding, subject))}
       subject={subject}
     />
+  </article>
+}
+
+view WithinZonesCard(found: Lean, subject: Subject) {
+  <article class="within-zones panel habit">
+    <header><h4>"Within the slope zones"</h4><Badge verdict={:habit} subject={subject}/></header>
+    <div>
+      <p class="evidence">{evidence_within_zones(found, subject)}</p>
+      <p class="advice">
+        "Sugar changes all the way up the hill, so spread your picks from the bottom to the top of each zone."
+      </p>
+    </div>
+    <ZoneTable label="Within the slope zones" rows={level_rows(found, subject)} subject={subject}/>
   </article>
 }
 
@@ -141,6 +172,12 @@ fn evidence_of_leans(findings: [Finding], as_tilted: Int, subject: Subject) -> T
   places = findings.filter_map(tilt.favored_end).map(zone => Text(zone.place))
   "No single lean is a habit, but together they are. You favored fruit {words.listed(places)}. "
     + "{of_the_random(as_tilted, subject)} tilted as much."
+}
+
+fn evidence_within_zones(found: Lean, subject: Subject) -> Text {
+  favored = found.favored() else panic("every random sample leans as far as an even one")
+  "You favored the {favored.name} vines of the slope zones, which are {words.vines_at(favored)}. "
+    + "{of_the_random(found.as_far, subject)} leaned as far."
 }
 
 table advice(factor: Factor) -> Str {

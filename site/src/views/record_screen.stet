@@ -49,7 +49,7 @@ view PooledHabits(record: Record) {
         "One tray can't show a mild habit, so your latest {pool_size} walks are judged as one. "
         "Each random record pools one random sample from each of their debriefs. "
         "You show a habit if at most {habit_limit} of the records were as lopsided, or if {covering_size} or more fruit leave out a zone, "
-        "and it's doubtful if at most {doubtful_limit} were. Small leans add up, as in a debrief. "
+        "and it's doubtful if at most {doubtful_limit} were. Small leans add up, and a lean within the slope zones counts, as in a debrief. "
         "Each bar is your picks, and its tick is the zone's share. No block's score changes."
       </p>
       <HabitCards habits={habits} subject={:pool}/>

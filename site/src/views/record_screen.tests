@@ -195,6 +195,61 @@ test "pooled leans get their own card, with nine zones and no points" {
   ]
 }
 
+test "a pooled lean within the slope zones is the one reason given, above its counts and shares" {
+  set_time_limit(120s)
+  tab = open_record([:h, :h, :h, :h, :h])
+  expect tab.texts(css("#logbook .badge")) == List.filled(5, "100")
+  expect tab.texts(css("h3"))[0] == "You aren't signed off."
+  expect tab.texts(css(".unmet li")) == [
+    "Your pooled walks show a habit, in your lean within the slope zones. The counts and shares are below.",
+  ]
+  expect tab.texts(css(".habit .badge")) == ["Habit"]
+  expect zone_rows(tab, ".within-zones") == [
+    "Lower vines | 35 (23%) | 42% | 62.5",
+    "Middle vines | 30 (20%) | 17% | 25.0",
+    "Upper vines | 85 (57%) | 42% | 62.5",
+  ]
+
+  expect tab.texts(css(".within-zones .evidence")) == [
+    "You favored the upper vines of the slope zones, which are vines 3, 7, 8, 11 and 12. "
+      + "None of the 1,000 random records leaned as far.",
+  ]
+}
+
+test "five walks that favor neither the lower nor the upper vines sign her off" {
+  set_time_limit(120s)
+  tab = open_record([:j, :j, :j, :j, :j])
+  expect tab.texts(css("#logbook .badge")) == List.filled(5, "100")
+  expect tab.texts(css("h3"))[0] == "You're signed off to sample alone."
+  expect tab.count(css(".within-zones")) == 0
+}
+
+test "walks that passed before a lean was a habit keep their logbook's scores, but don't sign her off" {
+  set_time_limit(120s)
+  var notebook = after_walks([:f, :f, :f, :f, :f])
+  for edit entry in notebook.log { entry.score = 100 }
+  tab = open_save(notebook)
+  for number in 1..=5 {
+    tab.click("Your record")
+    expect tab.texts(css("h3"))[0] == "You aren't signed off."
+    tab.click("Open block {number}'s debrief")
+    expect tab.texts(css("#method .big-figure")) == ["75 out of 100, not yet sound"]
+    expect tab.texts(css(".within-zones td b")) == ["30", "0", "0"]
+    expect tab.has_text(css("#earlier-score"), "the logbook keeps its score of 100.")
+    expect tab.texts(css("#logbook .badge")) == List.filled(5, "100")
+  }
+}
+
+test "on a phone, nothing is cut off from a habit within the slope zones" {
+  set_time_limit(120s)
+  tab = open_save(after_walks([:f, :f]))
+  tab.resize(each(320, 375), 800)
+  if each(false, true) { tab.click("Your record") }
+  expect not tab.overflows_horizontally(css("html"))
+  expect tab.bounding_box(css(".within-zones table")).width
+    <= tab.bounding_box(css(".within-zones")).width - 20.0
+}
+
 test "a zone that the pool leaves out is named" {
   set_time_limit(120s)
   walk = Kept { block_number: 1, stops: [0], picks: Plan.d.picks()[1..11], call: :ready }

@@ -65,6 +65,7 @@ fn reason(unmet: Unmet, record: Record) -> Text {
 
 fn names_of(habits: Habits) -> Text {
   if habits.has_habit_of_leans() { return "your leans together" }
+  if habits.has_habit_within_zones() { return "your lean within the slope zones" }
   found = habits.findings.filter(finding => finding.verdict() == :habit)
   words.listed(found.map(finding => finding.factor.label.lower_ascii()))
 }

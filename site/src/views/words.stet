@@ -1,10 +1,15 @@
 // Wording that several views share.
 import ../rules/block { Vine }
+import ../rules/levels { Level }
 import ../rules/lottery { sample_count }
 import ../rules/zones
 
 pub fn whereabouts(vine: Vine) -> Text {
   "{zones.slope_of(vine).label} · {zones.edge_of(vine).label}"
+}
+
+pub fn vines_at(level: Level) -> Text {
+  "vines {listed(level.vine_numbers().map(number => "{number}"))}"
 }
 
 pub fn percent(fraction: F64) -> Text { "{(fraction * 100.0).round().to_fixed(0)}%" }
