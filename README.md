@@ -34,9 +34,9 @@ teaching model, and its figures aren't field data.
 - **A milder lean within the slope zones can still pass.** It's a habit only if it goes beyond every
   one of the random samples. A tray with 3 lower and 20 upper passes on block 1, and fails on block 3.
 - **Some trays that are picked by lot fail.** On blocks 1 to 12, that's 4.1% of full trays, or one in
-  24 or 25. It runs from 2.9% on block 8 to 5.1% on block 1.
+  24. It runs from 3.1% on block 8 to 5.1% on block 1.
 - **Five full trays that are picked by lot aren't always signed off.** On five blocks in a row out of
-  1 to 12, that's 9.1% of the time, or one time in eleven. It runs from one in 13 on blocks 7 to 11,
+  1 to 12, that's 9.2% of the time, or one time in eleven. It runs from one in 13 on blocks 7 to 11,
   to one in 9 on blocks 3 to 7.
 - **Walks from before they were kept are gone.** A tab that's still running that older page also
   drops the kept walks when it saves, so reload any that's open.
