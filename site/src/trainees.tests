@@ -1,4 +1,4 @@
-// Walks that several page tests start from.
+// Walks that several page tests start from, and what they look for.
 import json
 import test_tabs { BrowserTab, open_tab }
 import ./rules/block
@@ -74,4 +74,10 @@ pub fn pick_along(tab: BrowserTab, legs: [(Int, List<Int>)]) {
       tab.click("Fruit {place + 1}")
     }
   }
+}
+
+// Whether all of the target is between the top and the bottom of a window of that height.
+pub fn is_in_sight(tab: BrowserTab, target: Str, height: Int) -> Bool {
+  box = tab.bounding_box(target)
+  0.0 <= box.y and box.y + box.height <= F64(height)
 }
