@@ -20,3 +20,17 @@ test "the briefing opens at its title, even after she has read to its end" {
     wait(1s)
   }
 }
+
+test "in any window, each dialog opens with its title in sight" {
+  set_time_limit(120s)
+  tab = open_tab("/")
+  tab.set_reduced_motion(true)
+  tab.click("Fruit 1")
+  opener = each("How it works", "Call it ready")
+  for (width, height) in [(320, 480), (568, 260), (844, 390), (768, 1024), (1280, 720)] {
+    tab.resize(width, height)
+    tab.press_in(opener, "enter")
+    expect is_in_sight(tab, css("dialog h2"), height)
+    tab.press("escape")
+  }
+}
