@@ -17,7 +17,8 @@ pub view Mission() {
 
 pub view Briefing(on.close) {
   <dialog.Dialog aria-label="How it works" on.close={on.close()}>
-    <h2>"How it works"</h2>
+    // Otherwise the focus would start at the only button, and scroll the dialog to its end.
+    <h2 tabindex="-1" autofocus>"How it works"</h2>
     <p>
       "The exporter clears a block once its fruit averages 6.2 °Brix, which is a measure of sugar. Your tray is all that it has to go on."
     </p>
