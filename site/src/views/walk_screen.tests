@@ -239,3 +239,23 @@ test "Ctrl+Z works when nothing has the focus" {
   tab.press("ctrl+z")
   expect standing(tab) == "Row 1, vine 1: 60 min"
 }
+
+test "the arrow keys walk after the briefing, after \"Keep picking\" and after a click on her tray" {
+  set_time_limit(120s)
+  tab = open_tab("/")
+  tab.click("How it works")
+  tab.press("right")
+  tab.click("Back to the orchard")
+  expect standing(tab) == "Row 1, vine 1: 60 min"
+  tab.press("right")
+  expect standing(tab) == "Row 1, vine 2: 59 min 40 s"
+  click_each(tab, ["Fruit 1", "Call it ready", "Keep picking"])
+  tab.press("right")
+  expect standing(tab) == "Row 1, vine 3: 58 min 50 s"
+  tab.click(css("p", text: "Latest fruit"))
+  tab.press("right")
+  expect standing(tab) == "Row 1, vine 4: 58 min 30 s"
+  tab.click("How it works")
+  for key in ["escape", "right"] { tab.press(key) }
+  expect standing(tab) == "Row 1, vine 5: 58 min 10 s"
+}
