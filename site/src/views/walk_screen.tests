@@ -1,4 +1,5 @@
 import test_tabs { BrowserTab, css, open_blank_tab, open_tab, wait }
+import ../rules/block { Direction }
 
 with test_tabs
 
@@ -258,4 +259,88 @@ test "the arrow keys walk after the briefing, after \"Keep picking\" and after a
   tab.click("How it works")
   for key in ["escape", "right"] { tab.press(key) }
   expect standing(tab) == "Row 1, vine 5: 58 min 10 s"
+}
+
+// Each of these ends back on the walk, with the focus left somewhere else.
+type Detour =
+  | read_briefing
+  | think_of_calling
+  | read_record
+  | click_words
+  | click_fruit
+  | undo_slip
+  | tab_on
+  | tab_back
+
+// The keys mustn't change her save while something else is showing.
+fn expect_no_walking(tab: BrowserTab) {
+  save = tab.stored(:local, "notebook")
+  for key in ["right", "up", "tab", "tab", "right", "up"] { tab.press(key) }
+  expect tab.stored(:local, "notebook") == save
+}
+
+fn take_detour(tab: BrowserTab, detour: Detour, by_escape: Bool) {
+  match detour {
+    :read_briefing | :think_of_calling => {
+      is_briefing = detour == :read_briefing
+      tab.click(if is_briefing { "How it works" } else { "Call it ready" })
+      expect_no_walking(tab)
+      tab.click(css("dialog h2"))
+      expect_no_walking(tab)
+      if by_escape {
+        tab.press("escape")
+      } else {
+        tab.click(if is_briefing { "Back to the orchard" } else { "Keep picking" })
+      }
+    }
+    :read_record => {
+      tab.click("Your record")
+      expect_no_walking(tab)
+      tab.click("Back to block 1")
+    }
+    :click_words => tab.click(css("#tray-count"))
+    :click_fruit => if tab.is_enabled("Fruit 1") { tab.click("Fruit 1") }
+    :undo_slip => click_each(tab, ["Row 8, vine 12", "Undo"])
+    :tab_on => tab.press("tab")
+    :tab_back => tab.press("shift+tab")
+  }
+}
+
+type Detours = List<(Detour, Bool, Direction)> where it.size <= 8
+
+test "wherever the focus is, an arrow walks one step on the walk, and none elsewhere" (
+  detours: Detours,
+) {
+  set_time_limit(120s)
+  tab = open_tab("/")
+  click_each(tab, ["Row 4, vine 6", "Fruit 1"])
+  var row = 4, vine = 6
+  for (detour, by_escape, direction) in detours {
+    take_detour(tab, detour, by_escape)
+    (key, up, along) = match direction {
+      :uphill => ("right", 0, 1)
+      :downhill => ("left", 0, -1)
+      :next_row => ("up", 1, 0)
+      :previous_row => ("down", -1, 0)
+    }
+
+    tab.press(key)
+    row = (row + up).clamp(1, 8)
+    vine = (vine + along).clamp(1, 12)
+    expect standing(tab).starts_with("Row {row}, vine {vine}:")
+  }
+}
+
+test "in a debrief, an arrow walks nobody, and draws no complaint" {
+  set_time_limit(120s)
+  tab = open_tab("/")
+  click_each(tab, ["Fruit 1", "Call it ready", "Make the call"])
+  if each(false, true) {
+    click_each(tab, ["Walk block 2", "Your record", "Open block 1's debrief"])
+  }
+
+  expect_no_walking(tab)
+  tab.focus(css("#field"))
+  expect_no_walking(tab)
+  expect tab.count(css(".toast")) == 0
 }
