@@ -5,6 +5,7 @@ test 30 of a block's 2,304 fruit, and to say whether the crop averages 6.2 °Bri
 slope, shade and distance from the edge, and the quickest fruit to get is low down and near the gate.
 
 1. **Walk.** Choose a vine on the map, or use the arrow keys. The clock moves only when you act.
+   An arrow is one step, wherever the focus is, so long as the walk is showing and no dialog is open.
    If you go to the wrong vine, **Undo** takes you back, and so does Ctrl+Z or Cmd+Z.
 2. **Pick.** Choose a fruit, or Tab to it and press Enter. It's tested at once, and it counts.
    A pick can't be undone.

@@ -7,6 +7,7 @@ import ./screens
 import ./session
 import ./views/briefing { Briefing }
 import ./views/debrief_screen { DebriefScreen }
+import ./views/field
 import ./views/record_screen { EarlierDebrief, RecordScreen }
 import ./views/walk_screen { WalkScreen }
 
@@ -19,15 +20,21 @@ view Page() {
   var shows_briefing = false
   var listener = shortcuts.Listener()
 
-  // This is here so that it's heard wherever the focus is. An open dialog keeps its keys to itself.
-  fn undo_by_key(event: KeyEvent) {
-    if screens.shown != :own_block or not session.can_undo { return }
-    if @listener.press(event, [undo_command]) is none { return }
-    session.undo()
+  // The walk's keys are heard here, wherever the focus is. An open dialog keeps its keys to itself.
+  fn move_by_key(event: KeyEvent) {
+    if screens.shown != :own_block or session.called is not none { return }
+    if @listener.press(event, field.steps) is some(direction) {
+      if session.walk.here.neighbor(direction) is some(next) { session.make(:go(next)) }
+    } else if session.can_undo and @listener.press(event, [undo_command]) is not none {
+      session.undo()
+    } else {
+      return
+    }
+
     Window.focus("field")
   }
 
-  <div class="page" on.keydown={undo_by_key(event)}>
+  <div class="page" on.keydown={move_by_key(event)}>
     <header id="masthead" class="masthead">
       <h1><img src="/kiwifruit.svg" alt=""/>"Orchard Sampling Walk"</h1>
       <button class="ghost" on.click={screens.show(:record)}>

@@ -3,7 +3,7 @@ import icons { Icon }
 import widgets/shortcuts { Command }
 import ../rules/block { Direction, Vine }
 
-const steps = [
+pub const steps = [
   Command { id: Direction.downhill, label: "Down the hill", keys: "left" },
   Command { id: Direction.next_row, label: "Next row", keys: "up" },
   Command { id: Direction.previous_row, label: "Previous row", keys: "down" },
@@ -22,6 +22,9 @@ pub view Field(
 
   fn step(event: KeyEvent) {
     direction = @listener.press(event, steps) else return
+
+    // On the walk, the page would take a second step.
+    event.stop_propagation()
 
     // The focus shouldn't stay behind on a vine or a fruit that was clicked.
     Window.focus("field")

@@ -1,5 +1,4 @@
 import test_tabs { BrowserTab, css, open_blank_tab, open_tab, wait }
-import ../rules/block { Direction }
 
 with test_tabs
 
@@ -306,28 +305,19 @@ fn take_detour(tab: BrowserTab, detour: Detour, by_escape: Bool) {
   }
 }
 
-type Detours = List<(Detour, Bool, Direction)> where it.size <= 8
-
-test "wherever the focus is, an arrow walks one step on the walk, and none elsewhere" (
-  detours: Detours,
-) {
+test "wherever the focus is, an arrow walks one step on the walk, and none elsewhere" {
   set_time_limit(120s)
   tab = open_tab("/")
   click_each(tab, ["Row 4, vine 6", "Fruit 1"])
-  var row = 4, vine = 6
-  for (detour, by_escape, direction) in detours {
+  detour = each(Detour.all)
+  by_escape = detour is :read_briefing | :think_of_calling and each(false, true)
+  for (key, vine) in [
+    ("right", "Row 4, vine 7"), ("up", "Row 5, vine 7"), ("left", "Row 5, vine 6"),
+    ("down", "Row 4, vine 6"),
+  ] {
     take_detour(tab, detour, by_escape)
-    (key, up, along) = match direction {
-      :uphill => ("right", 0, 1)
-      :downhill => ("left", 0, -1)
-      :next_row => ("up", 1, 0)
-      :previous_row => ("down", -1, 0)
-    }
-
     tab.press(key)
-    row = (row + up).clamp(1, 8)
-    vine = (vine + along).clamp(1, 12)
-    expect standing(tab).starts_with("Row {row}, vine {vine}:")
+    expect standing(tab).starts_with("{vine}:")
   }
 }
 
