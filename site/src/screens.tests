@@ -1,0 +1,31 @@
+import test_tabs { BrowserTab, css, open_blank_tab, wait }
+import ./trainees { is_in_sight }
+
+with test_tabs
+
+fn first_visit(width: Int, height: Int) -> BrowserTab {
+  tab = open_blank_tab()
+  tab.resize(width, height)
+  tab.visit("/")
+  wait(1s)
+  tab
+}
+
+fn is_unscrolled(tab: BrowserTab) -> Bool { tab.bounding_box(css("#masthead")).y == 0.0 }
+
+test "on a phone, a first visit opens at the task and the clock, and the arrow keys walk" {
+  set_time_limit(120s)
+  (width, height) = each((390, 664), (360, 640))
+  tab = first_visit(width, height)
+  expect is_unscrolled(tab)
+  for target in [
+    "How it works",
+    css("h2", text: "Is block 1 ready to harvest?"),
+    css("#time-left"),
+  ] {
+    expect is_in_sight(tab, target, height)
+  }
+
+  tab.press("right")
+  expect tab.is_visible("Under row 1, vine 2")
+}
