@@ -29,3 +29,27 @@ test "on a phone, a first visit opens at the task and the clock, and the arrow k
   tab.press("right")
   expect tab.is_visible("Under row 1, vine 2")
 }
+
+test "in any window, every screen opens at the top, whether it's loaded or led to" {
+  set_time_limit(120s)
+  (width, height) = each((320, 480), (568, 260), (844, 390), (768, 1024), (1366, 500))
+  tab = first_visit(width, height)
+  expect is_unscrolled(tab)
+  routes: List<List<Str>> = [
+    ["Your record"],
+    ["Back to your block"],
+    ["Fruit 1", "Call it ready", "Make the call"],
+    ["Walk the next block"],
+    ["Your record", "Open block 1's debrief"],
+  ]
+
+  for targets in routes {
+    for target in targets { tab.click(target) }
+    wait(1s)
+    expect is_unscrolled(tab)
+
+    another = first_visit(width, height)
+    expect is_unscrolled(another)
+    another.close()
+  }
+}
