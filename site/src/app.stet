@@ -31,7 +31,7 @@ view Page() {
       return
     }
 
-    Window.focus("field")
+    field.take_focus()
   }
 
   <div class="page" on.keydown={move_by_key(event)}>

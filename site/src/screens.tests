@@ -27,7 +27,7 @@ test "on a phone, a first visit opens at the task and the clock, and the arrow k
   }
 
   tab.press("right")
-  expect tab.is_visible("Under row 1, vine 2")
+  expect tab.is_visible("Under row 1, vine 2") and is_unscrolled(tab)
 }
 
 test "in any window, every screen opens at the top, whether it's loaded or led to" {

@@ -1,4 +1,5 @@
 // The frame round the block's pictures. While the focus is in it, the arrow keys change vines.
+import browser
 import icons { Icon }
 import widgets/shortcuts { Command }
 import ../rules/block { Direction, Vine }
@@ -10,14 +11,13 @@ pub const steps = [
   Command { id: Direction.uphill, label: "Up the hill", keys: "right" },
 ]
 
+// Window.focus would scroll the page, whenever the pictures aren't all in sight.
+pub fn take_focus() {
+  if document.get_element_by_id("field") is some(field) { field.focus(prevent_scroll: true) }
+}
+
 // The `tool` is a button that's kept by the map.
-pub view Field(
-  vine: Vine,
-  on.visit: Vine,
-  children: view(),
-  takes_focus: Bool = false,
-  tool: view() = view() {},
-) {
+pub view Field(vine: Vine, on.visit: Vine, children: view(), tool: view() = view() {}) {
   var listener = shortcuts.Listener()
 
   fn step(event: KeyEvent) {
@@ -27,7 +27,7 @@ pub view Field(
     event.stop_propagation()
 
     // The focus shouldn't stay behind on a vine or a fruit that was clicked.
-    Window.focus("field")
+    take_focus()
     if vine.neighbor(direction) is some(next) { on.visit(next) }
   }
 
@@ -36,7 +36,6 @@ pub view Field(
     role="group"
     aria-label="The orchard. The arrow keys move from vine to vine."
     tabindex="0"
-    autofocus={takes_focus}
     on.keydown={step(event)}
   >
     children()

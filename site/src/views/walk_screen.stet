@@ -12,12 +12,12 @@ import ./words
 pub view WalkScreen(walk: Walk) {
   <header>
     <div>
-      <h2>"Is block {session.block_number} ready to harvest?"</h2>
+      <h2 tabindex="-1" autofocus>"Is block {session.block_number} ready to harvest?"</h2>
       <Mission/>
     </div>
     <Courier time_left={walk.time_left}/>
   </header>
-  <Field vine={walk.here} takes_focus={true} on.visit={session.make(:go(value))}>
+  <Field vine={walk.here} on.visit={session.make(:go(value))}>
     <Picture title="The block" hint="Choose a vine to walk to, or use the arrow keys">
       <BlockMap walk={walk} on.visit={session.make(:go(value))}/>
     </Picture>
@@ -42,7 +42,7 @@ view UndoButton() {
     session.undo()
 
     // A disabled button hears no keys, and the arrows should still walk.
-    if not session.can_undo { Window.focus("field") }
+    if not session.can_undo { field.take_focus() }
   }
 
   <button disabled={not session.can_undo} on.click={undo()}>
