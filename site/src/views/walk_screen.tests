@@ -162,9 +162,7 @@ test "Undo is by the map at any width, covers no vine, and doesn't scroll the pa
   tab.tap("Undo")
   wait(1s)
   expect standing(tab) == "Row 1, vine 1: 60 min" and tab.bounding_box(css("h2")) == heading
-
-  // On a tablet the vine's caption can gain a line, and the map and Undo move with it.
-  if width != 770 { expect tab.bounding_box("Undo") == button }
+  expect tab.bounding_box("Undo") == button
 }
 
 test "an Undo outlasts a reload, and Ctrl+Z or Cmd+Z takes back the move before" {
