@@ -19,9 +19,12 @@ figure {
 }
 
 figure > :global(svg) { display: block; width: 100%; border-radius: var(--radius) }
-figcaption { display: flex; flex-wrap: wrap; gap: 0 0.6rem; align-items: baseline; margin: 0; padding: 0.4rem 0.2rem }
+figcaption { display: grid; align-items: end; margin: 0; padding: 0.4rem 0.2rem; font-variant-numeric: tabular-nums }
+figcaption div { display: flex; flex-wrap: wrap; grid-area: 1 / 1; gap: 0 0.6rem; align-items: baseline }
 figcaption strong { color: var(--foreground); font-size: 1rem }
 figcaption span { color: var(--muted-foreground) }
+.room { visibility: hidden }
+.room ::before { content: attr(data-text) }
 .steps { display: none }
 
 /* These lie on the map's empty corner, or on a phone in a row under it. */

@@ -63,9 +63,18 @@ view StepButtons(vine: Vine, on.visit: Vine) {
   </div>
 }
 
-pub view Picture(title: Str, hint: Str, children: view()) {
+pub data Caption { title: Text, hint: Text }
+
+// A caption always takes the room of the `longest` that it can be. If it wrapped only for some
+// vines, the pictures would jump under her finger.
+pub view Picture(title: Str, hint: Str, children: view(), longest: Caption? = none) {
   <figure>
-    <figcaption><strong aria-live="polite">{title}</strong><span>{hint}</span></figcaption>
+    <figcaption>
+      <div><strong aria-live="polite">{title}</strong><span>{hint}</span></div>
+      <div class="room">
+        <strong data-text={longest?.title}></strong><span data-text={longest?.hint}></span>
+      </div>
+    </figcaption>
     children()
   </figure>
 }

@@ -5,9 +5,14 @@ import ./bench { Bench }
 import ./block_map { BlockMap }
 import ./briefing { Mission }
 import ./call_buttons { CallButtons }
-import ./field { Field, Picture }
+import ./field { Caption, Field, Picture }
 import ./picking { Picking }
 import ./words
+
+const longest_caption = Caption {
+  title: words.longest_vine_title,
+  hint: "{words.longest_whereabouts} · {next_job(Walk())}",
+}
 
 pub view WalkScreen(walk: Walk) {
   <header>
@@ -24,6 +29,7 @@ pub view WalkScreen(walk: Walk) {
     <Picture
       title="Under {walk.here.name().lower_ascii()}"
       hint="{words.whereabouts(walk.here)} · {next_job(walk)}"
+      longest={longest_caption}
     >
       <Picking
         walk={walk}

@@ -3,12 +3,14 @@ import ../rules/block { Fruit, Vine }
 import ../rules/crop { Crop }
 import ../rules/kept { Kept }
 import ./block_map { Route, VineButton }
-import ./field { Field, Picture }
+import ./field { Caption, Field, Picture }
 import ./hillside { Point, Spot, spot_of }
 import ./scenery { Scenery }
 import ./sweetness { CutFruit, band_count, band_of }
 import ./vine_scene { VineScene }
 import ./words
+
+const map_hint = "Its fruit is ringed. Choose any vine to look under it"
 
 pub view WholeCrop(crop: Crop, walk: Kept, samples: [List<Fruit>]) {
   var vine = walk.route().last() else block.gate
@@ -22,7 +24,12 @@ pub view WholeCrop(crop: Crop, walk: Kept, samples: [List<Fruit>]) {
     <button class="small" disabled={@drawn is none} on.click={@drawn = none}>
       "Show your picks"
     </button>
-    <button class="small" on.click={@drawn = ((@drawn else -1) + 1) % samples.size}>
+    // It's as wide with either label, or the row could unwrap and move the map.
+    <button
+      class="small"
+      style.min-width="11rem"
+      on.click={@drawn = ((@drawn else -1) + 1) % samples.size}
+    >
       if @drawn is none { "Show a random sample" } else { "Show another" }
     </button>
     <Legend/>
@@ -30,7 +37,8 @@ pub view WholeCrop(crop: Crop, walk: Kept, samples: [List<Fruit>]) {
   <Field vine={@vine} on.visit={@vine = value}>
     <Picture
       title="{@owner} averages {crop.average_of(@marked)?.text() else "–"}"
-      hint="Its fruit is ringed. Choose any vine to look under it"
+      hint={map_hint}
+      longest={Caption { title: "Random sample {samples.size} averages 0.00", hint: map_hint }}
     >
       <svg
         viewBox="0 0 {hillside.width} {hillside.height}"
@@ -55,7 +63,11 @@ pub view WholeCrop(crop: Crop, walk: Kept, samples: [List<Fruit>]) {
         }
       </svg>
     </Picture>
-    <Picture title="Under {@vine.name().lower_ascii()}" hint={words.whereabouts(@vine)}>
+    <Picture
+      title="Under {@vine.name().lower_ascii()}"
+      hint={words.whereabouts(@vine)}
+      longest={Caption { title: words.longest_vine_title, hint: words.longest_whereabouts }}
+    >
       <CutVine crop={crop} vine={@vine} marked={@marked}/>
     </Picture>
   </Field>

@@ -8,6 +8,10 @@ pub fn whereabouts(vine: Vine) -> Text {
   "{zones.slope_of(vine).label} · {zones.edge_of(vine).label}"
 }
 
+// No vine's title or whereabouts is wider than these.
+pub const longest_vine_title = "Under row 8, vine 12"
+pub const longest_whereabouts = whereabouts(Vine { row: 1, bay: 4 })
+
 pub fn vines_at(level: Level) -> Text {
   "vines {listed(level.vine_numbers().map(number => "{number}"))}"
 }
