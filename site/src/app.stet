@@ -24,7 +24,7 @@ view Page() {
   fn move_by_key(event: KeyEvent) {
     if screens.shown != :own_block or session.called is not none { return }
     if @listener.press(event, field.steps) is some(direction) {
-      if session.walk.here.neighbor(direction) is some(next) { session.make(:go(next)) }
+      session.step(direction)
     } else if session.can_undo and @listener.press(event, [undo_command]) is not none {
       session.undo()
     } else {

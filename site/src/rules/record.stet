@@ -92,13 +92,20 @@ pub fn Record.is_signed_off(self) -> Bool {
 pub proof fn a_pooled_habit_stops_her(kept: [Kept], factor: Factor) {
   claim if Record(kept) returns record and record.is_signed_off() returns true {
     if pool_of(record.walks) returns pool and Habits(pool) returns _ {
-      balance.examine(pool, factor).verdict() != :habit
-        and tilt.count_as_tilted(pool) > 10
-        and any other in pool.random { lean_of(other) >= lean_of(pool.own) }
+      balance.examine(pool, factor).verdict() != :habit and tilt.count_as_tilted(pool) > 10
     }
   }
 
   prove Factor.all[Int(factor)] == factor
+}
+
+// Nor is anyone whose pool leans further within the slope zones than every random record.
+pub proof fn a_pooled_lean_stops_her(kept: [Kept]) {
+  claim if Record(kept) returns record and record.is_signed_off() returns true {
+    if pool_of(record.walks) returns pool and Habits(pool) returns _ {
+      any other in pool.random { lean_of(other) >= lean_of(pool.own) }
+    }
+  }
 }
 
 // Trainees who made the same picks on the same blocks have the same record, whatever they called.
