@@ -34,8 +34,8 @@ teaching model, and its figures aren't field data.
   from the foot can still pass.
 - **A milder lean within the slope zones can still pass.** It's a habit only if it goes beyond every
   one of the random samples. A tray with 3 lower and 20 upper passes on block 1, and fails on block 3.
-- **Some trays that are picked by lot fail.** On blocks 1 to 12, that's 4.1% of full trays, or one in
-  24. It runs from 3.1% on block 8 to 5.1% on block 1.
+- **Some trays that are picked by lot fail.** On blocks 1 to 12, that's 4.1% of full trays, or
+  one in 24. It runs from 3.1% on block 8 to 5.1% on block 1.
 - **Five full trays that are picked by lot aren't always signed off.** On five blocks in a row out of
   1 to 12, that's 9.2% of the time, or one time in eleven. It runs from one in 13 on blocks 7 to 11,
   to one in 9 on blocks 3 to 7.
@@ -51,7 +51,8 @@ The reviews in REVIEWS.md also found these, and the owner has chosen to leave th
 - **High contrast** hides the chart's bars, the zones' bars and the colors in the sugar's key.
 - **Large fonts** can clip the zones' tables, which then have to be scrolled sideways.
 - **Printing** a debrief loses the chart's bars, and the vine's picture covers part of the map.
-- **A damaged save** costs her whole record, and the page offers no way back to it.
+- **A damaged save** costs her whole record, and the page offers no way back to it. The map moves up
+  once, when her next move clears the warning.
 - **The browser's Back button** leaves the page, even from her record. Her walk is still saved.
 - **A vine's tooltip can take a click** that was meant for the vine under it.
 - **On a phone,** the clock and her tray don't fit on one screen, and nothing names a fruit's shade.
@@ -205,16 +206,18 @@ Each rule says which part of it is proved, and which is only tested. These gaps 
 
 **The score follows "How a method is scored".**
 
-- Proved: the counts of random samples that were as lopsided or tilted as much, each verdict, the end
-  of a division that she favored, the count of vines and the total score.
+- Proved: the counts of random samples that were as lopsided, tilted as much or leaned as far, each
+  verdict, the end of a division that she favored, the count of vines and the total score.
 - Proved, for any size of tray, any crop and any random samples: nobody passes with a habit, whether
-  it's in one division or in her leans together. Nobody passes who leaves out any of the twelve
-  zones. With no habit, 30 fruit from 15 or more vines always pass.
+  it's in one division, in her leans together or within the slope zones. Nobody passes who leaves out
+  any of the twelve zones. With no habit, 30 fruit from 15 or more vines always pass.
+- Proved: a lean within the slope zones costs nothing if she shows another habit, or if even one
+  random sample leans as far. Her score is then what the other rules give.
 - Proved, against the same random samples: in a division, a tray is never judged worse than a more
   lopsided one, unless it has 20 or more fruit and leaves out a zone. Nobody fails for her leans
   together while a tray that tilts as much passes.
-- Only tested: how the points lost are split among the debrief's lines, and that the card for leans
-  together shows just when its 25 points are taken.
+- Only tested: how the points lost are split among the debrief's lines, and that the cards for leans
+  together and within the slope zones each show just when their 25 points are taken.
 
 **A claim of bias shows each zone's count beside its share.**
 
@@ -223,7 +226,10 @@ Each rule says which part of it is proved, and which is only tested. These gaps 
   slope, edge and height.
 - Proved: a zone that's named as left out is empty, and comes with the true count of the random
   samples that left it out too.
-- Only tested: turning counts into percentages, and the nine zones on the card for leans together.
+- Proved: a lean within the slope zones comes with her true lower, middle and upper counts, which add
+  up to her sample. The vines that she's said to favor are those of the larger of lower and upper.
+- Only tested: turning counts into percentages, the nine zones on the card for leans together, and the
+  shares, fair counts and sugar on the card for a lean within the slope zones.
 
 **Every fruit has the same chance in a random sample.**
 
@@ -259,13 +265,22 @@ Each rule says which part of it is proved, and which is only tested. These gaps 
 - Proved: it pools her latest five kept walks, by adding up their debriefs' counts and exact fair
   counts. The first random record pools each debrief's first random sample, and so on.
 - Proved: there are verdicts just when she has two walks or more, and they follow a tray's rules.
-- Only tested: which ends a pool is said to favor.
+- Only tested: which end of a division a pool is said to favor.
 
 **Nobody is signed off whose pooled walks show a habit.**
 
 - Proved: she's signed off just when the four conditions under "Her record" hold, and the right ones
   are listed as unmet. The same picks on the same blocks give the same record, whatever she called.
   Five walks would give the same record with any other sugar too.
+- Proved: nobody is signed off whose pool leans further within the slope zones than every random record.
+
+### On the screen
+
+These are only tested, and those about where things are need Chromium.
+
+- **An arrow key walks her one step at most, and only while the walk is showing.**
+- **Every screen opens at the top, and every dialog at its title,** in a window of any size.
+- **Walking, picking and Undo leave the map and the fruit where they are.**
 
 ### What's measured, and not proved
 
@@ -289,4 +304,5 @@ draws it.
 The page uses Stet's look, icons, dialog, toasts, tooltips, shortcuts and data_table. It leaves out
 zoomable, whose arrow keys and double click would clash with walking, so a phone gets step buttons
 instead. It leaves out tabs, so that the zones' counts are never hidden from the score or the
-sign-off that they explain.
+sign-off that they explain. It calls the browser's own API for one thing, which is to focus the
+pictures without scrolling to them.
