@@ -279,7 +279,8 @@ Each rule says which part of it is proved, and which is only tested. These gaps 
 These are only tested, and those about where things are need Chromium.
 
 - **An arrow key walks her one step at most, and only while the walk is showing.**
-- **Every screen opens at the top, and every dialog at its title,** in a window of any size.
+- **Every screen opens at the top, and every dialog at its title,** in a window of any size. On a
+  reload, the browser may put the page back where she had scrolled it.
 - **Walking, picking and Undo leave the map and the fruit where they are.**
 
 ### What's measured, and not proved
