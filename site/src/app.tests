@@ -216,3 +216,23 @@ test "each fruit is drawn and described in its own light" {
   expect tab.attribute("Fruit 1", "data-tip") == "Easy reach, in deep shade"
   expect tab.attribute("Fruit 18", "data-tip") == "Up the ladder, in full sun"
 }
+
+test "README.md's first walk runs as shown" {
+  set_time_limit(120s)
+  tab = open_tab("/")
+  for target in ["Fruit 2", "Fruit 18"] { tab.click(target) }
+  tab.press("right")
+  tab.click("Fruit 2")
+  expect tab.is_visible("Under row 1, vine 2")
+  expect tab.texts(css(".reading")) == ["5.3", "6.8", "4.9"]
+  expect tab.texts(css("#time-left")) == ["56 min 40 s"]
+
+  for target in ["Call it unready", "Make the call"] { tab.click(target) }
+  expect tab.texts(css("h2")) == ["The right call, from a sample you couldn't trust."]
+  expect tab.texts(css("#method .big-figure")) == ["15 out of 100, not yet sound"]
+  expect tab.texts(css("#call dd"))[..2] == ["5.66 °Brix", "5.98 °Brix"]
+  expect tab.texts(css(".facts p")) == [
+    "You read 0.32 too low. 423 of the 1,000 random samples missed by as much.",
+    "How far can 3 fruit be trusted? 680 of the 1,000 random samples point to the right call.",
+  ]
+}

@@ -1,9 +1,10 @@
 import json
 import test_tabs { BrowserTab, css, open_tab }
+import ../rules/block
 import ../rules/kept { Kept }
 import ../rules/notebook { Entry, Notebook }
 import ../rules/walks { Plan, after_walks, take_walks }
-import ../trainees { open_save, pick_along }
+import ../trainees { open_save, pick_along, pick_lazily }
 
 with test_tabs
 
@@ -328,4 +329,48 @@ test "with two hundred kept walks, the latest five are pooled and the first stil
   for target in ["Block", "Open block 1's debrief"] { tab.click(target) }
   expect tab.is_visible("Earlier debrief for block 1")
   expect tab.texts(css("#method .big-figure")) == ["100 out of 100, sound"]
+}
+
+test "two lazy walks meet no condition, and each division's card has its own advice" {
+  set_time_limit(120s)
+  tab = open_tab("/")
+  pick_lazily(tab)
+  for target in ["Call it unready", "Walk block 2"] { tab.click(target) }
+  pick_lazily(tab)
+  for target in ["Call it unready", "Your record"] { tab.click(target) }
+  expect tab.texts(css(".unmet li")) == [
+    "You need 5 kept walks, and you have 2.",
+    "You need 4 sound walks out of 5, and 2 of yours aren't sound.",
+    "Your latest walk, on block 2, isn't sound.",
+    "Your pooled walks show a habit, in slope, distance from the edge, height and shade. "
+      + "The counts and shares are below.",
+  ]
+
+  expect tab.texts(css(".finding h4")) == ["Slope", "Distance from the edge", "Height", "Shade"]
+  expect tab.texts(css(".finding .advice")) == [
+    "Plan a route over the whole hill before you pick, and ration the tray along it.",
+    "Each ring holds about a third of the crop, so choose rows that take you through all three.",
+    "Decide the height before you look up. A third of the crop needs the ladder.",
+    "Choose a place on the vine first, and take what hangs there, in sun or in shade.",
+  ]
+}
+
+test "a pool of a full tray and a small one has its levels' fair counts for all 40 fruit" {
+  set_time_limit(120s)
+  tab = open_save(after_walks([:f]))
+  tab.click("Walk block 2")
+  for fruit in Plan.j.picks()[..10] {
+    tab.click(block.vine_of(fruit).name())
+    tab.click("Fruit {block.place_on_vine(fruit) + 1}")
+  }
+
+  for target in ["Call it ready", "Make the call", "Your record"] { tab.click(target) }
+  expect tab.texts(css(".walks li")) == ["Block 1: 75, not sound", "Block 2: 50, not sound"]
+  expect tab.texts(css(".habit h4")) == ["Within the slope zones"]
+  expect tab.has_text(css(".within-zones .evidence"), "You favored the lower vines")
+  expect zone_rows(tab, ".within-zones") == [
+    "Lower vines | 34 (85%) | 42% | 16.7",
+    "Middle vines | 1 (3%) | 17% | 6.7",
+    "Upper vines | 5 (13%) | 42% | 16.7",
+  ]
 }

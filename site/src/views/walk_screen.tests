@@ -332,3 +332,17 @@ test "in a debrief, an arrow walks nobody, and draws no complaint" {
   expect_no_walking(tab)
   expect tab.count(css(".toast")) == 0
 }
+
+test "the clock's bar is late from ten minutes on, and Undo gives its usual color back" {
+  set_time_limit(120s)
+  tab = open_tab("/")
+  for vine in ["Row 1, vine 1", "Row 1, vine 1", "Row 1, vine 2"] {
+    click_each(tab, ["Row 8, vine 12", vine])
+  }
+
+  expect standing(tab) == "Row 1, vine 2: 10 min 20 s" and tab.count(css(".late .track")) == 0
+  tab.press("left")
+  expect standing(tab) == "Row 1, vine 1: 10 min" and tab.count(css(".late .track")) == 1
+  tab.click("Undo")
+  expect standing(tab) == "Row 1, vine 2: 10 min 20 s" and tab.count(css(".late .track")) == 0
+}
