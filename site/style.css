@@ -39,8 +39,8 @@ h3 { font-size: 1.35rem }
   .pair { grid-template-columns: minmax(0, 1fr) }
 }
 
-/* This table has three divisions, of three zones each. */
-.leans tr:is(:nth-child(3), :nth-child(6)) td { border-bottom: 1px solid var(--foreground) }
+/* This table has three factors, of three zones each. */
+.tilt-card tr:is(:nth-child(3), :nth-child(6)) td { border-bottom: 1px solid var(--foreground) }
 
 /* The notice above an earlier debrief mustn't cover whatever takes the focus. */
 html:has(#looking-back) { scroll-padding-top: 5rem }

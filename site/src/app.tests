@@ -194,7 +194,7 @@ test "on a phone, buttons walk, and no column of any table is cut off" {
   }
 }
 
-test "on a phone, no column is cut off from a habit of leans together" {
+test "on a phone, no column is cut off from the card for a tilt habit" {
   set_time_limit(120s)
   tab = open_tab("/")
   tab.resize(375, 800)
@@ -206,7 +206,8 @@ test "on a phone, no column is cut off from a habit of leans together" {
     `{"moves":[{"go":{"row":2,"bay":2}},{"pick":625},{"call":"ready"}]}`,
   )
   expect not tab.overflows_horizontally(css("html"))
-  expect tab.bounding_box(css(".leans table")).width <= tab.bounding_box(css(".leans")).width - 20.0
+  expect tab.bounding_box(css(".tilt-card table")).width
+    <= tab.bounding_box(css(".tilt-card")).width - 20.0
 }
 
 test "each fruit is drawn and described in its own light" {

@@ -55,7 +55,7 @@ pub fn pick_twenty(tab: BrowserTab) {
 }
 
 // She favors the top and the edge, though neither by enough to be a habit on its own.
-pub fn pick_with_small_leans(tab: BrowserTab) { pick_along(tab, Plan.c.legs()) }
+pub fn pick_with_small_tilts(tab: BrowserTab) { pick_along(tab, Plan.c.legs()) }
 
 pub fn pick_by_plan(tab: BrowserTab, plan: Plan) {
   for fruit in plan.picks() {

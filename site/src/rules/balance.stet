@@ -1,6 +1,6 @@
 // Tells habit from luck, by asking how often a random sample is as lopsided as the trainee's.
 import ./block { Fruit, fruit_count }
-import ./census { Census, Comparison, Tally, compare }
+import ./census { Census, Comparison, Tally, compare, surplus_of_census, surplus_of_sample }
 import ./zones { Canopy, Factor, Zone }
 
 // These are numbers of random samples, out of the thousand.
@@ -37,29 +37,44 @@ pub fn examine(comparison: Comparison, factor: Factor) -> Finding {
       and result.as_lopsided
         == comparison.random.count(other => other.tally(empty.zone).picked == 0)
   } else {
-    result.as_lopsided
-      == comparison.random.count(other => gap(other, factor) >= gap(comparison.own, factor))
+    result.as_lopsided == comparison.random.count(
+      other => lopsidedness_of_census(other, factor)
+        >= lopsidedness_of_census(comparison.own, factor)
+    )
   }
 
   tallies = factor.zones().map(zone => comparison.own.tally(zone))
   as_lopsided = if left_out_of(tallies) is some(empty) {
     comparison.random.count(other => other.tally(empty.zone).picked == 0)
   } else {
-    own_gap = widest_gap(comparison.own, factor)
-    comparison.random.count(other => widest_gap(other, factor) >= own_gap)
+    hers = lopsidedness(comparison.own, factor)
+    comparison.random.count(other => lopsidedness(other, factor) >= hers)
   }
 
   Finding { factor, tallies, as_lopsided }
 }
 
 // How lopsided a census is, as README.md defines it, in 2,304ths of a fruit.
-spec fn gap(counted: Census, factor: Factor) -> Int {
+spec fn lopsidedness_of_census(counted: Census, factor: Factor) -> Int {
   three = factor.zones()
-  max(gap_in(counted, three[0]), max(gap_in(counted, three[1]), gap_in(counted, three[2])))
+  furthest_from_zero(
+    surplus_of_census(counted, three[0]),
+    surplus_of_census(counted, three[1]),
+    surplus_of_census(counted, three[2]),
+  )
 }
 
-spec fn gap_in(counted: Census, zone: Zone) -> Int {
-  (counted.tally(zone).picked * 2304 - counted.tally(zone).fair).abs()
+spec fn lopsidedness_of_sample(canopy: Canopy, factor: Factor, sample: [Fruit]) -> Int {
+  three = factor.zones()
+  furthest_from_zero(
+    surplus_of_sample(canopy, three[0], sample),
+    surplus_of_sample(canopy, three[1], sample),
+    surplus_of_sample(canopy, three[2], sample),
+  )
+}
+
+spec fn furthest_from_zero(first: Int, middle: Int, last: Int) -> Int {
+  max(first.abs(), max(middle.abs(), last.abs()))
 }
 
 // This is what examining comes to for one tray, in terms of its fruit.
@@ -90,37 +105,25 @@ pub proof fn one_tray_is_examined_truly(
 
   // Otherwise that number is of the random samples that were at least as lopsided.
   claim if finding.left_out() is none {
-    finding.as_lopsided
-      == samples.count(sample => lean(canopy, factor, sample) >= lean(canopy, factor, picks))
+    finding.as_lopsided == samples.count(
+      sample => lopsidedness_of_sample(canopy, factor, sample)
+        >= lopsidedness_of_sample(canopy, factor, picks)
+    )
   }
 
   zones.counts_add_up(canopy, factor, picks)
 }
 
-// The same as `gap`, for one sample.
-spec fn lean(canopy: Canopy, factor: Factor, sample: [Fruit]) -> Int {
-  three = factor.zones()
-  max(
-    off_share(canopy, three[0], sample),
-    max(off_share(canopy, three[1], sample), off_share(canopy, three[2], sample)),
-  )
-}
-
-spec fn off_share(canopy: Canopy, zone: Zone, sample: [Fruit]) -> Int {
-  fair = sample.size * canopy.count_in(block.all_fruit(), zone)
-  (canopy.count_in(sample, zone) * 2304 - fair).abs()
-}
-
-// The first zone that a large tray has no fruit from. The widest gap can't judge such a tray, since
-// luck hardly ever empties a small zone, but far more often makes as wide a gap in a large one.
+// The first zone that a large tray has no fruit from. Lopsidedness can't judge such a tray, since
+// luck hardly ever empties a small zone, but far more often puts a large one as far from its share.
 fn left_out_of(tallies: [Tally]) -> Tally? {
   if tallies.sum(tally => tally.picked) < covering_size { return none }
   tallies.first_where(tally => tally.picked == 0)
 }
 
 // How lopsided a sample is: the furthest that any zone's count is from its share.
-fn widest_gap(counted: Census, factor: Factor) -> Int {
-  claim result == gap(counted, factor)
+fn lopsidedness(counted: Census, factor: Factor) -> Int {
+  claim result == lopsidedness_of_census(counted, factor)
 
   [first, middle, last] = factor.zones().map(zone => counted.tally(zone).surplus().abs())
     else panic("a factor has three zones")
@@ -164,7 +167,8 @@ pub proof fn fairer_is_never_judged_worse(
   other: [Fruit],
   samples: [List<Fruit>],
 ) {
-  require lean(canopy, factor, fairer) <= lean(canopy, factor, other)
+  require lopsidedness_of_sample(canopy, factor, fairer)
+    <= lopsidedness_of_sample(canopy, factor, other)
 
   spec hers = examine(compare(canopy, fairer, samples), factor)
   spec theirs = examine(compare(canopy, other, samples), factor)

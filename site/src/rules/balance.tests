@@ -61,7 +61,7 @@ test "an empty zone among three fruit is within luck" {
   expect finding.verdict() == :luck and finding.left_out() is none
 }
 
-test "a tray of 19 is judged by its widest gap, and a tray of 20 by its empty zone" {
+test "a tray of 19 is judged by its lopsidedness, and a tray of 20 by its empty zone" {
   canopy = Crop.grow(1).canopy
   nineteen = examine_tray(canopy, :slope, on_slope(0, 11, 8), [on_slope(1, 17, 1)])
   expect nineteen.left_out() is none and nineteen.as_lopsided == 1

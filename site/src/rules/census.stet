@@ -39,6 +39,16 @@ pub fn compare(canopy: Canopy, picks: [Fruit], samples: [List<Fruit>]) -> Compar
   }
 }
 
+// A zone's count less its fair count, in 2,304ths of a fruit. Like each measure of a habit, it has
+// two specs. `_of_census` goes by the counts of a tray or a pool, and `_of_sample` by the fruit.
+pub spec fn surplus_of_census(counted: Census, zone: Zone) -> Int {
+  counted.tally(zone).picked * 2304 - counted.tally(zone).fair
+}
+
+pub spec fn surplus_of_sample(canopy: Canopy, zone: Zone, sample: [Fruit]) -> Int {
+  canopy.count_in(sample, zone) * 2304 - sample.size * canopy.count_in(block.all_fruit(), zone)
+}
+
 pub spec fn is_census_of(census: Census, canopy: Canopy, sample: [Fruit]) -> Bool {
   every zone: Zone {
     census.tally(zone).picked == canopy.count_in(sample, zone)

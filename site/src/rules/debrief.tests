@@ -50,7 +50,7 @@ fn method_on(number: Int, picks: [Fruit]) -> Method {
 // Her score, and whether she has a habit within the slope zones.
 fn judged(plan: Plan, number: Int) -> (Int, Bool) {
   method = method_on(number, plan.picks())
-  (method.score(), method.habits.has_habit_within_zones())
+  (method.score(), method.habits.has_lean_habit())
 }
 
 test judged {
@@ -68,17 +68,17 @@ test "keeping to the lowest vine of each slope zone is never put down to bad luc
 test "a lean within the slope zones costs 25 in a small tray too, on top of all else" {
   // These 14 fruit are from 8 vines, and are doubtful by slope.
   method = method_on(1, Plan.f.picks()[..14])
-  expect method.habits.has_habit_within_zones() and method.off_for_zones() == 25 + 5
+  expect method.habits.has_lean_habit() and method.off_for_zones() == 25 + 5
   expect method.score() == 100 - 30 - 16 * 2 - 7 * 2
 }
 
-test "a lean within the slope zones never adds to leans together" {
+test "a lean within the slope zones never adds to a tilt habit" {
   // These are walk C's picks, each moved to the nearest upper vine of its zone. They're doubtful in
-  // one division.
+  // one factor.
   upper_of = [3, 3, 3, 7, 7, 7, 7, 8, 11, 11, 11, 12]
   picks = Plan.c.picks()
     .map(fruit => Fruit(fruit + 24 * (upper_of[fruit / 24 % 12] - 1 - fruit / 24 % 12)))
   method = method_on(3, picks)
-  expect method.habits.lean.as_far == 0 and method.habits.has_habit_of_leans()
-  expect not method.habits.has_habit_within_zones() and method.score() == 100 - 25 - 5
+  expect method.habits.lean.as_far == 0 and method.habits.has_tilt_habit()
+  expect not method.habits.has_lean_habit() and method.score() == 100 - 25 - 5
 }

@@ -1,4 +1,5 @@
-// All that's found when her picks are set beside random ones, in each division and across them.
+// All that's found when her picks are set beside random ones, by each of three measures: her
+// lopsidedness in each factor, her total tilt, and her lean within the slope zones.
 import ./balance { Finding, habit_limit }
 import ./census { Comparison }
 import ./lean { Lean }
@@ -30,15 +31,15 @@ pub fn Habits.new(comparison: Comparison) -> Habits {
   }
 }
 
-// Whether her leans are a habit together, though none is on its own.
-pub fn Habits.has_habit_of_leans(self) -> Bool {
+// Whether her tilts add up to a habit, though no factor shows one on its own.
+pub fn Habits.has_tilt_habit(self) -> Bool {
   claim result == (@as_tilted <= 10 and every finding in @findings { finding.verdict() != :habit })
 
   @as_tilted <= habit_limit and not @findings.any(finding => finding.verdict() == :habit)
 }
 
 // Whether her lean within the slope zones is a habit, which it is only if she shows no other.
-pub fn Habits.has_habit_within_zones(self) -> Bool {
+pub fn Habits.has_lean_habit(self) -> Bool {
   claim result
     == (@lean.as_far == 0
       and @as_tilted > 10
@@ -53,9 +54,9 @@ pub fn Habits.has_habit(self) -> Bool {
       or @as_tilted <= 10
       or any finding in @findings { finding.verdict() == :habit })
 
-  @has_habit_across_zones() or @has_habit_within_zones()
+  @has_habit_across_zones() or @has_lean_habit()
 }
 
 fn Habits.has_habit_across_zones(self) -> Bool {
-  @has_habit_of_leans() or @findings.any(finding => finding.verdict() == :habit)
+  @has_tilt_habit() or @findings.any(finding => finding.verdict() == :habit)
 }

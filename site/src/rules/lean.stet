@@ -1,4 +1,4 @@
-// Measures how far a sample leans to the lower or the upper vines within the slope zones.
+// A lean is how far a sample favors the lower or the upper vines within the slope zones.
 import ./block { Fruit, fruit_count }
 import ./census { Census, Comparison, compare }
 import ./levels { Level }
@@ -14,24 +14,24 @@ pub type Lean {
 
 pub fn Lean.new(comparison: Comparison) -> Lean {
   claim every level: Level { result.picked_at(level) == comparison.own.picked_at(level) }
-  claim result.as_far == comparison.random.count(other => lean_of(other) >= lean_of(comparison.own))
+  claim result.as_far
+    == comparison.random.count(other => lean_of_census(other) >= lean_of_census(comparison.own))
 
-  own_lean = toward_upper(comparison.own).abs()
+  hers = toward_upper(comparison.own).abs()
   Lean {
     own: comparison.own,
-    as_far: comparison.random.count(other => toward_upper(other).abs() >= own_lean),
+    as_far: comparison.random.count(other => toward_upper(other).abs() >= hers),
   }
 }
 
 fn toward_upper(counted: Census) -> Int { counted.picked_at(:upper) - counted.picked_at(:lower) }
 
 // A census's lean, as README.md defines it.
-pub spec fn lean_of(counted: Census) -> Int {
+pub spec fn lean_of_census(counted: Census) -> Int {
   (counted.picked_at(:lower) - counted.picked_at(:upper)).abs()
 }
 
-// The same as `lean_of`, for one sample.
-pub spec fn lean_in(sample: [Fruit]) -> Int {
+pub spec fn lean_of_sample(sample: [Fruit]) -> Int {
   (Level.lower.count_in(sample) - Level.upper.count_in(sample)).abs()
 }
 
@@ -62,7 +62,7 @@ pub proof fn one_tray_is_measured_truly(canopy: Canopy, picks: [Fruit], samples:
   spec found = Lean(compare(canopy, picks, samples))
   claim every level: Level { found.picked_at(level) == level.count_in(picks) }
   claim found.sample_size() == picks.size
-  claim found.as_far == samples.count(sample => lean_in(sample) >= lean_in(picks))
+  claim found.as_far == samples.count(sample => lean_of_sample(sample) >= lean_of_sample(picks))
 
   levels.counts_add_up(picks)
 }

@@ -3,8 +3,8 @@ import ./balance { Verdict }
 import ./block { Fruit }
 import ./census { Comparison, compare }
 import ./habits { Habits }
-import ./lean { lean_in }
-import ./tilt { total_tilt }
+import ./lean { lean_of_sample }
+import ./tilt { tilt_of_sample }
 import ./walk { tray_size }
 import ./zones { Canopy, Factor, Zone }
 
@@ -42,8 +42,9 @@ pub fn assess(canopy: Canopy, picks: [Fruit], samples: [List<Fruit>]) -> Method 
   claim identical(result.comparison, compare(canopy, picks, samples))
   claim identical(result.habits, Habits(result.comparison))
   claim result.habits.as_tilted
-    == samples.count(sample => total_tilt(canopy, sample) >= total_tilt(canopy, picks))
-  claim result.habits.lean.as_far == samples.count(sample => lean_in(sample) >= lean_in(picks))
+    == samples.count(sample => tilt_of_sample(canopy, sample) >= tilt_of_sample(canopy, picks))
+  claim result.habits.lean.as_far
+    == samples.count(sample => lean_of_sample(sample) >= lean_of_sample(picks))
 
   comparison = compare(canopy, picks, samples)
   prove every factor: Factor {
@@ -83,9 +84,9 @@ spec fn is_picked_from(vine_number: Int, picks: [Fruit]) -> Bool {
 }
 
 pub fn Method.off_for_zones(self) -> Int {
-  for_leans = if @habits.has_habit_of_leans() { points_off(:habit) } else { 0 }
-  within_zones = if @habits.has_habit_within_zones() { points_off(:habit) } else { 0 }
-  @habits.findings.sum(finding => points_off(finding.verdict())) + for_leans + within_zones
+  for_tilt = if @habits.has_tilt_habit() { points_off(:habit) } else { 0 }
+  for_lean = if @habits.has_lean_habit() { points_off(:habit) } else { 0 }
+  @habits.findings.sum(finding => points_off(finding.verdict())) + for_tilt + for_lean
 }
 
 pub fn Method.off_for_size(self) -> Int {
@@ -99,10 +100,10 @@ pub fn Method.off_for_spread(self) -> Int {
 pub fn Method.score(self) -> Int {
   spec habits = @habits.findings.count(finding => finding.verdict() == :habit)
   spec doubts = @habits.findings.count(finding => finding.verdict() == :doubtful)
-  spec together = if habits == 0 and @habits.as_tilted <= 10 { 25 } else { 0 }
-  spec within = if habits == 0 and together == 0 and @habits.lean.as_far == 0 { 25 } else { 0 }
+  spec tilt_cost = if habits == 0 and @habits.as_tilted <= 10 { 25 } else { 0 }
+  spec lean_cost = if habits == 0 and tilt_cost == 0 and @habits.lean.as_far == 0 { 25 } else { 0 }
   spec shortfall = max(0, 30 - @fruit_picked) + max(0, 15 - @vines_picked)
-  claim result == max(0, 100 - 25 * habits - together - within - 5 * doubts - 2 * shortfall)
+  claim result == max(0, 100 - 25 * habits - tilt_cost - lean_cost - 5 * doubts - 2 * shortfall)
   claim 0 <= result <= 100
 
   max(0, full_marks - @off_for_zones() - @off_for_size() - @off_for_spread())
@@ -142,38 +143,43 @@ pub proof fn leaving_out_a_zone_fails(
   balance.one_tray_is_examined_truly(canopy, zone.factor, picks, samples)
 }
 
-// Nobody passes whose leans add up to more than luck gives, however small each is on its own.
-pub proof fn tilting_beyond_luck_fails(canopy: Canopy, picks: [Fruit], samples: [List<Fruit>]) {
-  require samples.count(sample => total_tilt(canopy, sample) >= total_tilt(canopy, picks)) <= 10
+// Nobody passes whose tilts add up to more than luck gives, however small each is on its own.
+pub proof fn tilts_that_add_up_fail(canopy: Canopy, picks: [Fruit], samples: [List<Fruit>]) {
+  require samples.count(sample => tilt_of_sample(canopy, sample) >= tilt_of_sample(canopy, picks))
+    <= 10
   claim not assess(canopy, picks, samples).is_sound()
 }
 
-// Nobody is failed for her leans while a tray that tilts as much or more is passed.
+// Nobody is failed for her tilts while a tray that tilts as much or more is passed.
 pub proof fn less_tilted_is_never_judged_worse(
   canopy: Canopy,
   fairer: [Fruit],
   other: [Fruit],
   samples: [List<Fruit>],
 ) {
-  require total_tilt(canopy, fairer) <= total_tilt(canopy, other)
-  claim if assess(canopy, fairer, samples).habits.has_habit_of_leans() {
+  require tilt_of_sample(canopy, fairer) <= tilt_of_sample(canopy, other)
+  claim if assess(canopy, fairer, samples).habits.has_tilt_habit() {
     not assess(canopy, other, samples).is_sound()
   }
 }
 
 // Nobody passes who leans further within the slope zones than every random sample, however fairly
 // she shares her tray among the zones.
-pub proof fn leaning_beyond_luck_fails(canopy: Canopy, picks: [Fruit], samples: [List<Fruit>]) {
-  require every sample in samples { lean_in(sample) < lean_in(picks) }
-  claim not assess(canopy, picks, samples).is_sound()
-}
-
-// Nobody is accused of that habit if even one sample that was drawn by lot leans as far.
-pub proof fn leaning_within_luck_is_no_habit(
+pub proof fn a_lean_beyond_every_sample_fails(
   canopy: Canopy,
   picks: [Fruit],
   samples: [List<Fruit>],
 ) {
-  require any sample in samples { lean_in(sample) >= lean_in(picks) }
-  claim not assess(canopy, picks, samples).habits.has_habit_within_zones()
+  require every sample in samples { lean_of_sample(sample) < lean_of_sample(picks) }
+  claim not assess(canopy, picks, samples).is_sound()
+}
+
+// Nobody is accused of that habit if even one sample that was drawn by lot leans as far.
+pub proof fn a_lean_within_luck_is_no_habit(
+  canopy: Canopy,
+  picks: [Fruit],
+  samples: [List<Fruit>],
+) {
+  require any sample in samples { lean_of_sample(sample) >= lean_of_sample(picks) }
+  claim not assess(canopy, picks, samples).habits.has_lean_habit()
 }

@@ -19,7 +19,7 @@ fn zone_counts(canopy: Canopy, sample: [Fruit]) -> List<Int> {
   counts
 }
 
-// How lopsided a full tray, or a pool of them, is in each division, then its total tilt, and then
+// How lopsided a full tray, or a pool of them, is in each factor, then its total tilt, and then
 // its lean within the slope zones.
 fn measures(counts: [Int], in_crop: [Int]) -> List<Int> {
   over = List.filled_by(12, zone => counts[zone] * 2304 - 30 * in_crop[zone])

@@ -5,7 +5,7 @@ import ./crop { Crop }
 import ./debrief { Debrief }
 import ./habits { Habits }
 import ./kept { Kept }
-import ./lean { lean_of }
+import ./lean { lean_of_census }
 import ./method { Method }
 import ./tilt
 import ./zones { Factor }
@@ -103,7 +103,7 @@ pub proof fn a_pooled_habit_stops_her(kept: [Kept], factor: Factor) {
 pub proof fn a_pooled_lean_stops_her(kept: [Kept]) {
   claim if Record(kept) returns record and record.is_signed_off() returns true {
     if pool_of(record.walks) returns pool and Habits(pool) returns _ {
-      any other in pool.random { lean_of(other) >= lean_of(pool.own) }
+      any other in pool.random { lean_of_census(other) >= lean_of_census(pool.own) }
     }
   }
 }

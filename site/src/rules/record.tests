@@ -28,7 +28,7 @@ fn blocks(record: Record) -> List<Int> { record.walks.map(walk => walk.block_num
 test "a token fruit from the foot passes each block, and is a habit over two" {
   expect record_after([]).habits is none and record_after([:d]).habits is none
   record = record_after([:d, :d])
-  [slope, _, _, shade] = habits_in(record).findings else panic("there are four divisions")
+  [slope, _, _, shade] = habits_in(record).findings else panic("there are four factors")
   expect scores(record) == [95, 95]
   expect counts(slope) == [2, 38, 20] and fair_counts(slope) == ["15.0", "25.0", "20.0"]
   expect counts(shade) == [22, 19, 19] and fair_counts(shade) == ["20.2", "21.4", "18.4"]
@@ -47,10 +47,10 @@ test "a habit leaves the pool as fair walks take the place of earlier ones" {
   expect after_walks([:d, :d, :d, :d, :d, :e, :e, :e]).log.all(entry => entry.score >= 80)
 }
 
-test "pooled leans are a habit together when exactly 10 random records tilted as much" {
+test "pooled tilts add up to a habit when exactly 10 random records tilted as much" {
   record = record_after([:c, :e, :c, :e, :e])
   expect scores(record) == [75, 100, 100, 100, 100] and as_lopsided(record) == [361, 90, 815, 311]
-  expect habits_in(record).as_tilted == 10 and habits_in(record).has_habit_of_leans()
+  expect habits_in(record).as_tilted == 10 and habits_in(record).has_tilt_habit()
 }
 
 test "a walk of one fruit is pooled like any other" {
@@ -112,7 +112,7 @@ test "a lean within the slope zones that passes on each block stops her when it'
   expect scores(record) == [100, 100, 100, 100, 100]
   expect Level.all.map(level => lean.picked_at(level)) == [35, 30, 85] and lean.as_far == 0
   expect Level.all.map(level => lean.fair_count(level)) == [62.5, 25.0, 62.5]
-  expect habits_in(record).has_habit_within_zones() and record.unmet() == [:habit]
+  expect habits_in(record).has_lean_habit() and record.unmet() == [:habit]
 
   even = record_after([:j, :j, :j, :j, :j])
   expect scores(even) == [100, 100, 100, 100, 100] and even.is_signed_off()

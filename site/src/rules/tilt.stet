@@ -1,7 +1,8 @@
-// Adds up a sample's leans, since several that are each within luck can still be a habit together.
+// A tilt is how far a sample favors one end of a factor over the other. Tilts that are each within
+// luck can still add up to a habit, which the page calls "Your leans together".
 import ./balance { Finding }
 import ./block { Fruit }
-import ./census { Census, Comparison, compare }
+import ./census { Census, Comparison, compare, surplus_of_census, surplus_of_sample }
 import ./zones { Canopy, Factor, Zone }
 
 // Height isn't here, since it affects sugar only through shade.
@@ -9,14 +10,15 @@ pub const factors = [Factor.slope, Factor.edge, Factor.light]
 
 // How many of the random samples have a total tilt that's at least as large as hers.
 pub fn count_as_tilted(comparison: Comparison) -> Size {
-  claim result == comparison.random.count(other => tilt_of(other) >= tilt_of(comparison.own))
+  claim result
+    == comparison.random.count(other => tilt_of_census(other) >= tilt_of_census(comparison.own))
 
-  own_tilt = sum_of_tilts(comparison.own)
-  comparison.random.count(other => sum_of_tilts(other) >= own_tilt)
+  hers = total_tilt(comparison.own)
+  comparison.random.count(other => total_tilt(other) >= hers)
 }
 
-fn sum_of_tilts(counted: Census) -> Int {
-  claim result == tilt_of(counted)
+fn total_tilt(counted: Census) -> Int {
+  claim result == tilt_of_census(counted)
 
   var total = 0
   for factor in factors {
@@ -36,28 +38,19 @@ pub fn favored_end(finding: Finding) -> Zone? {
 }
 
 // A census's total tilt, as README.md defines it, in 2,304ths of a fruit.
-pub spec fn tilt_of(counted: Census) -> Int {
-  (over_fair(counted, :foot) - over_fair(counted, :top)).abs()
-    + (over_fair(counted, :outer) - over_fair(counted, :inner)).abs()
-    + (over_fair(counted, :shade) - over_fair(counted, :sun)).abs()
+pub spec fn tilt_of_census(counted: Census) -> Int {
+  (surplus_of_census(counted, :foot) - surplus_of_census(counted, :top)).abs()
+    + (surplus_of_census(counted, :outer) - surplus_of_census(counted, :inner)).abs()
+    + (surplus_of_census(counted, :shade) - surplus_of_census(counted, :sun)).abs()
 }
 
-spec fn over_fair(counted: Census, zone: Zone) -> Int {
-  counted.tally(zone).picked * 2304 - counted.tally(zone).fair
+pub spec fn tilt_of_sample(canopy: Canopy, sample: [Fruit]) -> Int {
+  (surplus_of_sample(canopy, :foot, sample) - surplus_of_sample(canopy, :top, sample)).abs()
+    + (surplus_of_sample(canopy, :outer, sample) - surplus_of_sample(canopy, :inner, sample)).abs()
+    + (surplus_of_sample(canopy, :shade, sample) - surplus_of_sample(canopy, :sun, sample)).abs()
 }
 
-// The same as `tilt_of`, for one sample.
-pub spec fn total_tilt(canopy: Canopy, sample: [Fruit]) -> Int {
-  (over_share(canopy, :foot, sample) - over_share(canopy, :top, sample)).abs()
-    + (over_share(canopy, :outer, sample) - over_share(canopy, :inner, sample)).abs()
-    + (over_share(canopy, :shade, sample) - over_share(canopy, :sun, sample)).abs()
-}
-
-spec fn over_share(canopy: Canopy, zone: Zone, sample: [Fruit]) -> Int {
-  canopy.count_in(sample, zone) * 2304 - sample.size * canopy.count_in(block.all_fruit(), zone)
-}
-
-// She's said to favor the end that's further over its fair count, and neither if they're level.
+// She's said to favor the end that's further over its fair count, and neither in a tie.
 pub proof fn favored_end_is_further_over(
   canopy: Canopy,
   factor: Factor,
@@ -67,7 +60,9 @@ pub proof fn favored_end_is_further_over(
   spec named = favored_end(balance.examine(compare(canopy, picks, samples), factor))
   spec first = factor.zones()[0]
   spec last = factor.zones()[2]
-  claim if over_share(canopy, first, picks) > over_share(canopy, last, picks) { named == first }
-  claim if over_share(canopy, first, picks) < over_share(canopy, last, picks) { named == last }
-  claim if over_share(canopy, first, picks) == over_share(canopy, last, picks) { named is none }
+  spec at_first = surplus_of_sample(canopy, first, picks)
+  spec at_last = surplus_of_sample(canopy, last, picks)
+  claim if at_first > at_last { named == first }
+  claim if at_first < at_last { named == last }
+  claim if at_first == at_last { named is none }
 }

@@ -3,7 +3,7 @@ import ./block { Fruit, Vine }
 import ./notebook { Notebook }
 import ./walk { Call }
 
-// C leans a little to the top and the edge, D takes one token fruit from the foot, and E is fair.
+// C tilts a little to the top and the edge, D takes one token fruit from the foot, and E is fair.
 // F keeps to the lowest vine of each slope zone, G favors the upper vines, H does so mildly, and J
 // favors neither.
 pub type Plan = c | d | e | start_of_e | f | f_without_top | g | h | j

@@ -42,15 +42,15 @@ view Refractometer(reading: Brix?) {
         width="100"
         height="200"
         fill="#fff"
-        style.translate="0 {level_of(reading else 0)}px"
+        style.translate="0 {y_of(reading else 0)}px"
       />
       for degrees in 3..=9 {
-        <path d="M40 {level_of(degrees * 10)}h16" stroke="#16222c"/>
+        <path d="M40 {y_of(degrees * 10)}h16" stroke="#16222c"/>
         if degrees % 2 == 0 {
-          <text x="61" y={level_of(degrees * 10) + 4}>"{degrees}"</text>
+          <text x="61" y={y_of(degrees * 10) + 4}>"{degrees}"</text>
         }
       }
-      <path d="M0 {level_of(brix.ready_mark)}h36" stroke="#c8490b" stroke-dasharray="3 2"/>
+      <path d="M0 {y_of(brix.ready_mark)}h36" stroke="#c8490b" stroke-dasharray="3 2"/>
     </svg>
     <div role="status">
       <p>"Latest fruit"</p>
@@ -60,4 +60,4 @@ view Refractometer(reading: Brix?) {
   </div>
 }
 
-fn level_of(reading: Int) -> Int { 122 - reading * 6 / 5 }
+fn y_of(reading: Int) -> Int { 122 - reading * 6 / 5 }

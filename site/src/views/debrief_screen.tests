@@ -3,7 +3,7 @@ import test_tabs { BrowserTab, css, open_tab, wait }
 import ../rules/walks { Plan }
 import ../trainees {
   pick_29_above_the_foot, pick_above_the_foot, pick_by_plan, pick_lazily, pick_three_rows,
-  pick_with_small_leans,
+  pick_with_small_tilts,
 }
 
 with test_tabs
@@ -148,10 +148,10 @@ test "stopping one fruit short doesn't excuse leaving out the foot" {
   expect tab.texts(css("#method .big-figure")) == ["73 out of 100, not yet sound"]
 }
 
-test "leaning to the top, the edge and the sun at once isn't put down to bad luck" {
+test "tilting to the top, the edge and the sun at once isn't put down to bad luck" {
   set_time_limit(120s)
   tab = open_tab("/")
-  pick_with_small_leans(tab)
+  pick_with_small_tilts(tab)
   tab.click("Call it ready")
   expect tab.texts(css("h2")) == ["Your sample led you astray."]
   expect tab.texts(css("#method .big-figure")) == ["75 out of 100, not yet sound"]
@@ -160,11 +160,11 @@ test "leaning to the top, the edge and the sun at once isn't put down to bad luc
   expect tab.texts(css("#logbook td")) == ["1", "30", "75", "Ready, wrong", "This one"]
   expect tab.is_visible("1 block walked: 0 sound methods, 0 right calls")
 
-  expect tab.texts(css(".leans .badge")) == ["Habit, −25"]
-  expect tab.texts(css(".leans .evidence"))
-    == [said_of_leans("at the top of the slope, on the edge of the block and in full sun", 2)]
-  expect tab.has_text(css(".leans .advice"), "Before you set off, plan how many fruit to take")
-  expect zone_rows(tab, card: ".leans") == [
+  expect tab.texts(css(".tilt-card .badge")) == ["Habit, −25"]
+  expect tab.texts(css(".tilt-card .evidence"))
+    == [said_of_tilts("at the top of the slope, on the edge of the block and in full sun", 2)]
+  expect tab.has_text(css(".tilt-card .advice"), "Before you set off, plan how many fruit to take")
+  expect zone_rows(tab, card: ".tilt-card") == [
     "Foot | 4 (13%) | 25% | 7.5 | 5.62",
     "Mid-slope | 12 (40%) | 42% | 12.5 | 5.82",
     "Top | 14 (47%) | 33% | 10.0 | 6.44",
@@ -182,49 +182,49 @@ test "leaning to the top, the edge and the sun at once isn't put down to bad luc
   )
 }
 
-fn said_of_leans(places: Str, as_tilted: Int) -> Text {
+fn said_of_tilts(places: Str, as_tilted: Int) -> Text {
   "No single lean is a habit, but together they are. You favored fruit {places}. "
     + "{as_tilted} of the 1,000 random samples tilted as much."
 }
 
-test "leans are a habit when exactly 10 random samples tilted as much" {
+test "tilts are a habit when exactly 10 random samples tilted as much" {
   set_time_limit(120s)
   tab = open_block(8)
-  pick_with_small_leans(tab)
+  pick_with_small_tilts(tab)
   tab.click("Call it ready")
   expect tab.texts(css("#method .big-figure")) == ["75 out of 100, not yet sound"]
-  expect tab.texts(css(".leans .evidence"))
-    == [said_of_leans("at the top of the slope, on the edge of the block and in full sun", 10)]
+  expect tab.texts(css(".tilt-card .evidence"))
+    == [said_of_tilts("at the top of the slope, on the edge of the block and in full sun", 10)]
 }
 
-test "leans cost nothing and show nothing when 11 random samples tilted as much" {
+test "tilts cost nothing and show nothing when 11 random samples tilted as much" {
   set_time_limit(120s)
   tab = open_block(7)
-  pick_with_small_leans(tab)
+  pick_with_small_tilts(tab)
   tab.click("Call it unready")
   expect tab.texts(css("#method .big-figure")) == ["100 out of 100, sound"]
   expect tab.texts(css("h2")) == ["A sound sample, and the right call."]
-  expect tab.count(css(".leans, .habit")) == 0
+  expect tab.count(css(".tilt-card, .habit")) == 0
 }
 
-test "leans together cost 25 on top of a doubt, whichever way she calls" {
+test "tilts together cost 25 on top of a doubt, whichever way she calls" {
   set_time_limit(120s)
   call = each("ready", "unready")
   tab = open_block(5)
-  pick_with_small_leans(tab)
+  pick_with_small_tilts(tab)
   tab.click("Call it {call}")
   expect tab.texts(css("#method .big-figure")) == ["70 out of 100, not yet sound"]
   expect tab.texts(css("#method dd")) == ["−30", "nothing off", "nothing off"]
   expect tab.texts(css(".edge-finding .badge")) == ["Doubtful, −5"]
-  expect tab.texts(css(".leans .evidence"))
-    == [said_of_leans("at the top of the slope, on the edge of the block and in deep shade", 7)]
-  expect tab.texts(css(".leans td b"))[6..] == ["11", "12", "7"]
+  expect tab.texts(css(".tilt-card .evidence"))
+    == [said_of_tilts("at the top of the slope, on the edge of the block and in deep shade", 7)]
+  expect tab.texts(css(".tilt-card td b"))[6..] == ["11", "12", "7"]
   if call == "ready" {
     expect tab.texts(css("h2")) == ["The right call, from a sample you couldn't trust."]
   }
 }
 
-test "leans together never add to a division's habit" {
+test "tilts together never add to a factor's habit" {
   set_time_limit(120s)
   tab = open_tab("/")
   for (row, vines) in Plan.c.legs() {
@@ -238,10 +238,10 @@ test "leans together never add to a division's habit" {
   expect tab.texts(css(".finding .badge"))
     == ["Within luck", "Within luck", "Habit, −25", "Habit, −25"]
   expect tab.texts(css("#method .big-figure")) == ["50 out of 100, not yet sound"]
-  expect tab.count(css(".leans")) == 0
+  expect tab.count(css(".tilt-card")) == 0
 }
 
-test "a small tray's leans add up too, and no end is named where the tilt is zero" {
+test "a small tray's tilts add up too, and no end is named where the tilt is zero" {
   set_time_limit(120s)
   tab = open_tab("/")
   for fruit in [5, 15, 113, 136, 143, 202, 208, 219, 281, 329, 490, 622] {
@@ -252,9 +252,9 @@ test "a small tray's leans add up too, and no end is named where the tilt is zer
   for target in ["Call it ready", "Make the call"] { tab.click(target) }
 
   // The foot and the top are each one over their fair counts of 3 and 4.
-  expect tab.texts(css(".leans td b")) == ["4", "3", "5", "9", "3", "0", "2", "3", "7"]
-  expect tab.texts(css(".leans .evidence"))
-    == [said_of_leans("on the edge of the block and in full sun", 9)]
+  expect tab.texts(css(".tilt-card td b")) == ["4", "3", "5", "9", "3", "0", "2", "3", "7"]
+  expect tab.texts(css(".tilt-card .evidence"))
+    == [said_of_tilts("on the edge of the block and in full sun", 9)]
   expect tab.texts(css("#method dd")) == ["−30", "−36", "−12"]
 }
 
@@ -274,12 +274,12 @@ test "keeping to the lowest vine of each slope zone is a habit, shown with its c
   expect tab.texts(css("#call dd"))[..2] == ["6.09 °Brix", "6.50 °Brix"]
   expect tab.texts(css("#logbook td")) == ["4", "30", "75", "Unready, wrong", "This one"]
   expect tab.texts(css(".habit .badge")) == ["Habit, −25"]
-  expect tab.texts(css(".within-zones .evidence")) == [
+  expect tab.texts(css(".lean-card .evidence")) == [
     "You favored the lower vines of the slope zones, which are vines 1, 4, 5, 9 and 10. "
       + "None of the 1,000 random samples leaned as far.",
   ]
 
-  expect zone_rows(tab, card: ".within-zones") == [
+  expect zone_rows(tab, card: ".lean-card") == [
     "Lower vines | 30 (100%) | 42% | 12.5 | 6.39",
     "Middle vines | 0 (0%) | 17% | 5.0 | 6.13",
     "Upper vines | 0 (0%) | 42% | 12.5 | 6.75",
@@ -292,20 +292,20 @@ test "a lean within the slope zones gets no card and costs no more beside anothe
   set_time_limit(120s)
   tab = debrief_after(:f_without_top, 1)
   expect tab.texts(css("#method .big-figure")) == ["75 out of 100, not yet sound"]
-  expect tab.texts(css(".habit h4")) == ["Slope"] and tab.count(css(".within-zones")) == 0
+  expect tab.texts(css(".habit h4")) == ["Slope"] and tab.count(css(".lean-card")) == 0
 }
 
 test "a lean to the upper vines is a habit only where no random sample leans as far" {
   set_time_limit(120s)
   matched = debrief_after(:g, 1)
   expect matched.texts(css("#method .big-figure")) == ["100 out of 100, sound"]
-  expect matched.count(css(".within-zones, .habit")) == 0
+  expect matched.count(css(".lean-card, .habit")) == 0
   matched.close()
 
   tab = debrief_after(:g, 3)
   expect tab.texts(css("#method .big-figure")) == ["75 out of 100, not yet sound"]
-  expect tab.texts(css(".within-zones td b")) == ["3", "7", "20"]
-  expect tab.texts(css(".within-zones .evidence")) == [
+  expect tab.texts(css(".lean-card td b")) == ["3", "7", "20"]
+  expect tab.texts(css(".lean-card .evidence")) == [
     "You favored the upper vines of the slope zones, which are vines 3, 7, 8, 11 and 12. "
       + "None of the 1,000 random samples leaned as far.",
   ]

@@ -3,8 +3,8 @@ header { display: flex; align-items: center; justify-content: space-between }
 h4 { font-size: 1.1rem }
 .advice { margin-top: 0.3rem; font-weight: 600 }
 
-.leans, .within-zones { display: grid; grid-column: 1 / -1; grid-template-columns: subgrid; row-gap: 0.6rem }
-:is(.leans, .within-zones) header { grid-column: 1 / -1 }
+.tilt-card, .lean-card { display: grid; grid-column: 1 / -1; grid-template-columns: subgrid; row-gap: 0.6rem }
+:is(.tilt-card, .lean-card) header { grid-column: 1 / -1 }
 
 .zone { width: 11rem; padding: 0.2rem 0 }
 .bar { position: relative; height: 8px; margin-top: 3px; border-radius: 4px; background: var(--muted) }

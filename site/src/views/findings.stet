@@ -16,8 +16,8 @@ pub type Subject = tray(Crop) | pool
 
 pub view HabitCards(habits: Habits, subject: Subject) {
   <div class="pair">
-    if habits.has_habit_of_leans() { <LeansCard habits={habits} subject={subject}/> }
-    if habits.has_habit_within_zones() { <WithinZonesCard found={habits.lean} subject={subject}/> }
+    if habits.has_tilt_habit() { <TiltCard habits={habits} subject={subject}/> }
+    if habits.has_lean_habit() { <LeanCard found={habits.lean} subject={subject}/> }
     for finding in habits.findings key finding.factor {
       <FindingCard finding={finding} subject={subject}/>
     }
@@ -77,13 +77,13 @@ view FindingCard(finding: Finding, subject: Subject) {
   </article>
 }
 
-view LeansCard(habits: Habits, subject: Subject) {
+view TiltCard(habits: Habits, subject: Subject) {
   live findings = habits.findings.filter(finding => tilt.factors.has(finding.factor))
 
-  <article class="leans panel habit">
+  <article class="tilt-card panel habit">
     <header><h4>"Your leans together"</h4><Badge verdict={:habit} subject={subject}/></header>
     <div>
-      <p class="evidence">{evidence_of_leans(@findings, habits.as_tilted, subject)}</p>
+      <p class="evidence">{tilt_evidence(@findings, habits.as_tilted, subject)}</p>
       <p class="advice">
         "Before you set off, plan how many fruit to take from each end of the slope, from the edge and the interior, and from sun and shade."
       </p>
@@ -96,11 +96,11 @@ view LeansCard(habits: Habits, subject: Subject) {
   </article>
 }
 
-view WithinZonesCard(found: Lean, subject: Subject) {
-  <article class="within-zones panel habit">
+view LeanCard(found: Lean, subject: Subject) {
+  <article class="lean-card panel habit">
     <header><h4>"Within the slope zones"</h4><Badge verdict={:habit} subject={subject}/></header>
     <div>
-      <p class="evidence">{evidence_within_zones(found, subject)}</p>
+      <p class="evidence">{lean_evidence(found, subject)}</p>
       <p class="advice">
         "Sugar changes all the way up the hill, so spread your picks from the bottom to the top of each zone."
       </p>
@@ -168,13 +168,13 @@ fn evidence(finding: Finding, subject: Subject) -> Text {
     + "{of_the_random(finding.as_lopsided, subject)} {comparison}"
 }
 
-fn evidence_of_leans(findings: [Finding], as_tilted: Int, subject: Subject) -> Text {
+fn tilt_evidence(findings: [Finding], as_tilted: Int, subject: Subject) -> Text {
   places = findings.filter_map(tilt.favored_end).map(zone => Text(zone.place))
   "No single lean is a habit, but together they are. You favored fruit {words.listed(places)}. "
     + "{of_the_random(as_tilted, subject)} tilted as much."
 }
 
-fn evidence_within_zones(found: Lean, subject: Subject) -> Text {
+fn lean_evidence(found: Lean, subject: Subject) -> Text {
   favored = found.favored() else panic("every random sample leans as far as an even one")
   "You favored the {favored.name} vines of the slope zones, which are {words.vines_at(favored)}. "
     + "{of_the_random(found.as_far, subject)} leaned as far."

@@ -22,7 +22,7 @@ pub fn Spot.point(self) -> Point {
   Point { x: 95.0 + @bay * 54.0 + @row * 19.0, y: 485.0 - @row * 39.0 - rise(@bay) }
 }
 
-// The hill is level at its foot and at its top.
+// The hill is flat at its foot and at its top.
 fn rise(bay: F64) -> F64 {
   along = (bay / F64(bay_count - 1)).clamp(0.0, 1.0)
   100.0 * along * along * (3.0 - 2.0 * along)

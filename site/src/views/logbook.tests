@@ -89,7 +89,7 @@ test "a walk that was called under an earlier rule opens, and the logbook keeps 
   expect tab.count(css("#earlier-score")) == 0
 }
 
-test "small leans that scored 100 under an earlier rule now get 75, and the logbook keeps 100" {
+test "small tilts that scored 100 under an earlier rule now get 75, and the logbook keeps 100" {
   set_time_limit(120s)
   picks = [
     7, 62, 141, 148, 179, 210, 217, 248, 279, 862, 821, 804, 787, 746, 729, 592,

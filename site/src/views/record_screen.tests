@@ -13,7 +13,7 @@ const no_verdicts = "There are no verdicts until you have 2 kept walks. "
 // The route, and all the words and figures above the logbook.
 fn debrief_shown(tab: BrowserTab) -> List<Text> {
   route = tab.attribute(css(".route"), "points") else panic("no route is drawn")
-  tab.texts(css("h2, #method, #call, figure, .luck-chart, .finding, .leans")) + [route]
+  tab.texts(css("h2, #method, #call, figure, .luck-chart, .finding, .tilt-card")) + [route]
 }
 
 test "an earlier debrief is as it was, and looking back in mid-walk changes nothing" {
@@ -182,15 +182,15 @@ test "as soon as a second walk is called, the pool's habit is shown with its cou
   ]
 }
 
-test "pooled leans get their own card, with nine zones and no points" {
+test "pooled tilts get their own card, with nine zones and no points" {
   set_time_limit(120s)
   tab = open_record([:c, :e, :c, :e, :e])
   expect tab.texts(css(".finding .badge")) == List.filled(4, "Within luck")
   expect tab.texts(css(".unmet li"))
     == ["Your pooled walks show a habit, in your leans together. The counts and shares are below."]
-  expect tab.texts(css(".leans .badge")) == ["Habit"] and zone_rows(tab, ".leans").size == 9
-  expect zone_rows(tab, ".leans")[0] == "Foot | 32 (21%) | 25% | 37.5"
-  expect tab.texts(css(".leans .evidence")) == [
+  expect tab.texts(css(".tilt-card .badge")) == ["Habit"] and zone_rows(tab, ".tilt-card").size == 9
+  expect zone_rows(tab, ".tilt-card")[0] == "Foot | 32 (21%) | 25% | 37.5"
+  expect tab.texts(css(".tilt-card .evidence")) == [
     "No single lean is a habit, but together they are. You favored fruit at the top of the slope, "
       + "on the edge of the block and in full sun. 10 of the 1,000 random records tilted as much.",
   ]
@@ -205,13 +205,13 @@ test "a pooled lean within the slope zones is the one reason given, above its co
     "Your pooled walks show a habit, in your lean within the slope zones. The counts and shares are below.",
   ]
   expect tab.texts(css(".habit .badge")) == ["Habit"]
-  expect zone_rows(tab, ".within-zones") == [
+  expect zone_rows(tab, ".lean-card") == [
     "Lower vines | 35 (23%) | 42% | 62.5",
     "Middle vines | 30 (20%) | 17% | 25.0",
     "Upper vines | 85 (57%) | 42% | 62.5",
   ]
 
-  expect tab.texts(css(".within-zones .evidence")) == [
+  expect tab.texts(css(".lean-card .evidence")) == [
     "You favored the upper vines of the slope zones, which are vines 3, 7, 8, 11 and 12. "
       + "None of the 1,000 random records leaned as far.",
   ]
@@ -222,7 +222,7 @@ test "five walks that favor neither the lower nor the upper vines sign her off" 
   tab = open_record([:j, :j, :j, :j, :j])
   expect tab.texts(css("#logbook .badge")) == List.filled(5, "100")
   expect tab.texts(css("h3"))[0] == "You're signed off to sample alone."
-  expect tab.count(css(".within-zones")) == 0
+  expect tab.count(css(".lean-card")) == 0
 }
 
 test "walks that passed before a lean was a habit keep their logbook's scores, but don't sign her off" {
@@ -235,7 +235,7 @@ test "walks that passed before a lean was a habit keep their logbook's scores, b
     expect tab.texts(css("h3"))[0] == "You aren't signed off."
     tab.click("Open block {number}'s debrief")
     expect tab.texts(css("#method .big-figure")) == ["75 out of 100, not yet sound"]
-    expect tab.texts(css(".within-zones td b")) == ["30", "0", "0"]
+    expect tab.texts(css(".lean-card td b")) == ["30", "0", "0"]
     expect tab.has_text(css("#earlier-score"), "the logbook keeps its score of 100.")
     expect tab.texts(css("#logbook .badge")) == List.filled(5, "100")
   }
@@ -247,8 +247,8 @@ test "on a phone, nothing is cut off from a habit within the slope zones" {
   tab.resize(each(320, 375), 800)
   if each(false, true) { tab.click("Your record") }
   expect not tab.overflows_horizontally(css("html"))
-  expect tab.bounding_box(css(".within-zones table")).width
-    <= tab.bounding_box(css(".within-zones")).width - 20.0
+  expect tab.bounding_box(css(".lean-card table")).width
+    <= tab.bounding_box(css(".lean-card")).width - 20.0
 }
 
 test "a zone that the pool leaves out is named" {
@@ -300,7 +300,7 @@ test "on a phone, nothing is cut off from the record or an earlier debrief" {
   tab = open_record([:c, :e, :c, :e, :e])
   tab.resize(each(320, 375), 800)
   expect not tab.overflows_horizontally(css("html"))
-  for card in [".leans", ".slope-finding", ".edge-finding", ".height-finding", "#logbook"] {
+  for card in [".tilt-card", ".slope-finding", ".edge-finding", ".height-finding", "#logbook"] {
     expect tab.bounding_box(css("{card} table")).width <= tab.bounding_box(css(card)).width - 20.0
   }
 
@@ -331,7 +331,7 @@ test "with two hundred kept walks, the latest five are pooled and the first stil
   expect tab.texts(css("#method .big-figure")) == ["100 out of 100, sound"]
 }
 
-test "two lazy walks meet no condition, and each division's card has its own advice" {
+test "two lazy walks meet no condition, and each factor's card has its own advice" {
   set_time_limit(120s)
   tab = open_tab("/")
   pick_lazily(tab)
@@ -367,8 +367,8 @@ test "a pool of a full tray and a small one has its levels' fair counts for all 
   for target in ["Call it ready", "Make the call", "Your record"] { tab.click(target) }
   expect tab.texts(css(".walks li")) == ["Block 1: 75, not sound", "Block 2: 50, not sound"]
   expect tab.texts(css(".habit h4")) == ["Within the slope zones"]
-  expect tab.has_text(css(".within-zones .evidence"), "You favored the lower vines")
-  expect zone_rows(tab, ".within-zones") == [
+  expect tab.has_text(css(".lean-card .evidence"), "You favored the lower vines")
+  expect zone_rows(tab, ".lean-card") == [
     "Lower vines | 34 (85%) | 42% | 16.7",
     "Middle vines | 1 (3%) | 17% | 6.7",
     "Upper vines | 5 (13%) | 42% | 16.7",

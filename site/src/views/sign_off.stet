@@ -64,8 +64,8 @@ fn reason(unmet: Unmet, record: Record) -> Text {
 }
 
 fn names_of(habits: Habits) -> Text {
-  if habits.has_habit_of_leans() { return "your leans together" }
-  if habits.has_habit_within_zones() { return "your lean within the slope zones" }
+  if habits.has_tilt_habit() { return "your leans together" }
+  if habits.has_lean_habit() { return "your lean within the slope zones" }
   found = habits.findings.filter(finding => finding.verdict() == :habit)
   words.listed(found.map(finding => finding.factor.label.lower_ascii()))
 }

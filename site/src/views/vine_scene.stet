@@ -10,8 +10,8 @@ pub const ground = 548.0
 // there's a clear lane, which is where her face comes when she reaches for the upper one.
 pub fn position_of(fruit: Fruit) -> Point {
   height = zones.height_of(fruit)
-  level = block.vine_of(fruit).fruit().filter(other => zones.height_of(other) == height)
-  across = (F64(fruit - level[0]) + 0.5) / F64(level.size)
+  at_height = block.vine_of(fruit).fruit().filter(other => zones.height_of(other) == height)
+  across = (F64(fruit - at_height[0]) + 0.5) / F64(at_height.size)
   var rng = random.new(fruit)
   Point {
     x: 22.0 + across * 540.0 + rng.float() * 16.0,

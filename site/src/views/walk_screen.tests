@@ -47,7 +47,7 @@ test "each press counts, in a double click or by the keyboard" {
 }
 
 fn debrief_shown(tab: BrowserTab) -> List<Text> {
-  tab.texts(css("h2, #method, #call, figure, .luck-chart, .finding, .leans")) + [route(tab)]
+  tab.texts(css("h2, #method, #call, figure, .luck-chart, .finding, .tilt-card")) + [route(tab)]
 }
 
 test "a walk with a slip that she undid gets the same debrief as one without" {
