@@ -2,18 +2,13 @@ import ./walks { Plan }
 
 fn debrief_of(picks: [Fruit], call: Call) -> Debrief { Debrief(1, Crop.grow(1), picks, call) }
 
-// The six lowest fruit from each of the five vines nearest the gate.
-fn lazy_picks() -> List<Fruit> {
-  block.all_fruit()[..120].filter(fruit => block.place_on_vine(fruit) < 6)
-}
-
 test "a lazy sample scores nothing, even though its call is right" {
-  debrief = debrief_of(lazy_picks(), :unready)
+  debrief = debrief_of(Plan.lazy.picks(), :unready)
   expect debrief.method.habits.findings.all(finding => finding.verdict() == :habit)
   expect debrief.method.off_for_zones() == 100 and debrief.method.off_for_spread() == 20
   expect debrief.method.score() == 0 and debrief.is_call_right()
   expect debrief.outcome() == :lucky
-  expect debrief_of(lazy_picks(), :ready).outcome() == :ignored_sample
+  expect debrief_of(Plan.lazy.picks(), :ready).outcome() == :ignored_sample
 }
 
 test "a random sample that happens to mislead is still sound" {
@@ -54,29 +49,28 @@ fn judged(plan: Plan, number: Int) -> (Int, Bool) {
 }
 
 test judged {
-  :f, 4             => (75, true)
-  :f_without_top, 1 => (75, false)
-  :g, 1             => (100, false)
-  :g, 3             => (75, true)
+  :lowest_vines, 4      => (75, true)
+  :lowest_but_no_top, 1 => (75, false)
+  :upper_vines, 1       => (100, false)
+  :upper_vines, 3       => (75, true)
 }
 
 test "keeping to the lowest vine of each slope zone is never put down to bad luck" {
   set_time_limit(120s)
-  expect not method_on(each(1..=40), Plan.f.picks()).is_sound()
+  expect not method_on(each(1..=40), Plan.lowest_vines.picks()).is_sound()
 }
 
 test "a lean within the slope zones costs 25 in a small tray too, on top of all else" {
   // These 14 fruit are from 8 vines, and are doubtful by slope.
-  method = method_on(1, Plan.f.picks()[..14])
+  method = method_on(1, Plan.lowest_vines.picks()[..14])
   expect method.habits.has_lean_habit() and method.off_for_zones() == 25 + 5
   expect method.score() == 100 - 30 - 16 * 2 - 7 * 2
 }
 
 test "a lean within the slope zones never adds to a tilt habit" {
-  // These are walk C's picks, each moved to the nearest upper vine of its zone. They're doubtful in
-  // one factor.
+  // Each pick is moved to the nearest upper vine of its zone. They're then doubtful in one factor.
   upper_of = [3, 3, 3, 7, 7, 7, 7, 8, 11, 11, 11, 12]
-  picks = Plan.c.picks()
+  picks = Plan.small_tilts.picks()
     .map(fruit => Fruit(fruit + 24 * (upper_of[fruit / 24 % 12] - 1 - fruit / 24 % 12)))
   method = method_on(3, picks)
   expect method.habits.lean.as_far == 0 and method.habits.has_tilt_habit()

@@ -9,7 +9,8 @@ fn lean_on(number: Int, plan: Plan) -> Lean {
 fn counts(lean: Lean) -> List<Int> { Level.all.map(level => lean.picked_at(level)) }
 
 test "a lean has each level's count, share and fair count, and the side that she favored" {
-  (lowest, upper, even) = (lean_on(1, :f), lean_on(1, :g), lean_on(1, :j))
+  (lowest, upper, even) =
+    (lean_on(1, :lowest_vines), lean_on(1, :upper_vines), lean_on(1, :even_levels))
   expect counts(lowest) == [30, 0, 0] and lowest.favored() == :lower
   expect counts(upper) == [3, 7, 20] and upper.favored() == :upper
   expect counts(even) == [12, 6, 12] and even.favored() is none
@@ -18,8 +19,8 @@ test "a lean has each level's count, share and fair count, and the side that she
 }
 
 test "the same picks are compared with each block's own random samples" {
-  expect lean_on(1, :g).as_far == 1 and lean_on(3, :g).as_far == 0
-  expect lean_on(1, :j).as_far == 1000
+  expect lean_on(1, :upper_vines).as_far == 1 and lean_on(3, :upper_vines).as_far == 0
+  expect lean_on(1, :even_levels).as_far == 1000
 }
 
 test "a random sample that leans exactly as far, either way, counts in the trainee's favor" {

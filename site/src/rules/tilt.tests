@@ -1,10 +1,6 @@
 import ./crop { Crop }
 import ./lottery
-
-const tilted_picks: List<Fruit> = [
-  7, 62, 141, 148, 179, 210, 217, 248, 279, 862, 821, 804, 787, 746, 729, 592,
-  1775, 1806, 1837, 1868, 1875, 1906, 1961, 1968, 1999, 2270, 2253, 2212, 2171, 2106,
-]
+import ./walks { Plan }
 
 fn as_tilted_on(number: Int, picks: [Fruit]) -> Size {
   count_as_tilted(
@@ -13,12 +9,14 @@ fn as_tilted_on(number: Int, picks: [Fruit]) -> Size {
 }
 
 test "the same picks are compared with each block's own shade and random samples" {
-  expect [1, 5, 7, 8].map(number => as_tilted_on(number, tilted_picks)) == [2, 7, 11, 10]
-  expect as_tilted_on(1, tilted_picks.map(fruit => block.vine_of(fruit).fruit()[0])) == 0
+  picks = Plan.small_tilts.picks()
+  expect [1, 5, 7, 8].map(number => as_tilted_on(number, picks)) == [2, 7, 11, 10]
+  expect as_tilted_on(1, picks.map(fruit => block.vine_of(fruit).fruit()[0])) == 0
 }
 
 test "a random sample that's exactly as tilted counts in the trainee's favor" {
-  expect count_as_tilted(compare(Crop.grow(1).canopy, tilted_picks, [tilted_picks])) == 1
+  picks = Plan.small_tilts.picks()
+  expect count_as_tilted(compare(Crop.grow(1).canopy, picks, [picks])) == 1
 }
 
 fn favored_on_slope(foot: Size, middle: Size, top: Size) -> Zone? {

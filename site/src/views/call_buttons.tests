@@ -1,5 +1,6 @@
 import test_tabs { css, open_tab }
-import ../trainees { pick_lazily }
+import ../rules/walks { Plan }
+import ../trainees { pick }
 
 with test_tabs
 
@@ -51,7 +52,7 @@ test "no call is made on any other tray, whether or not this tab has heard of it
 test "a full tray's call, which asks no question, isn't made on a later block's tray" {
   set_time_limit(120s)
   tab = open_tab("/")
-  pick_lazily(tab)
+  pick(tab, Plan.lazy.picks())
   tab.store(:local, "notebook", `{"block_number":2,"moves":[{"pick":0}]}`, is_heard: false)
   tab.click("Call it ready")
   expect tab.is_visible("Is block 2 ready to harvest?") and tab.is_visible(tray_changed)

@@ -1,16 +1,13 @@
 // The figures here were worked out separately, from a list of block 1's fruit and random samples.
 import test_tabs { BrowserTab, css, open_tab, wait }
 import ../rules/walks { Plan }
-import ../trainees {
-  pick_29_above_the_foot, pick_above_the_foot, pick_by_plan, pick_lazily, pick_three_rows,
-  pick_with_small_tilts,
-}
+import ../trainees { pick }
 
 with test_tabs
 
 fn lazy_debrief() -> BrowserTab {
   tab = open_tab("/")
-  pick_lazily(tab)
+  pick(tab, Plan.lazy.picks())
   tab.click("Call it unready")
   tab
 }
@@ -70,7 +67,7 @@ test "a right call earns a lazy method nothing" {
 test "there's time for a fair sample, and a wrong call costs its method nothing" {
   set_time_limit(120s)
   tab = open_tab("/")
-  pick_three_rows(tab, 8)
+  pick(tab, Plan.three_rows.picks())
   tab.click("Call it ready")
   expect tab.texts(css(".big-figure"))
     == ["100 out of 100, sound", "Wrong You said ready, and it was unready"]
@@ -81,7 +78,7 @@ test "there's time for a fair sample, and a wrong call costs its method nothing"
 test "a single habit is found, and fails the method" {
   set_time_limit(120s)
   tab = open_tab("/")
-  pick_three_rows(tab, 7)
+  pick(tab, Plan.one_vine_in.picks())
   tab.click("Call it unready")
   expect tab.texts(css("#method .big-figure")) == ["75 out of 100, not yet sound"]
   expect tab.texts(css(".edge-finding.habit td b")) == ["6", "18", "6"]
@@ -102,7 +99,7 @@ fn open_block(number: Int) -> BrowserTab {
 test "a full tray with nothing from the foot shows a habit, and fails" {
   set_time_limit(120s)
   tab = open_block(2)
-  pick_above_the_foot(tab)
+  pick(tab, Plan.no_foot.picks())
   tab.click("Call it ready")
   expect tab.texts(css(".slope-finding td b")) == ["0", "20", "10"]
   expect tab.texts(css(".finding .badge"))
@@ -129,7 +126,7 @@ test "leaving out the foot fails on blocks that are unready too" {
   set_time_limit(120s)
   number = each(1, 3)
   tab = open_block(number)
-  pick_above_the_foot(tab)
+  pick(tab, Plan.no_foot.picks())
   tab.click("Call it unready")
   if number == 3 {
     expect tab.texts(css("#call dd"))[..2] == ["5.77 °Brix", "5.95 °Brix"]
@@ -142,7 +139,7 @@ test "leaving out the foot fails on blocks that are unready too" {
 test "stopping one fruit short doesn't excuse leaving out the foot" {
   set_time_limit(120s)
   tab = open_block(3)
-  pick_29_above_the_foot(tab)
+  pick(tab, Plan.no_foot.picks()[..29])
   for target in ["Call it ready", "Make the call"] { tab.click(target) }
   expect tab.texts(css(".slope-finding td b")) == ["0", "19", "10"]
   expect tab.texts(css("#method .big-figure")) == ["73 out of 100, not yet sound"]
@@ -151,7 +148,7 @@ test "stopping one fruit short doesn't excuse leaving out the foot" {
 test "tilting to the top, the edge and the sun at once isn't put down to bad luck" {
   set_time_limit(120s)
   tab = open_tab("/")
-  pick_with_small_tilts(tab)
+  pick(tab, Plan.small_tilts.picks())
   tab.click("Call it ready")
   expect tab.texts(css("h2")) == ["Your sample led you astray."]
   expect tab.texts(css("#method .big-figure")) == ["75 out of 100, not yet sound"]
@@ -190,7 +187,7 @@ fn said_of_tilts(places: Str, as_tilted: Int) -> Text {
 test "tilts are a habit when exactly 10 random samples tilted as much" {
   set_time_limit(120s)
   tab = open_block(8)
-  pick_with_small_tilts(tab)
+  pick(tab, Plan.small_tilts.picks())
   tab.click("Call it ready")
   expect tab.texts(css("#method .big-figure")) == ["75 out of 100, not yet sound"]
   expect tab.texts(css(".tilt-card .evidence"))
@@ -200,7 +197,7 @@ test "tilts are a habit when exactly 10 random samples tilted as much" {
 test "tilts cost nothing and show nothing when 11 random samples tilted as much" {
   set_time_limit(120s)
   tab = open_block(7)
-  pick_with_small_tilts(tab)
+  pick(tab, Plan.small_tilts.picks())
   tab.click("Call it unready")
   expect tab.texts(css("#method .big-figure")) == ["100 out of 100, sound"]
   expect tab.texts(css("h2")) == ["A sound sample, and the right call."]
@@ -211,7 +208,7 @@ test "tilts together cost 25 on top of a doubt, whichever way she calls" {
   set_time_limit(120s)
   call = each("ready", "unready")
   tab = open_block(5)
-  pick_with_small_tilts(tab)
+  pick(tab, Plan.small_tilts.picks())
   tab.click("Call it {call}")
   expect tab.texts(css("#method .big-figure")) == ["70 out of 100, not yet sound"]
   expect tab.texts(css("#method dd")) == ["−30", "nothing off", "nothing off"]
@@ -227,13 +224,7 @@ test "tilts together cost 25 on top of a doubt, whichever way she calls" {
 test "tilts together never add to a factor's habit" {
   set_time_limit(120s)
   tab = open_tab("/")
-  for (row, vines) in Plan.c.legs() {
-    for vine in vines {
-      tab.click("Row {row}, vine {vine}")
-      tab.click("Fruit 1")
-    }
-  }
-
+  pick(tab, Plan.small_tilts.picks().map(fruit => block.vine_of(fruit).fruit()[0]))
   tab.click("Call it ready")
   expect tab.texts(css(".finding .badge"))
     == ["Within luck", "Within luck", "Habit, −25", "Habit, −25"]
@@ -244,11 +235,7 @@ test "tilts together never add to a factor's habit" {
 test "a small tray's tilts add up too, and no end is named where the tilt is zero" {
   set_time_limit(120s)
   tab = open_tab("/")
-  for fruit in [5, 15, 113, 136, 143, 202, 208, 219, 281, 329, 490, 622] {
-    tab.click("Row {fruit / 288 + 1}, vine {fruit / 24 % 12 + 1}")
-    tab.click("Fruit {fruit % 24 + 1}")
-  }
-
+  pick(tab, [5, 15, 113, 136, 143, 202, 208, 219, 281, 329, 490, 622])
   for target in ["Call it ready", "Make the call"] { tab.click(target) }
 
   // The foot and the top are each one over their fair counts of 3 and 4.
@@ -260,14 +247,14 @@ test "a small tray's tilts add up too, and no end is named where the tilt is zer
 
 fn debrief_after(plan: Plan, number: Int) -> BrowserTab {
   tab = open_block(number)
-  pick_by_plan(tab, plan)
+  pick(tab, plan.picks())
   tab.click("Call it unready")
   tab
 }
 
 test "keeping to the lowest vine of each slope zone is a habit, shown with its counts and shares" {
   set_time_limit(120s)
-  tab = debrief_after(:f, 4)
+  tab = debrief_after(:lowest_vines, 4)
   expect tab.texts(css("h2")) == ["Your sample led you astray."]
   expect tab.texts(css("#method .big-figure")) == ["75 out of 100, not yet sound"]
   expect tab.texts(css("#method dd")) == ["−25", "nothing off", "nothing off"]
@@ -290,19 +277,19 @@ test "keeping to the lowest vine of each slope zone is a habit, shown with its c
 
 test "a lean within the slope zones gets no card and costs no more beside another habit" {
   set_time_limit(120s)
-  tab = debrief_after(:f_without_top, 1)
+  tab = debrief_after(:lowest_but_no_top, 1)
   expect tab.texts(css("#method .big-figure")) == ["75 out of 100, not yet sound"]
   expect tab.texts(css(".habit h4")) == ["Slope"] and tab.count(css(".lean-card")) == 0
 }
 
 test "a lean to the upper vines is a habit only where no random sample leans as far" {
   set_time_limit(120s)
-  matched = debrief_after(:g, 1)
+  matched = debrief_after(:upper_vines, 1)
   expect matched.texts(css("#method .big-figure")) == ["100 out of 100, sound"]
   expect matched.count(css(".lean-card, .habit")) == 0
   matched.close()
 
-  tab = debrief_after(:g, 3)
+  tab = debrief_after(:upper_vines, 3)
   expect tab.texts(css("#method .big-figure")) == ["75 out of 100, not yet sound"]
   expect tab.texts(css(".lean-card td b")) == ["3", "7", "20"]
   expect tab.texts(css(".lean-card .evidence")) == [
@@ -314,7 +301,7 @@ test "a lean to the upper vines is a habit only where no random sample leans as 
 test "the whole crop is revealed, with the readings that the walk gave" {
   set_time_limit(120s)
   tab = open_tab("/")
-  pick_lazily(tab)
+  pick(tab, Plan.lazy.picks())
   tray = tab.texts(css(".reading"))
   expect tab.count(css(".dots")) == 0
   tab.click("Call it unready")

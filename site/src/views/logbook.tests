@@ -1,17 +1,18 @@
 import test_tabs { css, open_tab }
-import ../trainees { pick_lazily, pick_three_rows, pick_twenty }
+import ../rules/walks { Plan }
+import ../trainees { pick }
 
 with test_tabs
 
 test "each block is logged once, with its method apart from its call" {
   set_time_limit(120s)
   tab = open_tab("/")
-  pick_three_rows(tab, 8)
+  pick(tab, Plan.three_rows.picks())
   tab.click("Call it unready")
   expect tab.is_visible("A sound sample, and the right call.")
   tab.click("Walk block 2")
   expect tab.texts(css("#time-left, #tray-count")) == ["60 min", "0 of 30 fruit, from 0 vines"]
-  pick_lazily(tab)
+  pick(tab, Plan.lazy.picks())
   tab.click("Call it ready")
   tab.reload()
   expect tab.texts(css("#call dd"))[1] == "6.46 °Brix"
@@ -43,16 +44,16 @@ test "a wrong call is logged as wrong" {
 test "a score of exactly 80 is sound in both the debrief and the logbook" {
   set_time_limit(120s)
   tab = open_tab("/")
-  pick_twenty(tab)
+  pick(tab, Plan.twenty_fruit.picks())
   for target in ["Call it unready", "Make the call"] { tab.click(target) }
   expect tab.texts(css("#method .big-figure")) == ["80 out of 100, sound"]
   expect tab.texts(css("#logbook .badge.success")) == ["80"]
   expect tab.is_visible("1 block walked: 1 sound method, 1 right call")
 }
 
-fn saved_moves(picks: [Int]) -> Text {
+fn saved_moves(plan: Plan) -> Text {
   var moves = ""
-  for fruit in picks {
+  for fruit in plan.picks() {
     (row, bay) = (fruit / 288, fruit / 24 % 12)
     moves += "\{\"go\":\{\"row\":{row},\"bay\":{bay}}},\{\"pick\":{fruit}},"
   }
@@ -62,13 +63,8 @@ fn saved_moves(picks: [Int]) -> Text {
 
 // A save at block 2's debrief, from when a full tray with nothing from the foot scored 95.
 fn earlier_save() -> Text {
-  picks = [
-    79, 110, 141, 148, 179, 210, 217, 248, 279, 550, 509, 492, 475, 434, 417, 400, 383,
-    942, 973, 1004, 1011, 1042, 1073, 1080, 1375, 1334, 1317, 1276, 1259, 1242,
-  ]
-
   `{"block_number":2,"moves":[`
-    + saved_moves(picks)
+    + saved_moves(:no_foot)
     + `{"call":"ready"}],"log":[`
     + `{"block_number":1,"fruit_picked":1,"score":14,"call":"unready","is_right":true},`
     + `{"block_number":2,"fruit_picked":30,"score":95,"call":"ready","is_right":true}]}`
@@ -91,17 +87,12 @@ test "a walk that was called under an earlier rule opens, and the logbook keeps 
 
 test "small tilts that scored 100 under an earlier rule now get 75, and the logbook keeps 100" {
   set_time_limit(120s)
-  picks = [
-    7, 62, 141, 148, 179, 210, 217, 248, 279, 862, 821, 804, 787, 746, 729, 592,
-    1775, 1806, 1837, 1868, 1875, 1906, 1961, 1968, 1999, 2270, 2253, 2212, 2171, 2106,
-  ]
-
   tab = open_tab("/")
   tab.store(
     :local,
     "notebook",
     `{"block_number":1,"moves":[`
-      + saved_moves(picks)
+      + saved_moves(:small_tilts)
       + `{"call":"ready"}],"log":[`
       + `{"block_number":1,"fruit_picked":30,"score":100,"call":"ready","is_right":false}]}`,
   )

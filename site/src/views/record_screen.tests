@@ -1,10 +1,9 @@
 import json
 import test_tabs { BrowserTab, css, open_tab }
-import ../rules/block
 import ../rules/kept { Kept }
 import ../rules/notebook { Entry, Notebook }
 import ../rules/walks { Plan, after_walks, take_walks }
-import ../trainees { open_save, pick_along, pick_lazily }
+import ../trainees { open_save, pick }
 
 with test_tabs
 
@@ -19,7 +18,7 @@ fn debrief_shown(tab: BrowserTab) -> List<Text> {
 test "an earlier debrief is as it was, and looking back in mid-walk changes nothing" {
   set_time_limit(120s)
   tab = open_tab("/")
-  pick_along(tab, Plan.d.legs())
+  pick(tab, Plan.token_foot.picks())
   tab.click("Call it unready")
   as_called = debrief_shown(tab)
   expect tab.texts(css("#method .big-figure")) == ["95 out of 100, sound"]
@@ -64,9 +63,9 @@ fn as_old_save(notebook: Notebook) -> BrowserTab {
 
 test "an old save keeps the walk that it was left at, and its other lines say they weren't kept" {
   set_time_limit(120s)
-  tab = as_old_save(after_walks([:e, :e, :d]))
+  tab = as_old_save(after_walks([:fair, :fair, :token_foot]))
   tab.click("Walk block 4")
-  pick_along(tab, Plan.d.legs())
+  pick(tab, Plan.token_foot.picks())
   for target in ["Call it ready", "Your record"] { tab.click(target) }
   expect tab.texts(css("#logbook td:first-child")) == ["4", "3", "2", "1"]
   expect tab.texts(css("#logbook td:last-child")) == ["Open", "Open", "Not kept", "Not kept"]
@@ -85,9 +84,9 @@ test "an old save keeps the walk that it was left at, and its other lines say th
 
 test "a reopened debrief goes by today's rules, and says so if its line has another score" {
   set_time_limit(120s)
-  var notebook = after_walks([:c])
+  var notebook = after_walks([:small_tilts])
   notebook.log[0].score = 100
-  take_walks(edit notebook, [:e, :e, :c, :e])
+  take_walks(edit notebook, [:fair, :fair, :small_tilts, :fair])
   tab = open_save(notebook)
   expect tab.count(css("#earlier-score")) == 0
   tab.click("Your record")
@@ -110,7 +109,7 @@ test "a reopened debrief goes by today's rules, and says so if its line has anot
 
 test "the keyboard can open the record and an earlier debrief, and then walk on" {
   set_time_limit(120s)
-  tab = open_save(after_walks([:start_of_e]))
+  tab = open_save(after_walks([:one_fruit]))
   tab.click("Walk block 2")
   tab.press_in("Your record", "enter")
   expect tab.is_focused(css("h2", text: "Your record"))
@@ -124,7 +123,7 @@ test "the keyboard can open the record and an earlier debrief, and then walk on"
 
 test "an earlier debrief stays open while another tab walks, and closes if the save is cleared" {
   set_time_limit(120s)
-  first = open_save(after_walks([:start_of_e]))
+  first = open_save(after_walks([:one_fruit]))
   second = open_tab("/")
   for target in ["Walk block 2", "Your record", "Open block 1's debrief"] { first.click(target) }
   for target in ["Fruit 1", "Call it ready", "Make the call"] { second.click(target) }
@@ -150,9 +149,9 @@ fn zone_rows(tab: BrowserTab, card: Str) -> List<Text> {
 
 test "as soon as a second walk is called, the pool's habit is shown with its counts and shares" {
   set_time_limit(120s)
-  tab = open_save(after_walks([:d]))
+  tab = open_save(after_walks([:token_foot]))
   tab.click("Walk block 2")
-  pick_along(tab, Plan.d.legs())
+  pick(tab, Plan.token_foot.picks())
   for target in ["Call it ready", "Your record"] { tab.click(target) }
   expect tab.texts(css("#pool")) == ["This pools your 60 fruit from blocks 1 and 2."]
   expect tab.texts(css(".finding .badge")) == ["Habit", "Within luck", "Within luck", "Within luck"]
@@ -184,7 +183,7 @@ test "as soon as a second walk is called, the pool's habit is shown with its cou
 
 test "pooled tilts get their own card, with nine zones and no points" {
   set_time_limit(120s)
-  tab = open_record([:c, :e, :c, :e, :e])
+  tab = open_record([:small_tilts, :fair, :small_tilts, :fair, :fair])
   expect tab.texts(css(".finding .badge")) == List.filled(4, "Within luck")
   expect tab.texts(css(".unmet li"))
     == ["Your pooled walks show a habit, in your leans together. The counts and shares are below."]
@@ -198,7 +197,7 @@ test "pooled tilts get their own card, with nine zones and no points" {
 
 test "a pooled lean within the slope zones is the one reason given, above its counts and shares" {
   set_time_limit(120s)
-  tab = open_record([:h, :h, :h, :h, :h])
+  tab = open_record(Plan.mildly_upper.times(5))
   expect tab.texts(css("#logbook .badge")) == List.filled(5, "100")
   expect tab.texts(css("h3"))[0] == "You aren't signed off."
   expect tab.texts(css(".unmet li")) == [
@@ -219,7 +218,7 @@ test "a pooled lean within the slope zones is the one reason given, above its co
 
 test "five walks that favor neither the lower nor the upper vines sign her off" {
   set_time_limit(120s)
-  tab = open_record([:j, :j, :j, :j, :j])
+  tab = open_record(Plan.even_levels.times(5))
   expect tab.texts(css("#logbook .badge")) == List.filled(5, "100")
   expect tab.texts(css("h3"))[0] == "You're signed off to sample alone."
   expect tab.count(css(".lean-card")) == 0
@@ -227,7 +226,7 @@ test "five walks that favor neither the lower nor the upper vines sign her off" 
 
 test "walks that passed before a lean was a habit keep their logbook's scores, but don't sign her off" {
   set_time_limit(120s)
-  var notebook = after_walks([:f, :f, :f, :f, :f])
+  var notebook = after_walks(Plan.lowest_vines.times(5))
   for edit entry in notebook.log { entry.score = 100 }
   tab = open_save(notebook)
   for number in 1..=5 {
@@ -243,7 +242,7 @@ test "walks that passed before a lean was a habit keep their logbook's scores, b
 
 test "on a phone, nothing is cut off from a habit within the slope zones" {
   set_time_limit(120s)
-  tab = open_save(after_walks([:f, :f]))
+  tab = open_save(after_walks([:lowest_vines, :lowest_vines]))
   tab.resize(each(320, 375), 800)
   if each(false, true) { tab.click("Your record") }
   expect not tab.overflows_horizontally(css("html"))
@@ -253,7 +252,7 @@ test "on a phone, nothing is cut off from a habit within the slope zones" {
 
 test "a zone that the pool leaves out is named" {
   set_time_limit(120s)
-  walk = Kept { block_number: 1, stops: [0], picks: Plan.d.picks()[1..11], call: :ready }
+  walk = Kept { block_number: 1, stops: [0], picks: Plan.token_foot.picks()[1..11], call: :ready }
   tab = open_save(Notebook { block_number: 3, earlier: [walk, Kept { ..walk, block_number: 2 }] })
   tab.click("Your record")
   evidence = tab.texts(css(".slope-finding.habit .evidence"))[0]
@@ -267,10 +266,10 @@ test "a zone that the pool leaves out is named" {
 
 test "the call that signs her off says so, and the next can take it away" {
   set_time_limit(120s)
-  tab = open_save(after_walks([:d, :d, :d, :d, :d, :e, :e]))
+  tab = open_save(after_walks(Plan.token_foot.times(5) + [:fair, :fair]))
   expect tab.texts(css("#sign-off strong")) == ["You aren't signed off."]
   tab.click("Walk block 8")
-  pick_along(tab, Plan.e.legs())
+  pick(tab, Plan.fair.picks())
   tab.click("Call it ready")
   expect tab.texts(css("#sign-off strong")) == ["You're signed off to sample alone."]
   tab.click("See your record")
@@ -289,7 +288,7 @@ test "the call that signs her off says so, and the next can take it away" {
 
 test "a doubtful pool is shown with no points, and she's still signed off" {
   set_time_limit(120s)
-  tab = open_record([:e, :c, :e, :c, :e])
+  tab = open_record([:fair, :small_tilts, :fair, :small_tilts, :fair])
   expect tab.texts(css(".light-finding .badge")) == ["Doubtful"]
   expect tab.has_text(css(".light-finding .evidence"), "there. 19 of the 1,000 random records")
   expect tab.texts(css("h3"))[0] == "You're signed off to sample alone."
@@ -297,7 +296,7 @@ test "a doubtful pool is shown with no points, and she's still signed off" {
 
 test "on a phone, nothing is cut off from the record or an earlier debrief" {
   set_time_limit(120s)
-  tab = open_record([:c, :e, :c, :e, :e])
+  tab = open_record([:small_tilts, :fair, :small_tilts, :fair, :fair])
   tab.resize(each(320, 375), 800)
   expect not tab.overflows_horizontally(css("html"))
   for card in [".tilt-card", ".slope-finding", ".edge-finding", ".height-finding", "#logbook"] {
@@ -312,7 +311,7 @@ test "on a phone, nothing is cut off from the record or an earlier debrief" {
 
 test "with two hundred kept walks, the latest five are pooled and the first still reopens" {
   set_time_limit(120s)
-  first = after_walks([:e])
+  first = after_walks([:fair])
   var notebook = Notebook { block_number: 201 }
   for block_number in 1..=200 {
     notebook.log.push(Entry { ..first.log[0], block_number })
@@ -334,9 +333,9 @@ test "with two hundred kept walks, the latest five are pooled and the first stil
 test "two lazy walks meet no condition, and each factor's card has its own advice" {
   set_time_limit(120s)
   tab = open_tab("/")
-  pick_lazily(tab)
+  pick(tab, Plan.lazy.picks())
   for target in ["Call it unready", "Walk block 2"] { tab.click(target) }
-  pick_lazily(tab)
+  pick(tab, Plan.lazy.picks())
   for target in ["Call it unready", "Your record"] { tab.click(target) }
   expect tab.texts(css(".unmet li")) == [
     "You need 5 kept walks, and you have 2.",
@@ -357,13 +356,9 @@ test "two lazy walks meet no condition, and each factor's card has its own advic
 
 test "a pool of a full tray and a small one has its levels' fair counts for all 40 fruit" {
   set_time_limit(120s)
-  tab = open_save(after_walks([:f]))
+  tab = open_save(after_walks([:lowest_vines]))
   tab.click("Walk block 2")
-  for fruit in Plan.j.picks()[..10] {
-    tab.click(block.vine_of(fruit).name())
-    tab.click("Fruit {block.place_on_vine(fruit) + 1}")
-  }
-
+  pick(tab, Plan.even_levels.picks()[..10])
   for target in ["Call it ready", "Make the call", "Your record"] { tab.click(target) }
   expect tab.texts(css(".walks li")) == ["Block 1: 75, not sound", "Block 2: 50, not sound"]
   expect tab.texts(css(".habit h4")) == ["Within the slope zones"]

@@ -1,6 +1,7 @@
 import test_tabs { css, open_tab }
 import ../rules/notebook { Notebook }
-import ../trainees { open_save, pick_by_plan }
+import ../rules/walks { Plan }
+import ../trainees { open_save, pick }
 
 with test_tabs
 
@@ -31,7 +32,7 @@ test "a sound sample of a ready block scores the same, whether or not she follow
     ),
   )
   tab = open_save(Notebook { block_number: 2 })
-  pick_by_plan(tab, :j)
+  pick(tab, Plan.even_levels.picks())
   tab.click(call)
   expect tab.texts(css("#call dd"))[..2] == ["6.45 °Brix", "6.46 °Brix"]
   expect tab.texts(css("#method .big-figure")) == ["100 out of 100, sound"]
@@ -41,7 +42,7 @@ test "a sound sample of a ready block scores the same, whether or not she follow
 test "a sound sample that's exactly on the mark, of a crop that's under it, is bad luck" {
   set_time_limit(120s)
   tab = open_save(Notebook { block_number: 53 })
-  pick_by_plan(tab, :e)
+  pick(tab, Plan.fair.picks())
   expect tab.texts(css("#time-left, #prompt")) == ["7 min", "Your tray is full"]
   tab.click("Call it ready")
   expect tab.texts(css("#call dd"))[..2] == ["6.20 °Brix", "6.08 °Brix"]
