@@ -7,41 +7,79 @@ import ./kept { Kept }
 import ./lottery
 import ./record { Record }
 
-// The twelve zones' counts, in the order of their table, and then the lower less the upper vines'.
+// The counts of a full tray and of its crop, or of several added up. Each list has the twelve
+// zones, in the order of their table.
+data Counts {
+  picked: List<Int> = List.filled(12, 0),
+  in_crop: List<Int> = List.filled(12, 0),
+  lower_less_upper: Int = 0,
+}
+
 fn zone_counts(canopy: Canopy, sample: [Fruit]) -> List<Int> {
-  var counts = List.filled(13, 0)
+  var counts = List.filled(12, 0)
   for fruit in sample {
-    vine = fruit / 24 % 12 + 1
-    if vine is 1 | 4 | 5 | 9 | 10 { counts[12] += 1 } else if vine is not 2 | 6 { counts[12] -= 1 }
     for factor in Factor.all { counts[Int(canopy.zone_of(fruit, factor))] += 1 }
   }
 
   counts
 }
 
-// How lopsided a full tray, or a pool of them, is in each factor, then its total tilt, and then
-// its lean within the slope zones.
-fn measures(counts: [Int], in_crop: [Int]) -> List<Int> {
-  over = List.filled_by(12, zone => counts[zone] * 2304 - 30 * in_crop[zone])
-  var all = List<Int>()
-  for at in 0..12 by 3 {
-    all.push(max(over[at].abs(), max(over[at + 1].abs(), over[at + 2].abs())))
+fn count_tray(canopy: Canopy, in_crop: [Int], picks: [Fruit]) -> Counts {
+  lower = picks.count(fruit => fruit / 24 % 12 + 1 is 1 | 4 | 5 | 9 | 10)
+  upper = picks.count(fruit => fruit / 24 % 12 + 1 is 3 | 7 | 8 | 11 | 12)
+  Counts { picked: zone_counts(canopy, picks), in_crop, lower_less_upper: lower - upper }
+}
+
+fn Counts.add(edit self, more: Counts) {
+  for zone in Zone.all {
+    @picked[Int(zone)] += more.picked[Int(zone)]
+    @in_crop[Int(zone)] += more.in_crop[Int(zone)]
   }
 
-  all.push((over[0] - over[2]).abs() + (over[3] - over[5]).abs() + (over[9] - over[11]).abs())
-  all.push(counts[12].abs())
-  all
+  @lower_less_upper += more.lower_less_upper
 }
+
+fn Counts.surplus(self, zone: Zone) -> Int { @picked[Int(zone)] * 2304 - 30 * @in_crop[Int(zone)] }
+
+fn Counts.lopsidedness(self, factor: Factor) -> Int {
+  var furthest = 0
+  for zone in Zone.all {
+    if zone.factor == factor { furthest = max(furthest, @surplus(zone).abs()) }
+  }
+
+  furthest
+}
+
+fn Counts.total_tilt(self) -> Int {
+  (@surplus(:foot) - @surplus(:top)).abs()
+    + (@surplus(:outer) - @surplus(:inner)).abs()
+    + (@surplus(:shade) - @surplus(:sun)).abs()
+}
+
+fn Counts.lean(self) -> Int { @lower_less_upper.abs() }
+
+// The most of each measure that isn't a habit. There's a lopsidedness for each factor.
+data Limits { lopsidedness: List<Int>, total_tilt: Int, lean: Int }
 
 // At most 10 random samples reach a measure that's over the eleventh largest of theirs, and none
 // reaches a lean that's over the largest.
-fn limits_from(measured: [List<Int>]) -> List<Int> {
-  List.filled_by(6, i => measured.map(six => six[i]).sorted()[if i == 5 { 999 } else { 1000 - 11 }])
+fn limits_of(by_lot: [Counts]) -> Limits {
+  Limits {
+    lopsidedness: Factor.all.map(
+      factor => nth_largest(11, by_lot.map(counts => counts.lopsidedness(factor)))
+    ),
+    total_tilt: nth_largest(11, by_lot.map(counts => counts.total_tilt())),
+    lean: nth_largest(1, by_lot.map(counts => counts.lean())),
+  }
 }
 
-fn shows_habit(counts: [Int], in_crop: [Int], limits: [Int]) -> Bool {
-  hers = measures(counts, in_crop)
-  counts[..12].has(0) or [0, 1, 2, 3, 4, 5].any(i => hers[i] > limits[i])
+fn nth_largest(rank: Int, values: [Int]) -> Int { values.sorted()[values.size - rank] }
+
+fn Counts.has_habit(self, limits: Limits) -> Bool {
+  @picked.has(0)
+    or Factor.all.any(factor => @lopsidedness(factor) > limits.lopsidedness[Int(factor)])
+    or @total_tilt() > limits.total_tilt
+    or @lean() > limits.lean
 }
 
 const trays_per_block = 20_000
@@ -51,13 +89,13 @@ fn percent_failed(number: Int, trays: Int) -> F64 {
   all_fruit = block.all_fruit()
   in_crop = zone_counts(canopy, all_fruit)
   samples = lottery.draw_samples(number, 30)
-  limits = limits_from(samples.map(sample => measures(zone_counts(canopy, sample), in_crop)))
+  limits = limits_of(samples.map(sample => count_tray(canopy, in_crop, sample)))
 
   // The crop and the random samples come from streams 0 and 1.
   var rng = random.stream(number, 2), failed = 0
   for tray in 0..trays {
     picks = rng.sample(all_fruit, 30)
-    has_habit = shows_habit(zone_counts(canopy, picks), in_crop, limits)
+    has_habit = count_tray(canopy, in_crop, picks).has_habit(limits)
     if has_habit { failed += 1 }
     if tray < 25 or (has_habit and failed <= 25) {
       expect assess(canopy, picks, samples).is_sound() == not has_habit
@@ -86,43 +124,26 @@ test "on blocks 1 to 12, 4.1% of the full trays that are picked by lot fail" {
   expect is_within_three_errors(overall, 4.1, 12 * trays_per_block)
 }
 
-// The counts of some full trays, and those of their crops, each added up.
-data Sums { counts: List<Int> = List.filled(13, 0), in_crop: List<Int> = List.filled(13, 0) }
-
-fn Sums.add(edit self, more: Sums) {
-  for at in 0..13 {
-    @counts[at] += more.counts[at]
-    @in_crop[at] += more.in_crop[at]
-  }
-}
-
-fn limits_of(random_sums: [Sums]) -> List<Int> {
-  limits_from(random_sums.map(sums => measures(sums.counts, sums.in_crop)))
-}
-
-fn Sums.has_habit(self, limits: [Int]) -> Bool { shows_habit(@counts, @in_crop, limits) }
-
-data ModelBlock { number: Int, canopy: Canopy, in_crop: List<Int>, limits: List<Int> }
+data ModelBlock { number: Int, canopy: Canopy, in_crop: List<Int>, limits: Limits }
 
 fn percent_not_signed_off(first_block: Int, records: Int) -> F64 {
   all_fruit = block.all_fruit()
-  var blocks = List<ModelBlock>(), random_records = List.filled(1000, Sums {})
+  var blocks = List<ModelBlock>(), random_records = List.filled(1000, Counts {})
   for number in first_block..first_block + 5 {
     canopy = Crop.grow(number).canopy
     in_crop = zone_counts(canopy, all_fruit)
-    samples = lottery.draw_samples(number, 30)
-      .map(sample => Sums { counts: zone_counts(canopy, sample), in_crop })
-    for i, sums in samples { random_records[i].add(sums) }
+    samples = lottery.draw_samples(number, 30).map(sample => count_tray(canopy, in_crop, sample))
+    for i, counts in samples { random_records[i].add(counts) }
     blocks.push(ModelBlock { number, canopy, in_crop, limits: limits_of(samples) })
   }
 
   limits = limits_of(random_records)
   var rng = random.stream(first_block, 3), refused = 0
   for record in 0..records {
-    var pool = Sums {}, walks = List<Kept>(), sound = List<Bool>()
+    var pool = Counts {}, walks = List<Kept>(), sound = List<Bool>()
     for model in blocks {
       picks = rng.sample(all_fruit, 30)
-      tray = Sums { counts: zone_counts(model.canopy, picks), in_crop: model.in_crop }
+      tray = count_tray(model.canopy, model.in_crop, picks)
       pool.add(tray)
       sound.push(not tray.has_habit(model.limits))
       walks.push(Kept { block_number: model.number, stops: [], picks, call: :ready })
