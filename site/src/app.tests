@@ -1,4 +1,5 @@
 import test_tabs { css, open_tab, wait }
+import ./helpers { click_each, expect_nothing_cut_off, open_save }
 
 with test_tabs
 
@@ -56,7 +57,7 @@ test "the keyboard can pick, and then walk on" {
 test "whatever has a tooltip can take the focus, on the walk and in the debrief" {
   tab = open_tab("/")
   if each(false, true) {
-    for target in ["Fruit 1", "Call it unready", "Make the call"] { tab.click(target) }
+    click_each(tab, ["Fruit 1", "Call it unready", "Make the call"])
   }
 
   expect tab.count(css("[data-tip]")) > 0
@@ -67,7 +68,7 @@ test "the bench shows each reading, the latest one and their average" {
   tab = open_tab("/")
   expect tab.texts(css("#latest, #tray-count, #average"))
     == ["–", "0 of 30 fruit, from 0 vines", "–"]
-  for target in ["Fruit 2", "Fruit 18", "Row 1, vine 2", "Fruit 2"] { tab.click(target) }
+  click_each(tab, ["Fruit 2", "Fruit 18", "Row 1, vine 2", "Fruit 2"])
   expect tab.texts(css(".reading")) == ["5.3", "6.8", "4.9"]
   expect tab.texts(css(".cut-fruit")) == ["4.9"]
 
@@ -183,31 +184,22 @@ test "on a phone, buttons walk, and no column of any table is cut off" {
   tab = open_tab("/")
   tab.resize(375, 800)
   expect tab.is_disabled("Down the hill") and tab.is_disabled("Previous row")
-  for target in ["Up the hill", "Up the hill", "Next row", "Fruit 1"] { tab.click(target) }
+  click_each(tab, ["Up the hill", "Up the hill", "Next row", "Fruit 1"])
   expect tab.is_visible("Under row 2, vine 3") and not tab.overflows_horizontally(css("html"))
   tab.click("Call it ready")
   tab.click("Make the call")
-  expect not tab.overflows_horizontally(css("html"))
-  for card in [".slope-finding", ".edge-finding", ".height-finding", ".light-finding", "#logbook"] {
-    (table, panel) = (tab.bounding_box(css("{card} table")), tab.bounding_box(css(card)))
-    expect table.width <= panel.width - 20.0
-  }
+  expect_nothing_cut_off(tab, [
+    ".slope-finding", ".edge-finding", ".height-finding", ".light-finding", "#logbook",
+  ])
 }
 
 test "on a phone, no column is cut off from the card for a tilt habit" {
   set_time_limit(120s)
-  tab = open_tab("/")
-  tab.resize(375, 800)
 
   // This one fruit is at the foot, in the interior and in full sun.
-  tab.store(
-    :local,
-    "notebook",
-    `{"moves":[{"go":{"row":2,"bay":2}},{"pick":625},{"call":"ready"}]}`,
-  )
-  expect not tab.overflows_horizontally(css("html"))
-  expect tab.bounding_box(css(".tilt-card table")).width
-    <= tab.bounding_box(css(".tilt-card")).width - 20.0
+  tab = open_save(`{"moves":[{"go":{"row":2,"bay":2}},{"pick":625},{"call":"ready"}]}`)
+  tab.resize(375, 800)
+  expect_nothing_cut_off(tab, [".tilt-card"])
 }
 
 test "each fruit is drawn and described in its own light" {
@@ -221,14 +213,14 @@ test "each fruit is drawn and described in its own light" {
 test "README.md's first walk runs as shown" {
   set_time_limit(120s)
   tab = open_tab("/")
-  for target in ["Fruit 2", "Fruit 18"] { tab.click(target) }
+  click_each(tab, ["Fruit 2", "Fruit 18"])
   tab.press("right")
   tab.click("Fruit 2")
   expect tab.is_visible("Under row 1, vine 2")
   expect tab.texts(css(".reading")) == ["5.3", "6.8", "4.9"]
   expect tab.texts(css("#time-left")) == ["56 min 40 s"]
 
-  for target in ["Call it unready", "Make the call"] { tab.click(target) }
+  click_each(tab, ["Call it unready", "Make the call"])
   expect tab.texts(css("h2")) == ["The right call, from a sample you couldn't trust."]
   expect tab.texts(css("#method .big-figure")) == ["15 out of 100, not yet sound"]
   expect tab.texts(css("#call dd"))[..2] == ["5.66 °Brix", "5.98 °Brix"]

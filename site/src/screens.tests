@@ -1,5 +1,5 @@
 import test_tabs { BrowserTab, css, open_blank_tab, wait }
-import ./trainees { is_in_sight }
+import ./helpers { click_each, is_in_sight }
 
 with test_tabs
 
@@ -44,7 +44,7 @@ test "in any window, every screen opens at the top, whether it's loaded or led t
   ]
 
   for targets in routes {
-    for target in targets { tab.click(target) }
+    click_each(tab, targets)
     wait(1s)
     expect is_unscrolled(tab)
 

@@ -1,5 +1,5 @@
 import test_tabs { css, open_tab, wait }
-import ../trainees { is_in_sight }
+import ../helpers { is_in_sight }
 
 with test_tabs
 

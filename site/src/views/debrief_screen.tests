@@ -1,7 +1,7 @@
 // The figures here were worked out separately, from a list of block 1's fruit and random samples.
 import test_tabs { BrowserTab, css, open_tab, wait }
+import ../helpers { after_picking, click_each, pick, zone_rows }
 import ../rules/walks { Plan }
-import ../trainees { pick }
 
 with test_tabs
 
@@ -12,14 +12,10 @@ fn lazy_debrief() -> BrowserTab {
   tab
 }
 
-fn zone_rows(tab: BrowserTab, card: Str = ".finding") -> List<Text> {
-  tab.texts(css("{card} td")).chunks(5).map(cells => cells.join(" | "))
-}
-
 test "every habit is shown with each zone's count beside its share" {
   tab = lazy_debrief()
   expect tab.texts(css(".finding .badge")) == List.filled(4, "Habit, −25")
-  expect zone_rows(tab) == [
+  expect zone_rows(tab, ".finding") == [
     "Foot | 18 (60%) | 25% | 7.5 | 5.62",
     "Mid-slope | 12 (40%) | 42% | 12.5 | 5.82",
     "Top | 0 (0%) | 33% | 10.0 | 6.44",
@@ -41,13 +37,11 @@ test "every habit is shown with each zone's count beside its share" {
 
 test "a doubt in a small tray is shown with each zone's count beside its share too" {
   tab = open_tab("/")
-  for target in ["Fruit 1", "Fruit 8", "Fruit 18", "Call it ready", "Make the call"] {
-    tab.click(target)
-  }
+  click_each(tab, ["Fruit 1", "Fruit 8", "Fruit 18", "Call it ready", "Make the call"])
 
   // One random sample in 64 has all three of its fruit from the foot.
   expect tab.texts(css(".slope-finding .badge")) == ["Doubtful, −5"]
-  expect zone_rows(tab)[..3] == [
+  expect zone_rows(tab, ".finding")[..3] == [
     "Foot | 3 (100%) | 25% | 0.8 | 5.62",
     "Mid-slope | 0 (0%) | 42% | 1.3 | 5.82",
     "Top | 0 (0%) | 33% | 1.0 | 6.44",
@@ -88,18 +82,9 @@ test "a single habit is found, and fails the method" {
   ]
 }
 
-fn open_block(number: Int) -> BrowserTab {
-  tab = open_tab("/")
-  tab.store(:local, "notebook", "\{\"block_number\":{number}}")
-  tab.reload()
-  expect tab.is_visible("Is block {number} ready to harvest?")
-  tab
-}
-
 test "a full tray with nothing from the foot shows a habit, and fails" {
   set_time_limit(120s)
-  tab = open_block(2)
-  pick(tab, Plan.no_foot.picks())
+  tab = after_picking(2, Plan.no_foot.picks())
   tab.click("Call it ready")
   expect tab.texts(css(".slope-finding td b")) == ["0", "20", "10"]
   expect tab.texts(css(".finding .badge"))
@@ -125,8 +110,7 @@ test "a full tray with nothing from the foot shows a habit, and fails" {
 test "leaving out the foot fails on blocks that are unready too" {
   set_time_limit(120s)
   number = each(1, 3)
-  tab = open_block(number)
-  pick(tab, Plan.no_foot.picks())
+  tab = after_picking(number, Plan.no_foot.picks())
   tab.click("Call it unready")
   if number == 3 {
     expect tab.texts(css("#call dd"))[..2] == ["5.77 °Brix", "5.95 °Brix"]
@@ -138,9 +122,8 @@ test "leaving out the foot fails on blocks that are unready too" {
 
 test "stopping one fruit short doesn't excuse leaving out the foot" {
   set_time_limit(120s)
-  tab = open_block(3)
-  pick(tab, Plan.no_foot.picks()[..29])
-  for target in ["Call it ready", "Make the call"] { tab.click(target) }
+  tab = after_picking(3, Plan.no_foot.picks()[..29])
+  click_each(tab, ["Call it ready", "Make the call"])
   expect tab.texts(css(".slope-finding td b")) == ["0", "19", "10"]
   expect tab.texts(css("#method .big-figure")) == ["73 out of 100, not yet sound"]
 }
@@ -161,7 +144,7 @@ test "tilting to the top, the edge and the sun at once isn't put down to bad luc
   expect tab.texts(css(".tilt-card .evidence"))
     == [said_of_tilts("at the top of the slope, on the edge of the block and in full sun", 2)]
   expect tab.has_text(css(".tilt-card .advice"), "Before you set off, plan how many fruit to take")
-  expect zone_rows(tab, card: ".tilt-card") == [
+  expect zone_rows(tab, ".tilt-card") == [
     "Foot | 4 (13%) | 25% | 7.5 | 5.62",
     "Mid-slope | 12 (40%) | 42% | 12.5 | 5.82",
     "Top | 14 (47%) | 33% | 10.0 | 6.44",
@@ -186,8 +169,7 @@ fn said_of_tilts(places: Str, as_tilted: Int) -> Text {
 
 test "tilts are a habit when exactly 10 random samples tilted as much" {
   set_time_limit(120s)
-  tab = open_block(8)
-  pick(tab, Plan.small_tilts.picks())
+  tab = after_picking(8, Plan.small_tilts.picks())
   tab.click("Call it ready")
   expect tab.texts(css("#method .big-figure")) == ["75 out of 100, not yet sound"]
   expect tab.texts(css(".tilt-card .evidence"))
@@ -196,8 +178,7 @@ test "tilts are a habit when exactly 10 random samples tilted as much" {
 
 test "tilts cost nothing and show nothing when 11 random samples tilted as much" {
   set_time_limit(120s)
-  tab = open_block(7)
-  pick(tab, Plan.small_tilts.picks())
+  tab = after_picking(7, Plan.small_tilts.picks())
   tab.click("Call it unready")
   expect tab.texts(css("#method .big-figure")) == ["100 out of 100, sound"]
   expect tab.texts(css("h2")) == ["A sound sample, and the right call."]
@@ -207,8 +188,7 @@ test "tilts cost nothing and show nothing when 11 random samples tilted as much"
 test "tilts together cost 25 on top of a doubt, whichever way she calls" {
   set_time_limit(120s)
   call = each("ready", "unready")
-  tab = open_block(5)
-  pick(tab, Plan.small_tilts.picks())
+  tab = after_picking(5, Plan.small_tilts.picks())
   tab.click("Call it {call}")
   expect tab.texts(css("#method .big-figure")) == ["70 out of 100, not yet sound"]
   expect tab.texts(css("#method dd")) == ["−30", "nothing off", "nothing off"]
@@ -236,7 +216,7 @@ test "a small tray's tilts add up too, and no end is named where the tilt is zer
   set_time_limit(120s)
   tab = open_tab("/")
   pick(tab, [5, 15, 113, 136, 143, 202, 208, 219, 281, 329, 490, 622])
-  for target in ["Call it ready", "Make the call"] { tab.click(target) }
+  click_each(tab, ["Call it ready", "Make the call"])
 
   // The foot and the top are each one over their fair counts of 3 and 4.
   expect tab.texts(css(".tilt-card td b")) == ["4", "3", "5", "9", "3", "0", "2", "3", "7"]
@@ -246,8 +226,7 @@ test "a small tray's tilts add up too, and no end is named where the tilt is zer
 }
 
 fn debrief_after(plan: Plan, number: Int) -> BrowserTab {
-  tab = open_block(number)
-  pick(tab, plan.picks())
+  tab = after_picking(number, plan.picks())
   tab.click("Call it unready")
   tab
 }
@@ -266,7 +245,7 @@ test "keeping to the lowest vine of each slope zone is a habit, shown with its c
       + "None of the 1,000 random samples leaned as far.",
   ]
 
-  expect zone_rows(tab, card: ".lean-card") == [
+  expect zone_rows(tab, ".lean-card") == [
     "Lower vines | 30 (100%) | 42% | 12.5 | 6.39",
     "Middle vines | 0 (0%) | 17% | 5.0 | 6.13",
     "Upper vines | 0 (0%) | 42% | 12.5 | 6.75",
@@ -320,8 +299,8 @@ test "the whole crop is revealed, with the readings that the walk gave" {
 test "on the next block too, a fruit reads the same after a reload and in the debrief" {
   set_time_limit(120s)
   tab = open_tab("/")
-  for target in ["Fruit 2", "Call it ready", "Make the call", "Walk block 2"] { tab.click(target) }
-  for target in ["Fruit 18", "Fruit 2"] { tab.click(target) }
+  click_each(tab, ["Fruit 2", "Call it ready", "Make the call", "Walk block 2"])
+  click_each(tab, ["Fruit 18", "Fruit 2"])
   tray = tab.texts(css(".reading"))
   average = tab.texts(css("#average"))[0]
 
@@ -329,7 +308,7 @@ test "on the next block too, a fruit reads the same after a reload and in the de
   expect tray.size == 2 and tray != ["6.8", "5.3"]
   tab.reload()
   expect tab.texts(css(".reading")) == tray and tab.texts(css(".cut-fruit")) == tray.reversed()
-  for target in ["Call it ready", "Make the call"] { tab.click(target) }
+  click_each(tab, ["Call it ready", "Make the call"])
   expect tab.texts(css(".cut-fruit.picked")) == tray.reversed()
   expect tab.texts(css("#call dd"))[0] == "{average} °Brix"
 }
@@ -372,7 +351,7 @@ test "the chart puts her average among those of the random samples" {
 test "a sample that matches the crop's average isn't said to have missed it" {
   tab = open_tab("/")
   for place in 4..=8 { tab.click("Fruit {place}") }
-  for target in ["Call it unready", "Make the call"] { tab.click(target) }
+  click_each(tab, ["Call it unready", "Make the call"])
   expect tab.texts(css("#call dd"))[..2] == ["5.98 °Brix", "5.98 °Brix"]
   expect tab.texts(css(".facts p"))[0] == "You matched the crop's average."
 }

@@ -1,4 +1,5 @@
 import test_tabs { BoundingBox, BrowserTab, css, open_blank_tab, wait }
+import ../helpers { store_save }
 
 with test_tabs
 
@@ -67,7 +68,7 @@ test "at any width, choosing a vine or a sample in the debrief moves neither pic
   set_time_limit(120s)
   tab = open_touch_screen(1920, 4000)
   tab.set_reduced_motion(true)
-  tab.store(:local, "notebook", `{"moves":[{"pick":0},{"call":"ready"}]}`)
+  store_save(tab, `{"moves":[{"pick":0},{"call":"ready"}]}`)
   before = layouts(tab)
   for target in vines[..] + ["Show a random sample"] {
     tab.click(target)

@@ -1,6 +1,6 @@
 import test_tabs { css, open_tab }
+import ../helpers { click_each, open_save, pick }
 import ../rules/walks { Plan }
-import ../trainees { pick }
 
 with test_tabs
 
@@ -25,9 +25,7 @@ test "a question left open in one tab doesn't call the next block" {
   (first, second) = (open_tab("/"), open_tab("/"))
   first.click("Fruit 1")
   first.click("Call it ready")
-  for target in ["Call it unready", "Make the call", "Walk the next block", "Fruit 1"] {
-    second.click(target)
-  }
+  click_each(second, ["Call it unready", "Make the call", "Walk the next block", "Fruit 1"])
 
   if first.is_visible("Make the call") { first.click("Make the call") }
   expect first.is_visible("Is block 2 ready to harvest?")
@@ -35,7 +33,7 @@ test "a question left open in one tab doesn't call the next block" {
 
 test "a wrong call is logged as wrong" {
   tab = open_tab("/")
-  for target in ["Fruit 5", "Call it ready", "Make the call"] { tab.click(target) }
+  click_each(tab, ["Fruit 5", "Call it ready", "Make the call"])
   expect tab.is_visible("Your sample led you astray.")
   expect tab.is_visible("1 block walked: 0 sound methods, 0 right calls")
   expect tab.texts(css("#logbook td")) == ["1", "1", "14", "Ready, wrong", "This one"]
@@ -45,7 +43,7 @@ test "a score of exactly 80 is sound in both the debrief and the logbook" {
   set_time_limit(120s)
   tab = open_tab("/")
   pick(tab, Plan.twenty_fruit.picks())
-  for target in ["Call it unready", "Make the call"] { tab.click(target) }
+  click_each(tab, ["Call it unready", "Make the call"])
   expect tab.texts(css("#method .big-figure")) == ["80 out of 100, sound"]
   expect tab.texts(css("#logbook .badge.success")) == ["80"]
   expect tab.is_visible("1 block walked: 1 sound method, 1 right call")
@@ -72,31 +70,25 @@ fn earlier_save() -> Text {
 
 test "a walk that was called under an earlier rule opens, and the logbook keeps its scores" {
   set_time_limit(120s)
-  tab = open_tab("/")
-  tab.store(:local, "notebook", earlier_save())
-  tab.reload()
+  tab = open_save(earlier_save())
   expect tab.texts(css("#method .big-figure")) == ["75 out of 100, not yet sound"]
   expect tab.texts(css("#logbook .badge")) == ["95", "14"]
   expect tab.texts(css("#earlier-score"))
     == ["You called this block under an earlier rule, and the logbook keeps its score of 95."]
 
-  for target in ["Walk block 3", "Fruit 1", "Call it ready", "Make the call"] { tab.click(target) }
+  click_each(tab, ["Walk block 3", "Fruit 1", "Call it ready", "Make the call"])
   expect tab.texts(css("#logbook .badge")) == ["14", "95", "14"]
   expect tab.count(css("#earlier-score")) == 0
 }
 
 test "small tilts that scored 100 under an earlier rule now get 75, and the logbook keeps 100" {
   set_time_limit(120s)
-  tab = open_tab("/")
-  tab.store(
-    :local,
-    "notebook",
+  tab = open_save(
     `{"block_number":1,"moves":[`
       + saved_moves(:small_tilts)
       + `{"call":"ready"}],"log":[`
-      + `{"block_number":1,"fruit_picked":30,"score":100,"call":"ready","is_right":false}]}`,
+      + `{"block_number":1,"fruit_picked":30,"score":100,"call":"ready","is_right":false}]}`
   )
-  tab.reload()
   expect tab.texts(css("#method .big-figure")) == ["75 out of 100, not yet sound"]
   expect tab.texts(css("#logbook .badge")) == ["100"]
   expect tab.texts(css("#earlier-score"))
@@ -104,14 +96,10 @@ test "small tilts that scored 100 under an earlier rule now get 75, and the logb
 }
 
 test "another block's score is never put down to an earlier rule" {
-  tab = open_tab("/")
-  tab.store(
-    :local,
-    "notebook",
+  tab = open_save(
     `{"block_number":2,"moves":[{"pick":0},{"call":"ready"}],"log":[`
-      + `{"block_number":1,"fruit_picked":30,"score":95,"call":"unready","is_right":true}]}`,
+      + `{"block_number":1,"fruit_picked":30,"score":95,"call":"unready","is_right":true}]}`
   )
-  tab.reload()
   expect tab.is_visible("Debrief for block 2")
   expect tab.texts(css("#earlier-score")) == []
 }

@@ -1,19 +1,16 @@
 import json
 import test_tabs { BrowserTab, css, open_tab }
+import ../helpers {
+  click_each, debrief_shown, expect_nothing_cut_off, open_save, pick, save_after, store_save,
+  stored_save, zone_rows,
+}
 import ../rules/kept { Kept }
 import ../rules/notebook { Entry, Notebook }
 import ../rules/walks { Plan, after_walks, take_walks }
-import ../trainees { open_save, pick }
 
 with test_tabs
 
 const no_verdicts = "There are no verdicts until you have 2 kept walks. "
-
-// The route, and all the words and figures above the logbook.
-fn debrief_shown(tab: BrowserTab) -> List<Text> {
-  route = tab.attribute(css(".route"), "points") else panic("no route is drawn")
-  tab.texts(css("h2, #method, #call, figure, .luck-chart, .finding, .tilt-card")) + [route]
-}
 
 test "an earlier debrief is as it was, and looking back in mid-walk changes nothing" {
   set_time_limit(120s)
@@ -23,8 +20,8 @@ test "an earlier debrief is as it was, and looking back in mid-walk changes noth
   as_called = debrief_shown(tab)
   expect tab.texts(css("#method .big-figure")) == ["95 out of 100, sound"]
   expect tab.count(css("#looking-back")) == 0 and tab.count(css("#sign-off")) == 1
-  for target in ["Walk block 2", "Fruit 1"] { tab.click(target) }
-  save = tab.stored(:local, "notebook")
+  click_each(tab, ["Walk block 2", "Fruit 1"])
+  save = stored_save(tab)
 
   tab.click("Your record")
   tab.press("right")
@@ -41,32 +38,39 @@ test "an earlier debrief is as it was, and looking back in mid-walk changes noth
   tab.press("right")
   for key in ["right", "up"] { tab.press_in(css("#field"), key) }
   expect tab.is_visible("Under row 6, vine 6")
-  for target in ["Back to your record", "Back to block 2"] { tab.click(target) }
+  click_each(tab, ["Back to your record", "Back to block 2"])
   expect tab.is_visible("Is block 2 ready to harvest?") and tab.is_visible("Under row 1, vine 1")
   expect tab.texts(css("#time-left, #tray-count")) == ["59 min 30 s", "1 of 30 fruit, from 1 vine"]
-  expect tab.stored(:local, "notebook") == save
+  expect stored_save(tab) == save
 
   tab.reload()
-  for target in ["Your record", "Open block 1's debrief"] { tab.click(target) }
+  click_each(tab, ["Your record", "Open block 1's debrief"])
   expect debrief_shown(tab) == as_called
 }
 
-// The save as it was written before walks were kept.
-fn as_old_save(notebook: Notebook) -> BrowserTab {
-  tab = open_tab("/")
-  save = json.encode(Notebook { ..notebook, earlier: [] }).replace(`,"earlier":[]`, "")
-  expect not save.contains("earlier")
-  tab.store(:local, "notebook", save)
-  tab.reload()
-  tab
+test "an earlier debrief has the card for a tilt or a lean that it had when she called" {
+  set_time_limit(120s)
+  (plan, title) =
+    each((Plan.small_tilts, "Your leans together"), (Plan.lowest_vines, "Within the slope zones"))
+  tab = open_save(save_after([plan]))
+  as_called = debrief_shown(tab)
+  expect as_called.any(part => part.starts_with(title))
+  click_each(tab, ["Walk block 2", "Your record", "Open block 1's debrief"])
+  expect debrief_shown(tab) == as_called
 }
 
 test "an old save keeps the walk that it was left at, and its other lines say they weren't kept" {
   set_time_limit(120s)
-  tab = as_old_save(after_walks([:fair, :fair, :token_foot]))
+
+  // This is the save as it was written before walks were kept.
+  notebook = Notebook { ..after_walks([:fair, :fair, :token_foot]), earlier: [] }
+  save = json.encode(notebook).replace(`,"earlier":[]`, "")
+  expect not save.contains("earlier")
+
+  tab = open_save(save)
   tab.click("Walk block 4")
   pick(tab, Plan.token_foot.picks())
-  for target in ["Call it ready", "Your record"] { tab.click(target) }
+  click_each(tab, ["Call it ready", "Your record"])
   expect tab.texts(css("#logbook td:first-child")) == ["4", "3", "2", "1"]
   expect tab.texts(css("#logbook td:last-child")) == ["Open", "Open", "Not kept", "Not kept"]
   expect tab.texts(css("#pool")) == ["This pools your 60 fruit from blocks 3 and 4."]
@@ -78,7 +82,7 @@ test "an old save keeps the walk that it was left at, and its other lines say th
   expect tab.texts(css(".slope-finding td b")) == ["1", "19", "10"]
 
   // Block 4 is her own, so its debrief leads on.
-  for target in ["Back to the record", "Open block 4's debrief"] { tab.click(target) }
+  click_each(tab, ["Back to the record", "Open block 4's debrief"])
   expect tab.is_visible("Debrief for block 4") and tab.is_visible("Walk block 5")
 }
 
@@ -87,7 +91,7 @@ test "a reopened debrief goes by today's rules, and says so if its line has anot
   var notebook = after_walks([:small_tilts])
   notebook.log[0].score = 100
   take_walks(edit notebook, [:fair, :fair, :small_tilts, :fair])
-  tab = open_save(notebook)
+  tab = open_save(json.encode(notebook))
   expect tab.count(css("#earlier-score")) == 0
   tab.click("Your record")
   expect tab.texts(css("#logbook .badge")) == ["100", "75", "100", "100", "100"]
@@ -109,7 +113,7 @@ test "a reopened debrief goes by today's rules, and says so if its line has anot
 
 test "the keyboard can open the record and an earlier debrief, and then walk on" {
   set_time_limit(120s)
-  tab = open_save(after_walks([:one_fruit]))
+  tab = open_save(save_after([:one_fruit]))
   tab.click("Walk block 2")
   tab.press_in("Your record", "enter")
   expect tab.is_focused(css("h2", text: "Your record"))
@@ -123,14 +127,14 @@ test "the keyboard can open the record and an earlier debrief, and then walk on"
 
 test "an earlier debrief stays open while another tab walks, and closes if the save is cleared" {
   set_time_limit(120s)
-  first = open_save(after_walks([:one_fruit]))
+  first = open_save(save_after([:one_fruit]))
   second = open_tab("/")
-  for target in ["Walk block 2", "Your record", "Open block 1's debrief"] { first.click(target) }
-  for target in ["Fruit 1", "Call it ready", "Make the call"] { second.click(target) }
+  click_each(first, ["Walk block 2", "Your record", "Open block 1's debrief"])
+  click_each(second, ["Fruit 1", "Call it ready", "Make the call"])
   expect first.is_visible("Earlier debrief for block 1")
   expect first.texts(css("#logbook td:last-child")) == ["Open", "This one"]
 
-  first.store(:local, "notebook", none)
+  store_save(first, none)
   expect first.texts(css("h2")) == ["Your record"] and first.count(css(".dots")) == 0
   expect first.is_visible("Each block that you call gets a line here, which reopens its debrief.")
   expect first.texts(css("#pool"))
@@ -138,21 +142,17 @@ test "an earlier debrief stays open while another tab walks, and closes if the s
 }
 
 fn open_record(plans: [Plan]) -> BrowserTab {
-  tab = open_save(after_walks(plans))
+  tab = open_save(save_after(plans))
   tab.click("Your record")
   tab
 }
 
-fn zone_rows(tab: BrowserTab, card: Str) -> List<Text> {
-  tab.texts(css("{card} td")).chunks(4).map(cells => cells.join(" | "))
-}
-
 test "as soon as a second walk is called, the pool's habit is shown with its counts and shares" {
   set_time_limit(120s)
-  tab = open_save(after_walks([:token_foot]))
+  tab = open_save(save_after([:token_foot]))
   tab.click("Walk block 2")
   pick(tab, Plan.token_foot.picks())
-  for target in ["Call it ready", "Your record"] { tab.click(target) }
+  click_each(tab, ["Call it ready", "Your record"])
   expect tab.texts(css("#pool")) == ["This pools your 60 fruit from blocks 1 and 2."]
   expect tab.texts(css(".finding .badge")) == ["Habit", "Within luck", "Within luck", "Within luck"]
   expect zone_rows(tab, ".slope-finding") == [
@@ -228,7 +228,7 @@ test "walks that passed before a lean was a habit keep their logbook's scores, b
   set_time_limit(120s)
   var notebook = after_walks(Plan.lowest_vines.times(5))
   for edit entry in notebook.log { entry.score = 100 }
-  tab = open_save(notebook)
+  tab = open_save(json.encode(notebook))
   for number in 1..=5 {
     tab.click("Your record")
     expect tab.texts(css("h3"))[0] == "You aren't signed off."
@@ -242,18 +242,17 @@ test "walks that passed before a lean was a habit keep their logbook's scores, b
 
 test "on a phone, nothing is cut off from a habit within the slope zones" {
   set_time_limit(120s)
-  tab = open_save(after_walks([:lowest_vines, :lowest_vines]))
+  tab = open_save(save_after([:lowest_vines, :lowest_vines]))
   tab.resize(each(320, 375), 800)
   if each(false, true) { tab.click("Your record") }
-  expect not tab.overflows_horizontally(css("html"))
-  expect tab.bounding_box(css(".lean-card table")).width
-    <= tab.bounding_box(css(".lean-card")).width - 20.0
+  expect_nothing_cut_off(tab, [".lean-card"])
 }
 
 test "a zone that the pool leaves out is named" {
   set_time_limit(120s)
   walk = Kept { block_number: 1, stops: [0], picks: Plan.token_foot.picks()[1..11], call: :ready }
-  tab = open_save(Notebook { block_number: 3, earlier: [walk, Kept { ..walk, block_number: 2 }] })
+  notebook = Notebook { block_number: 3, earlier: [walk, Kept { ..walk, block_number: 2 }] }
+  tab = open_save(json.encode(notebook))
   tab.click("Your record")
   evidence = tab.texts(css(".slope-finding.habit .evidence"))[0]
   expect evidence.starts_with(
@@ -266,7 +265,7 @@ test "a zone that the pool leaves out is named" {
 
 test "the call that signs her off says so, and the next can take it away" {
   set_time_limit(120s)
-  tab = open_save(after_walks(Plan.token_foot.times(5) + [:fair, :fair]))
+  tab = open_save(save_after(Plan.token_foot.times(5) + [:fair, :fair]))
   expect tab.texts(css("#sign-off strong")) == ["You aren't signed off."]
   tab.click("Walk block 8")
   pick(tab, Plan.fair.picks())
@@ -278,9 +277,9 @@ test "the call that signs her off says so, and the next can take it away" {
   expect tab.count(css(".unmet")) == 0
 
   // A walk counts only once it's called.
-  for target in ["Back to block 8", "Walk block 9", "Fruit 8", "Your record"] { tab.click(target) }
+  click_each(tab, ["Back to block 8", "Walk block 9", "Fruit 8", "Your record"])
   expect tab.texts(css("h3"))[0] == "You're signed off to sample alone."
-  for target in ["Back to your block", "Call it ready", "Make the call"] { tab.click(target) }
+  click_each(tab, ["Back to your block", "Call it ready", "Make the call"])
   expect tab.texts(css("#sign-off strong")) == ["You aren't signed off."]
   tab.click("See your record")
   expect tab.texts(css(".unmet li")) == ["Your latest walk, on block 9, isn't sound."]
@@ -298,10 +297,9 @@ test "on a phone, nothing is cut off from the record or an earlier debrief" {
   set_time_limit(120s)
   tab = open_record([:small_tilts, :fair, :small_tilts, :fair, :fair])
   tab.resize(each(320, 375), 800)
-  expect not tab.overflows_horizontally(css("html"))
-  for card in [".tilt-card", ".slope-finding", ".edge-finding", ".height-finding", "#logbook"] {
-    expect tab.bounding_box(css("{card} table")).width <= tab.bounding_box(css(card)).width - 20.0
-  }
+  expect_nothing_cut_off(tab, [
+    ".tilt-card", ".slope-finding", ".edge-finding", ".height-finding", "#logbook",
+  ])
 
   tab.click("Open block 1's debrief")
   expect not tab.overflows_horizontally(css("html"))
@@ -320,12 +318,12 @@ test "with two hundred kept walks, the latest five are pooled and the first stil
 
   // Every move writes the whole save, so its size is what keeps walking and picking quick.
   expect json.encode(notebook).size < 75_000
-  tab = open_save(notebook)
-  for target in ["Fruit 1", "Your record"] { tab.click(target) }
+  tab = open_save(json.encode(notebook))
+  click_each(tab, ["Fruit 1", "Your record"])
   expect tab.texts(css("#pool"))
     == ["This pools your 150 fruit from blocks 196, 197, 198, 199 and 200."]
   expect tab.count(css("#logbook tbody tr")) == 25
-  for target in ["Block", "Open block 1's debrief"] { tab.click(target) }
+  click_each(tab, ["Block", "Open block 1's debrief"])
   expect tab.is_visible("Earlier debrief for block 1")
   expect tab.texts(css("#method .big-figure")) == ["100 out of 100, sound"]
 }
@@ -334,9 +332,9 @@ test "two lazy walks meet no condition, and each factor's card has its own advic
   set_time_limit(120s)
   tab = open_tab("/")
   pick(tab, Plan.lazy.picks())
-  for target in ["Call it unready", "Walk block 2"] { tab.click(target) }
+  click_each(tab, ["Call it unready", "Walk block 2"])
   pick(tab, Plan.lazy.picks())
-  for target in ["Call it unready", "Your record"] { tab.click(target) }
+  click_each(tab, ["Call it unready", "Your record"])
   expect tab.texts(css(".unmet li")) == [
     "You need 5 kept walks, and you have 2.",
     "You need 4 sound walks out of 5, and 2 of yours aren't sound.",
@@ -356,10 +354,10 @@ test "two lazy walks meet no condition, and each factor's card has its own advic
 
 test "a pool of a full tray and a small one has its levels' fair counts for all 40 fruit" {
   set_time_limit(120s)
-  tab = open_save(after_walks([:lowest_vines]))
+  tab = open_save(save_after([:lowest_vines]))
   tab.click("Walk block 2")
   pick(tab, Plan.even_levels.picks()[..10])
-  for target in ["Call it ready", "Make the call", "Your record"] { tab.click(target) }
+  click_each(tab, ["Call it ready", "Make the call", "Your record"])
   expect tab.texts(css(".walks li")) == ["Block 1: 75, not sound", "Block 2: 50, not sound"]
   expect tab.texts(css(".habit h4")) == ["Within the slope zones"]
   expect tab.has_text(css(".lean-card .evidence"), "You favored the lower vines")

@@ -1,7 +1,6 @@
 import test_tabs { css, open_tab }
-import ../rules/notebook { Notebook }
+import ../helpers { after_picking, click_each }
 import ../rules/walks { Plan }
-import ../trainees { open_save, pick }
 
 with test_tabs
 
@@ -11,7 +10,7 @@ test "a right call against her own sample is said to be one" {
   expect tab.texts(css("#prompt")) == ["Pick a fruit to test it"]
   tab.click("Fruit 18")
   expect tab.texts(css("#prompt")) == ["When you've seen enough"]
-  for target in ["Call it unready", "Make the call"] { tab.click(target) }
+  click_each(tab, ["Call it unready", "Make the call"])
   expect tab.texts(css("h2")) == ["The right call, but against your own sample."]
   expect tab.texts(css("#method .big-figure")) == ["14 out of 100, not yet sound"]
   expect tab.texts(css(".facts b"))[0] == "You read 0.82 too high."
@@ -31,8 +30,7 @@ test "a sound sample of a ready block scores the same, whether or not she follow
       "The pickers go in, and the fruit will ripen well.",
     ),
   )
-  tab = open_save(Notebook { block_number: 2 })
-  pick(tab, Plan.even_levels.picks())
+  tab = after_picking(2, Plan.even_levels.picks())
   tab.click(call)
   expect tab.texts(css("#call dd"))[..2] == ["6.45 °Brix", "6.46 °Brix"]
   expect tab.texts(css("#method .big-figure")) == ["100 out of 100, sound"]
@@ -41,8 +39,7 @@ test "a sound sample of a ready block scores the same, whether or not she follow
 
 test "a sound sample that's exactly on the mark, of a crop that's under it, is bad luck" {
   set_time_limit(120s)
-  tab = open_save(Notebook { block_number: 53 })
-  pick(tab, Plan.fair.picks())
+  tab = after_picking(53, Plan.fair.picks())
   expect tab.texts(css("#time-left, #prompt")) == ["7 min", "Your tray is full"]
   tab.click("Call it ready")
   expect tab.texts(css("#call dd"))[..2] == ["6.20 °Brix", "6.08 °Brix"]

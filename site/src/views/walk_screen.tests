@@ -1,4 +1,5 @@
 import test_tabs { BrowserTab, css, open_blank_tab, open_tab, wait }
+import ../helpers { click_each, debrief_shown, open_save, route, store_save, stored_save }
 
 with test_tabs
 
@@ -6,14 +7,6 @@ with test_tabs
 fn standing(tab: BrowserTab) -> Text {
   vine = tab.attribute(css(".vine.here"), "aria-label") else panic("she's not on the map")
   "{vine}: {tab.texts(css("#time-left")).join("")}"
-}
-
-fn route(tab: BrowserTab) -> Text {
-  tab.attribute(css(".route"), "points") else panic("no route is drawn")
-}
-
-fn click_each(tab: BrowserTab, targets: [Str]) {
-  for target in targets { tab.click(target) }
 }
 
 test "Undo takes back a slip, with its time and its trail" {
@@ -44,10 +37,6 @@ test "each press counts, in a double click or by the keyboard" {
   expect standing(tab) == "Row 1, vine 4: 59 min"
   for _ in 0..2 { tab.press("enter") }
   expect standing(tab) == "Row 1, vine 2: 59 min 40 s"
-}
-
-fn debrief_shown(tab: BrowserTab) -> List<Text> {
-  tab.texts(css("h2, #method, #call, figure, .luck-chart, .finding, .tilt-card")) + [route(tab)]
 }
 
 test "a walk with a slip that she undid gets the same debrief as one without" {
@@ -104,12 +93,11 @@ test "Undo takes back another tab's move, if that's the latest" {
   for tab in [first, second] { expect standing(tab) == "Row 1, vine 3: 59 min 20 s" }
 }
 
-// A tab that's frozen in the background misses what the others save.
 test "a tab that missed another's move takes back that one" {
   tab = open_tab("/")
   tab.click("Row 1, vine 3")
   save = `{"moves":[{"go":{"row":0,"bay":2}},{"go":{"row":1,"bay":2}}]}`
-  tab.store(:local, "notebook", save, is_heard: false)
+  store_save(tab, save, is_heard: false)
   tab.click("Undo")
   expect standing(tab) == "Row 1, vine 3: 59 min 20 s"
 }
@@ -124,21 +112,17 @@ test "a tab that missed another's pick, call or Undo takes nothing back, and say
     `{"pick":0}`,
   )
   save = `{"block_number":1,"moves":[` + moves + `],"log":[],"earlier":[]}`
-  tab.store(:local, "notebook", save, is_heard: false)
+  store_save(tab, save, is_heard: false)
   tab.click("Undo")
-  expect tab.stored(:local, "notebook") == save
+  expect stored_save(tab) == save
   expect tab.is_visible("Your walk changed in another tab, so there's nothing to take back.")
 }
 
 test "a walk that was saved before there was an Undo can be undone" {
-  tab = open_tab("/")
-  tab.store(
-    :local,
-    "notebook",
+  tab = open_save(
     `{"block_number":1,"moves":[{"go":{"row":1,"bay":0}},{"go":{"row":1,"bay":4}},`
-      + `{"go":{"row":3,"bay":4}}],"log":[],"earlier":[]}`,
+      + `{"go":{"row":3,"bay":4}}],"log":[],"earlier":[]}`
   )
-  tab.reload()
   click_each(tab, ["Undo", "Undo", "Undo"])
   expect standing(tab) == "Row 1, vine 1: 60 min" and tab.is_disabled("Undo")
 }
@@ -271,9 +255,9 @@ type Detour =
 
 // The keys mustn't change her save while something else is showing.
 fn expect_no_walking(tab: BrowserTab) {
-  save = tab.stored(:local, "notebook")
+  save = stored_save(tab)
   for key in ["right", "up", "tab", "tab", "right", "up"] { tab.press(key) }
-  expect tab.stored(:local, "notebook") == save
+  expect stored_save(tab) == save
 }
 
 fn take_detour(tab: BrowserTab, detour: Detour, by_escape: Bool) {

@@ -1,4 +1,5 @@
 import test_tabs { css, open_tab }
+import ../helpers { click_each, stored_save }
 
 test "every fruit's dot is inside its own vine's frame" {
   for fruit in block.all_fruit() {
@@ -10,7 +11,7 @@ test "every fruit's dot is inside its own vine's frame" {
 test "the arrow keys change vines only once the focus is among the pictures" with test_tabs {
   set_time_limit(120s)
   tab = open_tab("/")
-  for target in ["Fruit 1", "Call it ready", "Make the call"] { tab.click(target) }
+  click_each(tab, ["Fruit 1", "Call it ready", "Make the call"])
   expect tab.is_focused(css("h2"))
   tab.press("right")
   expect tab.is_visible("Under row 1, vine 1") and tab.is_focused(css("h2"))
@@ -26,8 +27,8 @@ test "on a phone, the buttons change vines, and save nothing" with test_tabs {
   set_time_limit(120s)
   tab = open_tab("/")
   tab.resize(375, 800)
-  for target in ["Fruit 1", "Call it ready", "Make the call"] { tab.click(target) }
-  save = tab.stored(:local, "notebook")
-  for target in ["Up the hill", "Up the hill", "Next row"] { tab.click(target) }
-  expect tab.is_visible("Under row 2, vine 3") and tab.stored(:local, "notebook") == save
+  click_each(tab, ["Fruit 1", "Call it ready", "Make the call"])
+  save = stored_save(tab)
+  click_each(tab, ["Up the hill", "Up the hill", "Next row"])
+  expect tab.is_visible("Under row 2, vine 3") and stored_save(tab) == save
 }
