@@ -80,3 +80,12 @@ test "random clicks and reloads break nothing, on the walk or in the debrief" {
 
   tab.run_random_steps(40)
 }
+
+test "two tabs share one tray" {
+  (first, second) = (open_tab("/"), open_tab("/"))
+  first.click("Fruit 1")
+  second.click("Fruit 2")
+  first.click("Fruit 3")
+  expect second.is_disabled("Fruit 1") and first.is_disabled("Fruit 2")
+  expect second.texts(css(".reading")) == ["5.9", "5.3", "5.8"]
+}

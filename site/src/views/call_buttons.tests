@@ -56,3 +56,48 @@ test "a full tray's call, which asks no question, isn't made on a later block's 
   tab.click("Call it ready")
   expect tab.is_visible("Is block 2 ready to harvest?") and tab.is_visible(tray_changed)
 }
+
+test "a call needs a sample, and an early one can be thought better of" {
+  tab = open_tab("/")
+  expect tab.is_disabled("Call it ready") and tab.is_disabled("Call it unready")
+  tab.click("Fruit 1")
+  tab.click("Call it ready")
+  tab.click("Keep picking")
+  tab.click("Fruit 2")
+  tab.click("Call it unready")
+  expect tab.is_visible("Call it unready on 2 of 30 fruit?")
+  tab.click("Make the call")
+  tab.reload()
+  expect tab.texts(css("#method dd")) == ["nothing off", "−56", "−28"]
+}
+
+test "when time runs out she's told, and can still call" {
+  tab = open_tab("/")
+  for _ in 0..4 {
+    tab.click("Row 8, vine 12")
+    tab.click("Row 1, vine 1")
+  }
+
+  expect tab.is_visible("There isn't time for that before the courier leaves.")
+  for place in 1..=4 { tab.click("Fruit {place}") }
+  expect tab.texts(css("#time-left, #prompt")) == ["10 s", "The courier is here"]
+  tab.click("Call it ready")
+  expect tab.is_visible("Debrief for block 1") and tab.is_visible("3 of 30 fruit")
+}
+
+test "she's told to call when the only fruit that there's time for is already in her tray" {
+  set_time_limit(120s)
+  tab = open_tab("/")
+  for place in 1..=8 { tab.click("Fruit {place}") }
+  for vine in ["Row 8, vine 12", "Row 8, vine 12", "Row 8, vine 12", "Row 1, vine 7"] {
+    tab.click(vine)
+    tab.click("Row 1, vine 1")
+  }
+
+  // That leaves time for a low fruit, but not for the walk to a vine that still has one.
+  tab.click("Fruit 9")
+  expect tab.texts(css("#time-left, #prompt")) == ["30 s", "The courier is here"]
+  expect tab.is_visible("Foot · Edge · Time to call")
+  tab.click("Call it ready")
+  expect tab.is_visible("Debrief for block 1")
+}

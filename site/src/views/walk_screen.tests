@@ -330,3 +330,20 @@ test "the clock's bar is late from ten minutes on, and Undo gives its usual colo
   tab.click("Undo")
   expect standing(tab) == "Row 1, vine 2: 10 min 20 s" and tab.count(css(".late .track")) == 0
 }
+
+test "the arrow keys walk, and stop at the side of the block" {
+  tab = open_tab("/")
+  for key in ["left", "down", "right", "right", "up"] { tab.press(key) }
+  expect tab.attribute(css(".vine.here"), "aria-label") == "Row 2, vine 3"
+  expect tab.texts(css("#time-left")) == ["58 min 40 s"]
+}
+
+test "the keyboard can pick, and then walk on" {
+  tab = open_tab("/")
+  tab.press_in("Fruit 1", "enter")
+  tab.press_in("Fruit 2", "space")
+  expect tab.texts(css(".picked-count")) == ["2"]
+  for key in ["right", "right", "right", "up"] { tab.press(key) }
+  expect tab.is_visible("Under row 2, vine 4")
+    and tab.is_visible("Mid-slope · One vine in · Tray has room for 28")
+}
