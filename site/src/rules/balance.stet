@@ -1,5 +1,5 @@
 // Tells habit from luck, by asking how often a random sample is as lopsided as the trainee's.
-import ./block { Fruit, fruit_count }
+import ./block { Fruit }
 import ./census { Census, Comparison, Tally, compare, surplus_of_census, surplus_of_sample }
 import ./zones { Canopy, Factor, Zone }
 
@@ -21,21 +21,21 @@ pub table Verdict | label: Str {
 // verdict has the counts and shares of all the factor's zones to show with it.
 pub type Finding {
   pub readonly factor: Factor,
-  pub readonly tallies: List<Tally>,
+  pub readonly tallies: List<Tally<Zone>>,
   // How many of the random samples were at least as lopsided. If she left out a zone, those are the
   // ones that left it out too.
   pub readonly as_lopsided: Size,
 }
-  claim @tallies.size == 3 and every i in 0..3 { @tallies[i].zone == @factor.zones()[i] }
+  claim @tallies.size == 3 and every i in 0..3 { @tallies[i].part == @factor.zones()[i] }
 
 pub fn examine(comparison: Comparison, factor: Factor) -> Finding {
   claim result.factor == factor
-  claim every tally in result.tallies { tally == comparison.own.tally(tally.zone) }
+  claim every tally in result.tallies { tally == comparison.own.tally(tally.part) }
   claim if result.left_out() is some(empty) {
     result.tallies.has(empty)
       and empty.picked == 0
       and result.as_lopsided
-        == comparison.random.count(other => other.tally(empty.zone).picked == 0)
+        == comparison.random.count(other => other.tally(empty.part).picked == 0)
   } else {
     result.as_lopsided == comparison.random.count(
       other => lopsidedness_of_census(other, factor)
@@ -45,7 +45,7 @@ pub fn examine(comparison: Comparison, factor: Factor) -> Finding {
 
   tallies = factor.zones().map(zone => comparison.own.tally(zone))
   as_lopsided = if left_out_of(tallies) is some(empty) {
-    comparison.random.count(other => other.tally(empty.zone).picked == 0)
+    comparison.random.count(other => other.tally(empty.part).picked == 0)
   } else {
     hers = lopsidedness(comparison.own, factor)
     comparison.random.count(other => lopsidedness(other, factor) >= hers)
@@ -86,8 +86,8 @@ pub proof fn one_tray_is_examined_truly(
 ) {
   spec finding = examine(compare(canopy, picks, samples), factor)
   claim every tally in finding.tallies {
-    tally.picked == picks.count(fruit => canopy.zone_of(fruit, factor) == tally.zone)
-      and tally.fair == picks.size * canopy.count_in(block.all_fruit(), tally.zone)
+    tally.picked == picks.count(fruit => canopy.zone_of(fruit, factor) == tally.part)
+      and tally.fair == picks.size * canopy.count_in(block.all_fruit(), tally.part)
   }
 
   // No pick is left out of the counts, or counted twice.
@@ -98,9 +98,9 @@ pub proof fn one_tray_is_examined_truly(
   claim (finding.left_out() is not none)
     == (picks.size >= 20 and any tally in finding.tallies { tally.picked == 0 })
   claim if finding.left_out() is some(empty) {
-    empty.zone.factor == factor
-      and canopy.count_in(picks, empty.zone) == 0
-      and finding.as_lopsided == samples.count(sample => canopy.count_in(sample, empty.zone) == 0)
+    empty.part.factor == factor
+      and canopy.count_in(picks, empty.part) == 0
+      and finding.as_lopsided == samples.count(sample => canopy.count_in(sample, empty.part) == 0)
   }
 
   // Otherwise that number is of the random samples that were at least as lopsided.
@@ -116,7 +116,7 @@ pub proof fn one_tray_is_examined_truly(
 
 // The first zone that a large tray has no fruit from. Lopsidedness can't judge such a tray, since
 // luck hardly ever empties a small zone, but far more often puts a large one as far from its share.
-fn left_out_of(tallies: [Tally]) -> Tally? {
+fn left_out_of(tallies: [Tally<Zone>]) -> Tally<Zone>? {
   if tallies.sum(tally => tally.picked) < covering_size { return none }
   tallies.first_where(tally => tally.picked == 0)
 }
@@ -132,19 +132,14 @@ fn lopsidedness(counted: Census, factor: Factor) -> Int {
 
 pub fn Finding.sample_size(self) -> Int { @tallies.sum(tally => tally.picked) }
 
-// The zone's fair count over all the fruit that was picked.
-pub fn Finding.share(self, tally: Tally) -> F64 {
-  F64(tally.fair) / F64(@sample_size() * fruit_count)
-}
-
-pub fn Finding.furthest_off(self) -> Tally {
+pub fn Finding.furthest_off(self) -> Tally<Zone> {
   claim @tallies.has(result)
   claim every tally in @tallies { tally.surplus().abs() <= result.surplus().abs() }
 
   @tallies.max_by(tally => tally.surplus().abs()) else panic("a factor has three zones")
 }
 
-pub fn Finding.left_out(self) -> Tally? {
+pub fn Finding.left_out(self) -> Tally<Zone>? {
   claim (result is not none)
     == (@sample_size() >= 20 and any tally in @tallies { tally.picked == 0 })
 

@@ -19,7 +19,7 @@ test "a finding has each zone's count beside its share" {
   finding = slope_finding(on_slope(11, 1, 12))
   expect finding.tallies.map(tally => tally.picked) == [11, 1, 12]
   expect finding.tallies.map(tally => tally.fair_count().to_fixed(1)) == ["6.0", "10.0", "8.0"]
-  expect finding.furthest_off().zone == :mid_slope
+  expect finding.furthest_off().part == :mid_slope
 }
 
 test "a random sample that's exactly as lopsided counts in the trainee's favor" {
@@ -45,7 +45,7 @@ test "on each of forty blocks, an empty foot is a habit, and a light one is luck
   canopy = Crop.grow(number).canopy
   samples = lottery.draw_samples(number, 30)
   finding = examine_tray(canopy, :slope, on_slope(0, 17, 13), samples)
-  expect finding.verdict() == :habit and finding.left_out()?.zone == :foot
+  expect finding.verdict() == :habit and finding.left_out()?.part == :foot
   expect finding.as_lopsided <= habit_limit
   expect examine_tray(canopy, :slope, on_slope(5, 14, 11), samples).verdict() == :luck
 }
@@ -53,7 +53,7 @@ test "on each of forty blocks, an empty foot is a habit, and a light one is luck
 test "a zone that's left out is named, and compared with the samples that left it out too" {
   samples = [on_slope(0, 15, 15), on_slope(15, 15, 0), on_slope(1, 28, 1), on_slope(1, 1, 28)]
   finding = examine_tray(Crop.grow(1).canopy, :slope, on_slope(0, 25, 5), samples)
-  expect finding.left_out()?.zone == :foot and finding.as_lopsided == 1
+  expect finding.left_out()?.part == :foot and finding.as_lopsided == 1
 }
 
 test "an empty zone among three fruit is within luck" {
@@ -66,7 +66,7 @@ test "a tray of 19 is judged by its lopsidedness, and a tray of 20 by its empty 
   nineteen = examine_tray(canopy, :slope, on_slope(0, 11, 8), [on_slope(1, 17, 1)])
   expect nineteen.left_out() is none and nineteen.as_lopsided == 1
   twenty = examine_tray(canopy, :slope, on_slope(0, 11, 9), [on_slope(1, 18, 1)])
-  expect twenty.left_out()?.zone == :foot and twenty.as_lopsided == 0
+  expect twenty.left_out()?.part == :foot and twenty.as_lopsided == 0
 }
 
 fn ways(n: Int, k: Int) -> F64 {

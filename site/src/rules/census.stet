@@ -5,21 +5,25 @@ import ./levels { Level }
 import ./lottery { sample_count }
 import ./zones { Canopy, Zone }
 
-// `fair` is the zone's exact fair count, which is multiplied by the crop's size to keep it whole.
-pub data Tally { key zone: Zone, picked: Int, fair: Int }
+// Her count in one part of the crop, which is a zone or a level. `fair` is that part's exact fair
+// count, which is multiplied by the crop's size to keep it whole.
+pub data Tally<Part> { part: Part, picked: Int, fair: Int }
 
 // How far the count is over its fair count, multiplied in the same way.
 pub fn Tally.surplus(self) -> Int { @picked * fruit_count - @fair }
 
-// The number of picks that would match the zone's share of the crop.
+// The number of picks that would match the part's share of the crop.
 pub fn Tally.fair_count(self) -> F64 { F64(@fair) / F64(fruit_count) }
+
+// The part's fair count over all the fruit that was picked.
+pub fn Tally.share(self, sample_size: Int) -> F64 { F64(@fair) / F64(sample_size * fruit_count) }
 
 // The first two lists are in the order of the zones' table, and the last in that of the levels'.
 pub type Census { picked: List<Int>, fair: List<Int>, by_level: List<Int> }
   where picked.size == 12 and fair.size == 12 and by_level.size == 3
 
-pub fn Census.tally(self, zone: Zone) -> Tally {
-  Tally { zone, picked: @picked[Int(zone)], fair: @fair[Int(zone)] }
+pub fn Census.tally(self, zone: Zone) -> Tally<Zone> {
+  Tally { part: zone, picked: @picked[Int(zone)], fair: @fair[Int(zone)] }
 }
 
 pub fn Census.picked_at(self, level: Level) -> Int { @by_level[Int(level)] }

@@ -1,6 +1,6 @@
 // A lean is how far a sample favors the lower or the upper vines within the slope zones.
-import ./block { Fruit, fruit_count }
-import ./census { Census, Comparison, compare }
+import ./block { Fruit }
+import ./census { Census, Comparison, Tally, compare }
 import ./levels { Level }
 import ./zones { Canopy }
 
@@ -35,17 +35,24 @@ pub spec fn lean_of_sample(sample: [Fruit]) -> Int {
   (Level.lower.count_in(sample) - Level.upper.count_in(sample)).abs()
 }
 
-pub fn Lean.picked_at(self, level: Level) -> Int { @own.picked_at(level) }
+fn Lean.picked_at(self, level: Level) -> Int { @own.picked_at(level) }
 
-pub fn Lean.sample_size(self) -> Int {
+fn Lean.sample_size(self) -> Int {
   @picked_at(:lower) + @picked_at(:middle) + @picked_at(:upper)
 }
 
-// Every block has the same plan, so a level's share is the same in a pool as in a tray.
-pub fn share(level: Level) -> F64 { F64(level.fruit().size) / F64(fruit_count) }
+pub fn Lean.tallies(self) -> List<Tally<Level>> {
+  claim result.size == 3
+  claim every i, tally in result {
+    tally.part == Level.all[i] and tally.picked == @picked_at(tally.part)
+  }
 
-pub fn Lean.fair_count(self, level: Level) -> F64 {
-  F64(@sample_size() * level.fruit().size) / F64(fruit_count)
+  // Every block has the same plan, so a level's share is the same in a pool as in a tray.
+  Level.all.map(level => Tally {
+    part: level,
+    picked: @picked_at(level),
+    fair: @sample_size() * level.fruit().size,
+  })
 }
 
 pub fn Lean.favored(self) -> Level? {

@@ -6,7 +6,7 @@ fn lean_on(number: Int, plan: Plan) -> Lean {
   Lean(compare(Crop.grow(number).canopy, plan.picks(), lottery.draw_samples(number, 30)))
 }
 
-fn counts(lean: Lean) -> List<Int> { Level.all.map(level => lean.picked_at(level)) }
+fn counts(lean: Lean) -> List<Int> { lean.tallies().map(tally => tally.picked) }
 
 test "a lean has each level's count, share and fair count, and the side that she favored" {
   (lowest, upper, even) =
@@ -14,8 +14,8 @@ test "a lean has each level's count, share and fair count, and the side that she
   expect counts(lowest) == [30, 0, 0] and lowest.favored() == :lower
   expect counts(upper) == [3, 7, 20] and upper.favored() == :upper
   expect counts(even) == [12, 6, 12] and even.favored() is none
-  expect Level.all.map(level => upper.fair_count(level)) == [12.5, 5.0, 12.5]
-  expect Level.all.map(level => share(level).to_fixed(3)) == ["0.417", "0.167", "0.417"]
+  expect upper.tallies().map(tally => tally.fair_count()) == [12.5, 5.0, 12.5]
+  expect upper.tallies().map(tally => tally.share(30).to_fixed(3)) == ["0.417", "0.167", "0.417"]
 }
 
 test "the same picks are compared with each block's own random samples" {

@@ -1,6 +1,5 @@
 import ./balance { Finding }
 import ./block
-import ./levels { Level }
 import ./walks { Plan, after_walks }
 
 fn record_after(plans: [Plan]) -> Record { Record(after_walks(plans).kept()) }
@@ -71,7 +70,7 @@ test "an empty zone is a habit from 20 pooled fruit on, though no tray has that 
   nineteen = Record([above_the_foot(1, 10), above_the_foot(2, 9)])
   expect habits_in(nineteen).findings[0].left_out() is none
   twenty = Record([above_the_foot(1, 10), above_the_foot(2, 10)])
-  expect habits_in(twenty).findings[0].left_out()?.zone == :foot and verdicts(twenty)[0] == "habit"
+  expect habits_in(twenty).findings[0].left_out()?.part == :foot and verdicts(twenty)[0] == "habit"
 }
 
 fn unmet_after(plans: [Plan]) -> List<Unmet> {
@@ -111,8 +110,8 @@ test "a lean within the slope zones that passes on each block stops her when it'
   record = record_after(Plan.mildly_upper.times(5))
   lean = habits_in(record).lean
   expect scores(record) == [100, 100, 100, 100, 100]
-  expect Level.all.map(level => lean.picked_at(level)) == [35, 30, 85] and lean.as_far == 0
-  expect Level.all.map(level => lean.fair_count(level)) == [62.5, 25.0, 62.5]
+  expect lean.tallies().map(tally => tally.picked) == [35, 30, 85] and lean.as_far == 0
+  expect lean.tallies().map(tally => tally.fair_count()) == [62.5, 25.0, 62.5]
   expect habits_in(record).has_lean_habit() and record.unmet() == [:habit]
 
   even = record_after(Plan.even_levels.times(5))
@@ -121,5 +120,5 @@ test "a lean within the slope zones that passes on each block stops her when it'
 
 test "opposite leans cancel in the pool, where counts are added and leans aren't" {
   lean = habits_in(record_after([:lowest_vines, :upper_vines])).lean
-  expect Level.all.map(level => lean.picked_at(level)) == [33, 7, 20] and lean.as_far > 0
+  expect lean.tallies().map(tally => tally.picked) == [33, 7, 20] and lean.as_far > 0
 }

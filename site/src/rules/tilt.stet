@@ -34,7 +34,7 @@ pub fn favored_end(finding: Finding) -> Zone? {
   (first, last) = (finding.tallies[0], finding.tallies[2])
   toward_last = last.surplus() - first.surplus()
   if toward_last == 0 { return none }
-  if toward_last > 0 { last.zone } else { first.zone }
+  if toward_last > 0 { last.part } else { first.part }
 }
 
 // A census's total tilt, as README.md defines it, in 2,304ths of a fruit.

@@ -2,13 +2,15 @@
 import fields
 import extra/data_table
 import ../rules/balance { Finding, Verdict, covering_size }
+import ../rules/brix { Average }
+import ../rules/census { Tally }
 import ../rules/crop { Crop }
 import ../rules/habits { Habits }
 import ../rules/lean { Lean }
 import ../rules/levels { Level }
 import ../rules/method { points_off }
 import ../rules/tilt
-import ../rules/zones { Factor }
+import ../rules/zones { Factor, Zone }
 import ./words
 
 // A pool gets no points, and has no one crop whose sugar could be shown.
@@ -17,7 +19,7 @@ pub type Subject = tray(Crop) | pool
 pub view HabitCards(habits: Habits, subject: Subject) {
   <div class="pair">
     if habits.has_tilt_habit() { <TiltCard habits={habits} subject={subject}/> }
-    if habits.has_lean_habit() { <LeanCard found={habits.lean} subject={subject}/> }
+    if habits.has_lean_habit() { <LeanCard lean={habits.lean} subject={subject}/> }
     for finding in habits.findings key finding.factor {
       <FindingCard finding={finding} subject={subject}/>
     }
@@ -35,77 +37,89 @@ const columns = [
   data_table.column("sugar", "Zone °Brix", sortable: false, numeric: true),
 ]
 
-fn rows_of(finding: Finding, subject: Subject) -> List<ZoneRow> {
-  finding.tallies.map(tally => ZoneRow {
-    zone: tally.zone.label,
-    picked: tally.picked,
-    of_sample: F64(tally.picked) / F64(finding.sample_size()),
-    fair: tally.fair_count(),
-    share: finding.share(tally),
-    sugar: if subject is :tray(crop) { crop.average_in(tally.zone)?.text() else "–" } else { "" },
-  })
+// What a row has to know of a zone or a level.
+trait CropPart {
+  title(self) -> Str
+  sugar_in(self, crop: Crop) -> Average?
 }
 
-fn level_rows(found: Lean, subject: Subject) -> List<ZoneRow> {
-  Level.all.map(level => ZoneRow {
-    zone: level.label,
-    picked: found.picked_at(level),
-    of_sample: F64(found.picked_at(level)) / F64(found.sample_size()),
-    fair: found.fair_count(level),
-    share: lean.share(level),
-    sugar: if subject is :tray(crop) {
-      crop.average_of(level.fruit())?.text() else "–"
-    } else {
-      ""
-    },
+Zone is CropPart {
+  fn title(self) -> Str { @label }
+  fn sugar_in(self, crop: Crop) -> Average? { crop.average_in(self) }
+}
+
+Level is CropPart {
+  fn title(self) -> Str { @label }
+  fn sugar_in(self, crop: Crop) -> Average? { crop.average_of(@fruit()) }
+}
+
+// Between them, the tallies cover her whole sample.
+fn rows_of<Part: CropPart>(tallies: [Tally<Part>], subject: Subject) -> List<ZoneRow> {
+  sample_size = tallies.sum(tally => tally.picked)
+  tallies.map(tally => ZoneRow {
+    zone: tally.part.title(),
+    picked: tally.picked,
+    of_sample: F64(tally.picked) / F64(sample_size),
+    fair: tally.fair_count(),
+    share: tally.share(sample_size),
+    sugar: if subject is :tray(crop) { tally.part.sugar_in(crop)?.text() else "–" } else { "" },
   })
 }
 
 view FindingCard(finding: Finding, subject: Subject) {
-  live verdict = finding.verdict()
-
-  <article class="finding panel {finding.factor.name}-finding {@verdict.name}">
-    <header>
-      <h4>{finding.factor.label}</h4>
-      <Badge verdict={@verdict} subject={subject}/>
-    </header>
-    <div>
-      <p class="evidence">{evidence(finding, subject)}</p>
-      if @verdict != :luck { <p class="advice">{advice(finding.factor)}</p> }
-    </div>
-    <ZoneTable label={finding.factor.label} rows={rows_of(finding, subject)} subject={subject}/>
-  </article>
+  <Card
+    class="finding {finding.factor.name}-finding"
+    title={finding.factor.label}
+    verdict={finding.verdict()}
+    evidence={finding_evidence(finding, subject)}
+    advice={advice_on(finding.factor)}
+    rows={rows_of(finding.tallies, subject)}
+    subject={subject}
+  />
 }
 
 view TiltCard(habits: Habits, subject: Subject) {
   live findings = habits.findings.filter(finding => tilt.factors.has(finding.factor))
 
-  <article class="tilt-card panel habit">
-    <header><h4>"Your leans together"</h4><Badge verdict={:habit} subject={subject}/></header>
-    <div>
-      <p class="evidence">{tilt_evidence(@findings, habits.as_tilted, subject)}</p>
-      <p class="advice">
-        "Before you set off, plan how many fruit to take from each end of the slope, from the edge and the interior, and from sun and shade."
-      </p>
-    </div>
-    <ZoneTable
-      label="Your leans together"
-      rows={@findings.flat_map(finding => rows_of(finding, subject))}
-      subject={subject}
-    />
-  </article>
+  <Card
+    class="tilt-card"
+    title="Your leans together"
+    verdict={:habit}
+    evidence={tilt_evidence(@findings, habits.as_tilted, subject)}
+    advice="Before you set off, plan how many fruit to take from each end of the slope, from the edge and the interior, and from sun and shade."
+    rows={@findings.flat_map(finding => rows_of(finding.tallies, subject))}
+    subject={subject}
+  />
 }
 
-view LeanCard(found: Lean, subject: Subject) {
-  <article class="lean-card panel habit">
-    <header><h4>"Within the slope zones"</h4><Badge verdict={:habit} subject={subject}/></header>
+view LeanCard(lean: Lean, subject: Subject) {
+  <Card
+    class="lean-card"
+    title="Within the slope zones"
+    verdict={:habit}
+    evidence={lean_evidence(lean, subject)}
+    advice="Sugar changes all the way up the hill, so spread your picks from the bottom to the top of each zone."
+    rows={rows_of(lean.tallies(), subject)}
+    subject={subject}
+  />
+}
+
+view Card(
+  title: Str,
+  verdict: Verdict,
+  evidence: Str,
+  advice: Str,
+  rows: List<ZoneRow>,
+  subject: Subject,
+  ...article,
+) {
+  <article class="panel {verdict.name}" ...>
+    <header><h4>{title}</h4><Badge verdict={verdict} subject={subject}/></header>
     <div>
-      <p class="evidence">{lean_evidence(found, subject)}</p>
-      <p class="advice">
-        "Sugar changes all the way up the hill, so spread your picks from the bottom to the top of each zone."
-      </p>
+      <p class="evidence">{evidence}</p>
+      if verdict != :luck { <p class="advice">{advice}</p> }
     </div>
-    <ZoneTable label="Within the slope zones" rows={level_rows(found, subject)} subject={subject}/>
+    <ZoneTable label={title} rows={rows} subject={subject}/>
   </article>
 }
 
@@ -155,7 +169,7 @@ fn of_the_random(count: Int, subject: Subject) -> Text {
   if subject is :pool { words.of_the_records(count) } else { words.of_the_samples(count) }
 }
 
-fn evidence(finding: Finding, subject: Subject) -> Text {
+fn finding_evidence(finding: Finding, subject: Subject) -> Text {
   whole = if subject is :pool { "pool" } else { "tray" }
   (named, comparison) = if finding.left_out() is some(empty) {
     (empty, "left that zone out. In a {whole} of {covering_size} or more, that's always a habit.")
@@ -163,7 +177,7 @@ fn evidence(finding: Finding, subject: Subject) -> Text {
     (finding.furthest_off(), "strayed as far from the shares.")
   }
 
-  "A fair count {named.zone.place} is {named.fair_count().to_fixed(1)}, "
+  "A fair count {named.part.place} is {named.fair_count().to_fixed(1)}, "
     + "and you picked {named.picked} there. "
     + "{of_the_random(finding.as_lopsided, subject)} {comparison}"
 }
@@ -174,13 +188,13 @@ fn tilt_evidence(findings: [Finding], as_tilted: Int, subject: Subject) -> Text 
     + "{of_the_random(as_tilted, subject)} tilted as much."
 }
 
-fn lean_evidence(found: Lean, subject: Subject) -> Text {
-  favored = found.favored() else panic("every random sample leans as far as an even one")
+fn lean_evidence(lean: Lean, subject: Subject) -> Text {
+  favored = lean.favored() else panic("every random sample leans as far as an even one")
   "You favored the {favored.name} vines of the slope zones, which are {words.vines_at(favored)}. "
-    + "{of_the_random(found.as_far, subject)} leaned as far."
+    + "{of_the_random(lean.as_far, subject)} leaned as far."
 }
 
-table advice(factor: Factor) -> Str {
+table advice_on(factor: Factor) -> Str {
   :slope  => "Plan a route over the whole hill before you pick, and ration the tray along it."
   :edge   => "Each ring holds about a third of the crop, so choose rows that take you through all three."
   :height => "Decide the height before you look up. A third of the crop needs the ladder."
