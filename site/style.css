@@ -16,6 +16,10 @@ h2, h3 { font-family: var(--font-heading) }
 h2 { font-size: 1.7rem }
 h3 { font-size: 1.35rem }
 
+/* A screen's heading takes the focus as it opens, and the browser scrolls it into view. The margin
+   brings the masthead with it, so that the debrief after a call opens at the very top too. */
+main h2 { outline: none; scroll-margin-top: 10rem }
+
 .page { max-width: 84rem; margin: 0 auto; padding: 0 clamp(0.75rem, 2.5vw, 2rem) 1rem }
 
 .masthead {

@@ -18,20 +18,17 @@ const undo_command = Command { id: (), label: "Undo", keys: "mod+z" }
 
 view Page() {
   var shows_briefing = false
-  var listener = shortcuts.Listener()
+  var undo_listener = shortcuts.Listener()
 
   // The walk's keys are heard here, wherever the focus is. An open dialog keeps its keys to itself.
   fn move_by_key(event: KeyEvent) {
     if screens.shown != :own_block or session.called is not none { return }
-    if @listener.press(event, field.steps) is some(direction) {
-      session.step(direction)
-    } else if session.can_undo and @listener.press(event, [undo_command]) is not none {
+    if field.step_by_key(event, session.walk.here) is some(next) {
+      session.make(:go(next))
+    } else if session.can_undo and @undo_listener.press(event, [undo_command]) is not none {
       session.undo()
-    } else {
-      return
+      field.take_focus()
     }
-
-    field.take_focus()
   }
 
   <div class="page" on.keydown={move_by_key(event)}>

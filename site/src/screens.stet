@@ -5,6 +5,7 @@ pub type Screen = own_block | record | earlier_debrief(block_number: Int)
 
 pub var shown = Screen.own_block
 
+// Every screen opens at the top.
 pub fn show(screen: Screen) {
   @shown = screen
   Window.scroll_into_view("masthead")

@@ -1,7 +1,6 @@
 // The page's state. All of it is derived from the saved notebook.
 import storage
 import widgets/toasts
-import ./rules/block { Direction }
 import ./rules/crop { Crop }
 import ./rules/kept { Kept }
 import ./rules/notebook { Notebook, Tray, replay }
@@ -33,11 +32,6 @@ pub fn make(move: Move) {
   proved require move is not :call(_)
 
   if @saved.change(it => it.record(move)) is some(refusal) { explain(refusal) }
-}
-
-// There's no step to take at the side of the block.
-pub fn step(direction: Direction) {
-  if @walk.here.neighbor(direction) is some(next) { make(:go(next)) }
 }
 
 pub fn make_call(call: Call, seen: Tray) {

@@ -4,6 +4,7 @@ import ../rules/block { fruit_count }
 import ../rules/debrief { Debrief }
 import ../rules/kept { Kept }
 import ../rules/notebook { earlier_score }
+import ../screens
 import ../session
 import ./findings { HabitCards }
 import ./logbook { Logbook }
@@ -95,7 +96,7 @@ pub view Debriefing(
 view NextBlock(label: Str) {
   fn move_on() {
     session.move_on()
-    Window.scroll_into_view("masthead")
+    screens.show(:own_block)
   }
 
   <button class="primary" on.click={move_on()}>{label}<Icon name={icons.arrow_right}/></button>

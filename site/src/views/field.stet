@@ -1,15 +1,30 @@
-// The frame round the block's pictures. While the focus is in it, the arrow keys change vines.
+// The frame round the block's pictures, and the arrow keys that go from vine to vine in them.
+//
+// Each screen passes its keys to `step_by_key` from just one handler. On the walk that's the
+// page's, so the arrows work wherever the focus is. In a debrief it's the frame's, so that outside
+// the pictures they're left to scroll the page or read the chart.
 import browser
 import icons { Icon }
 import widgets/shortcuts { Command }
 import ../rules/block { Direction, Vine }
 
-pub const steps = [
+const steps = [
   Command { id: Direction.downhill, label: "Down the hill", keys: "left" },
   Command { id: Direction.next_row, label: "Next row", keys: "up" },
   Command { id: Direction.previous_row, label: "Previous row", keys: "down" },
   Command { id: Direction.uphill, label: "Up the hill", keys: "right" },
 ]
+
+var listener = shortcuts.Listener()
+
+// Returns the vine that the key leads to. It's none if that's no arrow, or would leave the block.
+pub fn step_by_key(event: KeyEvent, from: Vine) -> Vine? {
+  direction = try @listener.press(event, steps)
+
+  // The focus shouldn't stay behind on a vine, a fruit or a button that was clicked.
+  take_focus()
+  from.neighbor(direction)
+}
 
 // Window.focus would scroll the page, whenever the pictures aren't all in sight.
 pub fn take_focus() {
@@ -17,26 +32,13 @@ pub fn take_focus() {
 }
 
 // The `tool` is a button that's kept by the map.
-pub view Field(vine: Vine, on.visit: Vine, children: view(), tool: view() = view() {}) {
-  var listener = shortcuts.Listener()
-
-  fn step(event: KeyEvent) {
-    direction = @listener.press(event, steps) else return
-
-    // On the walk, the page would take a second step.
-    event.stop_propagation()
-
-    // The focus shouldn't stay behind on a vine or a fruit that was clicked.
-    take_focus()
-    if vine.neighbor(direction) is some(next) { on.visit(next) }
-  }
-
+pub view Field(vine: Vine, on.visit: Vine, children: view(), tool: view() = view() {}, ...div) {
   <div
     id="field"
     role="group"
     aria-label="The orchard. The arrow keys move from vine to vine."
     tabindex="0"
-    on.keydown={step(event)}
+    ...
   >
     children()
     <div class="controls">

@@ -1,6 +1,5 @@
 .record { display: grid; grid-template-columns: minmax(0, 1fr); gap: 1rem }
 header { display: flex; flex-wrap: wrap; gap: 0.75rem; align-items: center; justify-content: space-between }
-h2 { outline: none; scroll-margin-top: 10rem }
 section { margin-top: 1.25rem }
 
 /* This stays in view, so that no part of an earlier debrief can be taken for her own block's. */

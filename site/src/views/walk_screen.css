@@ -1,5 +1,4 @@
 header { display: flex; flex-wrap: wrap; gap: 0.4rem 2rem; align-items: center; justify-content: space-between }
-h2 { outline: none; scroll-margin-top: 10rem }
 .courier { flex: 0 1 24rem; font-variant-numeric: tabular-nums }
 .courier p { display: flex; justify-content: space-between; margin-bottom: 0.2rem }
 .track { height: 0.5rem; border-radius: 1rem; background: var(--border); overflow: hidden }

@@ -47,7 +47,7 @@ view UndoButton() {
   fn undo() {
     session.undo()
 
-    // A disabled button hears no keys, and the arrows should still walk.
+    // A disabled button can't keep the focus, so it goes to the pictures and isn't lost.
     if not session.can_undo { field.take_focus() }
   }
 

@@ -23,6 +23,7 @@ test "Undo takes back a slip, with its time and its trail" {
 test "the arrow keys walk after an Undo, whether or not it leaves the button disabled" {
   tab = open_tab("/")
   click_each(tab, ["Row 2, vine 1", "Undo"])
+  expect tab.is_focused(css("#field"))
   tab.press("right")
   expect standing(tab) == "Row 1, vine 2: 59 min 40 s"
   click_each(tab, ["Row 2, vine 1", "Undo"])

@@ -34,7 +34,11 @@ pub view WholeCrop(crop: Crop, walk: Kept, samples: [List<Fruit>]) {
     </button>
     <Legend/>
   </div>
-  <Field vine={@vine} on.visit={@vine = value}>
+  <Field
+    vine={@vine}
+    on.visit={@vine = value}
+    on.keydown={if field.step_by_key(event, @vine) is some(next) { @vine = next }}
+  >
     <Picture
       title="{@owner} averages {crop.average_of(@marked)?.text() else "–"}"
       hint={map_hint}
