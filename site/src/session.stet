@@ -31,11 +31,16 @@ pub fn make(move: Move) {
   // A call has to say which tray it's meant for, so it goes through make_call.
   proved require move is not :call(_)
 
-  if @saved.change(it => it.record(move)) is some(refusal) { explain(refusal) }
+  if @saved.change(it => it.make(move)) is some(refusal) { explain(refusal) }
 }
 
 pub fn make_call(call: Call, seen: Tray) {
-  if @saved.change(it => it.record_call(call, seen)) is some(refusal) { explain(refusal) }
+  refusal = @saved.change(it => it.make_call(call, seen)) else return
+  match refusal {
+    :tray_changed =>
+      warn("Your tray changed in another tab, so no call was made. Check it, and call again.")
+    :by_walk(reason) => explain(reason)
+  }
 }
 
 // The button is disabled unless she can, so this fails only if the tab has missed another's save.
@@ -66,6 +71,5 @@ table explanation(refusal: Refusal) -> Str? {
   :out_of_reach   => "Walk to that vine first."
   :tray_full      => "Your tray is full. Make your call."
   :tray_empty     => "Test at least one fruit before you call."
-  :tray_changed   => "Your tray changed in another tab, so no call was made. Check it, and call again."
   :no_time        => "There isn't time for that before the courier leaves."
 }

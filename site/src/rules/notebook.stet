@@ -77,7 +77,7 @@ pub fn earlier_score(log: [Entry], block_number: Int, debrief: Debrief) -> Int? 
 }
 
 // Writes the move down, or returns the reason that it can't be made.
-pub fn Notebook.record(edit self, move: Move) -> Refusal? {
+pub fn Notebook.make(edit self, move: Move) -> Refusal? {
   claim result == replay(old @moves).refusal(move)
   claim if result is not none { identical(self, old self) }
   claim if result is none {
@@ -129,8 +129,11 @@ pub fn Notebook.record(edit self, move: Move) -> Refusal? {
 // What a call is made on.
 pub data Tray { block_number: Int, picks: List<Fruit> }
 
+// Only the notebook can tell that a tray changed. Any other refusal is the walk's.
+pub type CallRefusal = tray_changed | by_walk(Refusal)
+
 // Writes down a call that she chose while she was looking at the tray `seen`.
-pub fn Notebook.record_call(edit self, call: Call, seen: Tray) -> Refusal? {
+pub fn Notebook.make_call(edit self, call: Call, seen: Tray) -> CallRefusal? {
   // A call, which is final, never covers any fruit or block but those that she saw.
   claim if result is none {
     @block_number == seen.block_number and replay(@moves).picks == seen.picks
@@ -143,7 +146,8 @@ pub fn Notebook.record_call(edit self, call: Call, seen: Tray) -> Refusal? {
   spec was = replay(old @moves)
   spec is_same = old @block_number == seen.block_number and was.picks == seen.picks
   claim if is_same or was.call is not none {
-    result == was.refusal(:call(call)) and identical(self, recorded(old self, :call(call)))
+    result == was.refusal(:call(call)).map(reason => CallRefusal.by_walk(reason))
+      and identical(self, recorded(old self, :call(call)))
   } else {
     result == :tray_changed
   }
@@ -151,11 +155,11 @@ pub fn Notebook.record_call(edit self, call: Call, seen: Tray) -> Refusal? {
   walk = replay(@moves)
   tray = Tray { block_number: @block_number, picks: walk.picks }
   if walk.call is none and tray != seen { return :tray_changed }
-  @record(:call(call))
+  @make(:call(call)).map(reason => CallRefusal.by_walk(reason))
 }
 
 fn recorded(take notebook: Notebook, move: Move) -> Notebook {
-  _ = notebook.record(move)
+  _ = notebook.make(move)
   notebook
 }
 

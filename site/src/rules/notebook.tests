@@ -5,7 +5,7 @@ test "an edited save can't break the rules" {
 
 test "calling twice logs once, and moving on twice skips no block" {
   var notebook = Notebook {}
-  for move in [Move.pick(0), Move.call(:ready), Move.call(:unready)] { _ = notebook.record(move) }
+  for move in [Move.pick(0), Move.call(:ready), Move.call(:unready)] { _ = notebook.make(move) }
   notebook.move_on()
   notebook.move_on()
   entry = Entry { block_number: 1, fruit_picked: 1, score: 14, call: :ready, is_right: false }
@@ -15,21 +15,22 @@ test "calling twice logs once, and moving on twice skips no block" {
 
 test "she isn't told to call again on a changed tray that's been called already" {
   var notebook = Notebook { moves: [:pick(0), :pick(1), :call(:unready)] }
-  expect notebook.record_call(:ready, Tray { block_number: 1, picks: [0] }) == :already_called
+  expect notebook.make_call(:ready, Tray { block_number: 1, picks: [0] })
+    == :by_walk(:already_called)
 }
 
 test "a walk is kept from the moment that it's called, with its route, and reads back" {
   var notebook = Notebook {}
   far = Vine { row: 7, bay: 11 }
-  for move in [Move.pick(3), Move.go(far), Move.pick(2303)] { _ = notebook.record(move) }
+  for move in [Move.pick(3), Move.go(far), Move.pick(2303)] { _ = notebook.make(move) }
   expect notebook.kept() == []
 
-  _ = notebook.record(:call(:unready))
+  _ = notebook.make(:call(:unready))
   walk = Kept { block_number: 1, stops: [0, 95], picks: [3, 2303], call: :unready }
   expect notebook.kept() == [walk] and walk.route() == [block.gate, far]
 
   notebook.move_on()
-  _ = notebook.record(:pick(0))
+  _ = notebook.make(:pick(0))
   expect json.decode_saved<Notebook>(json.encode(notebook)).kept() == [walk]
 }
 
@@ -63,7 +64,7 @@ test "Undo goes back as far as her latest pick, and never past a call" {
   expect notebook.undo() and notebook.moves == [:go(second_vine), :pick(24)]
   expect not notebook.undo() and notebook.moves == [:go(second_vine), :pick(24)]
 
-  for move in [Move.go(block.gate), Move.call(:ready)] { _ = notebook.record(move) }
+  for move in [Move.go(block.gate), Move.call(:ready)] { _ = notebook.make(move) }
   expect not notebook.undo() and notebook.kept()[0].stops == [0, 1, 0]
   notebook.move_on()
   expect not notebook.undo() and notebook.block_number == 2
@@ -89,12 +90,12 @@ test "any run of walking, picking and undoing agrees with a stack of the walks t
       :walk_to(vine) => {
         before = copy walk
         if walk.make(:go(vine)) is none { since_pick.push(before) }
-        _ = notebook.record(:go(vine))
+        _ = notebook.make(:go(vine))
       }
       :pick_here(place) => {
         fruit = walk.here.fruit()[place % 24]
         if walk.make(:pick(fruit)) is none { since_pick.clear() }
-        _ = notebook.record(:pick(fruit))
+        _ = notebook.make(:pick(fruit))
       }
       :undo => {
         expect notebook.undo() == not since_pick.is_empty()

@@ -34,7 +34,6 @@ pub type Refusal =
   | out_of_reach
   | tray_full
   | tray_empty
-  | tray_changed
   | no_time
 
 pub type Walk {
@@ -136,9 +135,6 @@ pub fn Walk.make(edit self, move: Move) -> Refusal? {
   claim if result is none { @time_left == old @time_left - cost_of(move, old @here) }
   claim @time_left + time_spent(self) == old @time_left + time_spent(old self)
 
-  // With nine minutes left, no vine in the block is too far.
-  claim if move is :go(vine) and @call is none and old @time_left >= 540 { @here == vine }
-
   // She moves only by walking, and her trail has every stop.
   claim if move is :go(vine) and result is none {
     @here == vine and @stops == old @stops + [vine]
@@ -154,11 +150,6 @@ pub fn Walk.make(edit self, move: Move) -> Refusal? {
 
   // She can always call once she has a sample.
   claim if move is :call(call) and old @call is none and @picks.size > 0 { @call == call }
-
-  // A fruit that's overhead can be picked, given room in the tray and time for the ladder.
-  claim if move is :pick(fruit) and block.vine_of(fruit) == @here and @call is none {
-    @picks.has(fruit) or @picks.size == 30 or @time_left < 120
-  }
 
   // The tray changes only by gaining a fruit from the vine that she's under, so a reading that she
   // doesn't like can't be thrown away.

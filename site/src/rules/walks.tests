@@ -138,11 +138,11 @@ pub fn take_walks(edit notebook: Notebook, plans: [Plan], call: Call = :unready)
   for plan in plans {
     notebook.move_on()
     for fruit in plan.picks() {
-      _ = notebook.record(:go(block.vine_of(fruit)))
-      expect notebook.record(:pick(fruit)) is none
+      _ = notebook.make(:go(block.vine_of(fruit)))
+      expect notebook.make(:pick(fruit)) is none
     }
 
-    expect notebook.record(:call(call)) is none
+    expect notebook.make(:call(call)) is none
   }
 }
 
