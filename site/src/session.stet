@@ -3,7 +3,8 @@ import storage
 import widgets/toasts
 import ./rules/crop { Crop }
 import ./rules/kept { Kept }
-import ./rules/notebook { Notebook, Tray, replay }
+import ./rules/moves { replay }
+import ./rules/notebook { Notebook, Tray }
 import ./rules/record { Record }
 import ./rules/walk { Call, Move, Refusal }
 

@@ -3,7 +3,7 @@ import ../rules/balance { covering_size, doubtful_limit, habit_limit }
 import ../rules/block { fruit_count }
 import ../rules/debrief { Debrief }
 import ../rules/kept { Kept }
-import ../rules/notebook { earlier_score }
+import ../rules/log { earlier_score }
 import ../screens
 import ../session
 import ./findings { HabitCards }

@@ -1,6 +1,6 @@
 import extra/data_table
+import ../rules/log { Entry }
 import ../rules/method { pass_mark }
-import ../rules/notebook { Entry }
 import ../screens
 import ../session
 

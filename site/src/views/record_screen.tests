@@ -5,7 +5,8 @@ import ../helpers {
   stored_save, zone_rows,
 }
 import ../rules/kept { Kept }
-import ../rules/notebook { Entry, Notebook }
+import ../rules/log { Entry }
+import ../rules/notebook { Notebook }
 import ../rules/walks { Plan, after_walks, take_walks }
 
 with test_tabs
