@@ -1,309 +1,287 @@
 # Orchard Sampling Walk
 
-A web page that teaches new kiwifruit samplers to pick fairly. You have an hour of orchard time to
-test 30 of a block's 2,304 fruit, and to say whether the crop averages 6.2 °Brix. Sugar varies with
-slope, shade and distance from the edge, and the quickest fruit to get is low down and near the gate.
+This web page teaches new kiwifruit samplers to pick fairly. An exporter clears a block of vines for
+harvest from a small sample. But sugar varies with slope, shade and distance from the edge, and the
+quickest fruit to get is low down and near the gate. So you sample a simulated block, and the page
+shows you whether your route and your reach gave a fair picture of the crop.
 
-1. **Walk.** Choose a vine on the map, or use the arrow keys. The clock moves only when you act.
-   An arrow is one step, wherever the focus is, so long as the walk is showing and no dialog is open.
-   If you go to the wrong vine, **Undo** takes you back, and so does Ctrl+Z or Cmd+Z.
-2. **Pick.** Choose a fruit, or Tab to it and press Enter. It's tested at once, and it counts.
-   A pick can't be undone.
-3. **Call** the block ready or unready. If another tab has changed your tray since you were asked,
-   no call is made. The page says so, and you can call again.
-4. **Read the debrief.** It shows every fruit's sugar, and sets your picks beside 1,000 random
-   samples of the same size.
-5. **Open your record** at any time. It says whether you're signed off to sample alone, looks for
-   habits across your latest five blocks, and reopens earlier debriefs.
+## Take a first walk
 
-Each block has its own crop, which is the same for everyone, so a class can compare walks. Your walks
-and your logbook are saved in the browser. To start again at block 1, clear the site's data.
-If the save can't be read, the page says so, and your next move starts afresh.
+You need Stet, and Node 22.15 or later. Run this in the project's folder, and open the address that
+it prints:
 
-    stet run --watch    # serves the page, and needs Node 22.15 or later
-    stet prove
-    stet test
-    stet release        # writes the site to site/dist
+    stet run --watch
 
-Stet's pages are experimental, and this one has been tried only in Chromium. The orchard is a
-teaching model, and its figures aren't field data.
+You start on block 1, under row 1, vine 1. One picture is a map of the block, and the other shows
+the vine above you, with its fruit at three heights.
+
+1. Click the second fruit from the left in the bottom line, "Easy reach". It reads 5.3.
+2. Click the second fruit from the left in the top line, "Up the ladder". It reads 6.8.
+3. Press the right arrow key to walk to row 1, vine 2.
+4. Click the second fruit from the left in the bottom line. It reads 4.9, and 56 min 40 s are left.
+5. Choose **Call it unready**, and then **Make the call**.
+
+The debrief says "The right call, from a sample you couldn't trust." Your sample averages 5.66, and
+the crop 5.98, so the block is indeed unready. But your method scores only 15 out of 100. Of 1,000
+random samples of three fruit, 423 missed by as much, and just 680 point to the right call. Choose
+**Walk block 2**, and try a full tray.
+
+## The rules
+
+### Walking, picking and calling
+
+A block has 8 rows of 12 vines, with 24 fruit on each vine. Each of those 2,304 fruit has one fixed
+sugar reading. Every block has its own crop, which is the same for everyone, so a class can compare
+walks. You have an hour, and the clock moves only when you act.
+
+- **You walk** by choosing a vine on the map, or one step at a time by the arrow keys. That takes 20
+  s a vine and 40 s a row. You can go to any other vine, so long as it leaves you 30 s.
+- **You pick** from the vine that you're under, by a click, or by Tab and Enter. A fruit takes 30 s
+  within easy reach, 60 s at a stretch and 120 s up the ladder. It's tested at once, and can be
+  picked only once. Your tray holds 30, and it's "Time to call" when there's no fruit that you have
+  the room and the time to fetch.
+- **You call** the block ready or unready, once you have at least one fruit. It's ready if its whole
+  crop averages 6.2 °Brix or more. Averages are rounded down, so rounding never takes one across
+  6.20.
+
+A call or a refused move takes no time. A pick and a call are final, or you could keep only the
+readings that you like.
+
+**Undo** (Ctrl+Z or Cmd+Z) takes back your latest move to a vine, as if you hadn't made it. You get
+the time back, and the stop leaves your trail and the debrief's route. Each further press takes back
+the move before, as far as your latest pick or the start of the block, where the button is disabled.
+It costs no points, passes over refused moves, and works on any saved walk. There's no redo.
+
+The keys for walking and Undo work wherever the focus is, but only while the walk is showing and no
+dialog is open. Walking, picking and Undo leave the map and the fruit where they are. In a window of
+any size, every screen opens at the top, and every dialog at its title.
+
+### How your method is scored
+
+The debrief shows every fruit's sugar, and sets your picks beside 1,000 random samples of the same
+size. It scores your method apart from your call, so neither the sugar nor the call affects the
+score.
+
+The crop has four **divisions**, of three **zones** each.
+
+| Division | Its zones |
+|-|-|
+| Slope | Vines 1 to 3 of each row are the foot, 4 to 8 are mid-slope, and 9 to 12 are the top. |
+| Distance from the edge | The outermost ring of vines is the edge, the next is one vine in, and the rest are the interior. |
+| Height | On each vine, fruit 1 to 7 are within easy reach, 8 to 16 are at a stretch, and 17 to 24 are up the ladder. |
+| Shade | Each fruit is in deep shade, dappled light or full sun. |
+
+A zone's **fair count** is the number of your picks that would match its share of the crop. Nothing
+is rounded before it's compared.
+
+A method starts at 100, and passes as **sound** at 80 or more. Each fruit short of 30 costs 2, and
+so does each vine short of 15. Each **habit** costs 25 on top of that, and has a card that shows
+your counts beside their shares and fair counts. There are three kinds, which hold for any size of
+tray.
+
+1. **You're lopsided in a division.** Each division is judged on its own. A sample is as lopsided as
+   its furthest zone is from its fair count. That's a habit if at most 10 of the random samples were
+   as lopsided. Otherwise, if at most 50 were, it's **doubtful**, and costs 5. A tray of 20 or more
+   that leaves a zone empty always shows a habit. Its card names the first empty zone, and says how
+   many random samples left it out too. A smaller tray can't pass anyway, and has no rule for empty
+   zones.
+2. **Your tilts add up,** which the page calls "Your leans together". Slope, edge and shade each
+   have two end zones. Take each end's count less its fair count. The **tilt** is the difference
+   between those two, without its sign, and you favored the end with the larger. If no division
+   shows a habit, and at most 10 of the random samples have as large a total of the three tilts,
+   that's a habit. Its card has all nine zones. Height has no tilt, since it affects sugar only
+   through shade.
+3. **You lean within the slope zones.** Vines 1, 4, 5, 9 and 10 are the **lower** vines of their
+   zones, 2 and 6 are **middle**, and 3, 7, 8, 11 and 12 are **upper**. Your **lean** is the
+   difference between your lower and upper counts, without its sign. If you show no other habit, and
+   none of the random samples leans as far, that's a habit. Its card names the vines that you
+   favored. These three levels aren't zones, so leaving one out isn't a habit in itself.
+
+A total tilt or a lean is never doubtful, and has no card unless it's a habit.
+
+### Your record
+
+You can open your record at any time. Looking back changes nothing, and reveals nothing of a block
+that you haven't called.
+
+Each call keeps that walk, and adds a line to your **logbook**, which reopens its whole debrief. The
+line keeps the score that you got then. A debrief always goes by today's rules, and says so above
+the logbook if they give a different score.
+
+Your latest five kept walks are **pooled**, or all of them if you have fewer, whatever their sizes
+and scores. The pool adds up their counts and their fair counts, and a zone's share is its fair
+count over all the fruit pooled. It's set beside 1,000 random records. The first of those pools each
+debrief's first random sample, the second pools the second, and so on.
+
+With two walks or more, the pool is judged for all three kinds of habit, just as one tray is. It
+gets no points, and changes no block's score. Its tables have no sugar, which differs from block to
+block.
+
+You're **signed off** to sample alone just when five walks are pooled, at least four of them are
+sound by today's rules, the latest is sound, and the pool shows no habit. Doubtful doesn't stop you,
+and neither sugar nor your calls count. It's worked out afresh after each call, so you can lose it.
+The record lists every condition that you haven't met, but too few sound walks is listed only once
+two aren't sound.
+
+### Saving
+
+Every move and Undo is saved in the browser. To start again at block 1, clear the site's data.
+
+Tabs share the save, so Undo takes back the latest move from any tab. If a tab hadn't heard that
+there's nothing left to take back, it says so. A call covers only the block and the tray that you
+were asked about. If another tab has changed either, or has called already, no call is made, and the
+page says why. If that tab has only walked, the call goes ahead.
+
+A save from before walks were kept still loads, and keeps the walk whose debrief it was left at. Its
+other lines say that they weren't kept, and count for nothing in the pool or the sign-off.
+
+## What is proved, and what is only tested
+
+`stet prove` proves the rules below for every input, and `stet test` tries the rest on examples. The
+proofs don't rule out a panic, which is an error that stops an action before it answers.
+
+### These are proved
+
+- **Your readings hold.** A fruit reads the same in every tray of its block, and in the debrief.
+  Each average counts each of its fruit once, and prints on its true side of 6.20. Your sample's
+  average is that of the readings in your tray.
+- **Your moves keep the rules.** No fruit is picked twice, or from a vine that you aren't under.
+  Nothing leaves the tray, and nothing changes a call. Each move takes the time that it should, and
+  is refused only for a true reason. Your time left is the hour less the moves that still stand, in
+  any save. You're never left with no sample and no time, and "Time to call" comes just when it
+  should.
+- **An Undo leaves no trace.** You can undo any move to a vine that you've just made, and your save
+  is then exactly as it was. An Undo takes just the last stop off your trail, and never changes your
+  tray, your call, your block, your logbook or a kept walk.
+- **A call is judged truly.** A call on a block or a tray that has changed does nothing, and gives
+  the true reason. A call is marked right just when it agrees with the crop, and the choice of
+  headline agrees with the method and the call.
+- **The random samples are left as drawn.** Each has as many different fruit as your tray. It's
+  drawn by Stet's `Rng.sample` from a list that has every fruit once.
+- **The counts are true.** Each fruit is in the right zone by slope, edge and height. A division's
+  verdict comes with its three true counts and fair counts, and a lean with its three true counts,
+  and both add up to your sample. The counts of random samples behind each verdict are true. A zone
+  that's named as left out is empty, and a tray did favor the end or the vines that it's said to.
+- **The score follows the rules.** That covers each verdict, the count of vines and the total,
+  whatever the sugar and the call. Nobody passes with a habit, or with an empty zone. With no habit,
+  30 fruit from 15 or more vines always pass.
+- **A fairer tray isn't judged worse.** Against the same random samples, a tray is never judged
+  worse in a division than a more lopsided one, unless it has 20 or more fruit and an empty zone.
+  Nobody fails for a total tilt while a tray that tilts as much passes.
+- **The logbook agrees with the debrief.** A call adds one line, and keeps that walk, which gives
+  the same debrief again. Nothing else adds or changes either. A call that you've just made is never
+  put down to an earlier rule.
+- **Your record follows the rules.** That covers the pool, its verdicts, the sign-off and the unmet
+  conditions, so nobody is signed off whose pool shows a habit. The same picks on the same blocks
+  give the same record whatever you called, and five walks would give it with any other sugar too.
+
+### These are only tested
+
+- **The page itself is only tested.** That covers every word, figure, chart, button and key, and the
+  code that hands the save to the rules and shows their answers, including which tray a call names.
+  Tests read the figures back, and compare them with answers that were worked out separately.
+- **Saving is only tested,** along with reloading, two tabs, old saves and looking back. The
+  compiler does check that the page saves only through `make`, `make_call`, `undo` and `move_on` in
+  session.stet.
+- **Growing a crop is only tested.** A checksum of forty blocks would catch a change to any fruit's
+  sugar or shade. The page keeps its own copy of the crop, so its tests compare your tray's readings
+  with the proved ones after every event.
+- **The fairness of the draws is only tested.** On forty blocks, each fruit is drawn about as often,
+  sweet fruit isn't favored, and no sample repeats.
+- **Some figures are only tested.** They are the percentages, the split of the points lost among the
+  debrief's lines, the two counts beside the chart, the nine zones on a tilt's card, the shares,
+  fair counts and sugar on a lean's card, the end that a pool favored, and the logbook's totals. So
+  are when those two cards show, and noticing a score that did come from an earlier rule.
+
+### These are measured
+
+The rates for picking by lot under Limits come from a quick model of the scoring, run on four
+million trays a block, and on a million records for each five blocks. Tests repeat that on 20,000
+trays and 5,000 records, and have to agree within three standard errors. They compare the model with
+the real scoring on about 50 of each 20,000 trays, half of them failing, and about 15 of each 5,000
+records. The rate for one division is tested by exact probabilities on one block, and for empty
+zones on forty.
+
+Two hundred kept walks are about as quick as five, since only five are judged and the logbook is in
+pages. They added about 1 ms to a move, and 10 to 70 ms to opening the record. That was measured by
+hand, and a test only limits the size of the save.
 
 ## Limits
 
-- **A nearly empty zone has no rule of its own.** One tray can't show every habit, so one fruit of 30
-  from the foot can still pass.
-- **A milder lean within the slope zones can still pass.** It's a habit only if it goes beyond every
-  one of the random samples. A tray with 3 lower and 20 upper passes on block 1, and fails on block 3.
-- **Some trays that are picked by lot fail.** On blocks 1 to 12, that's 4.1% of full trays, or
-  one in 24. It runs from 3.1% on block 8 to 5.1% on block 1.
-- **Five full trays that are picked by lot aren't always signed off.** On five blocks in a row out of
-  1 to 12, that's 9.2% of the time, or one time in eleven. It runs from one in 13 on blocks 7 to 11,
-  to one in 9 on blocks 3 to 7.
-- **Walks from before they were kept are gone.** A tab that's still running that older page also
-  drops the kept walks when it saves, so reload any that's open.
-- **The logbook is only a trainee's own notes.** A save that's edited by hand stays as it is. It can
-  show any score or walk, or list a block twice, and one that's set to block 2^63 − 1 can't show its debrief.
-  A browser that's killed can also lose its last minute of moves.
+The orchard is a teaching model, and its figures aren't field data. Stet's pages are experimental.
+This one has been tried only in Chromium, and never on a real phone or with a real screen reader.
 
-The reviews in REVIEWS.md also found these, and the owner has chosen to leave them:
+**A verdict is evidence, and not certainty.**
 
-- **A ring can open a neighboring vine.** On the debrief's map, that's so for 86 of the 2,304 fruit.
-- **High contrast** hides the chart's bars, the zones' bars and the colors in the sugar's key.
-- **Large fonts** can clip the zones' tables, which then have to be scrolled sideways.
-- **Printing** a debrief loses the chart's bars, and the vine's picture covers part of the map.
-- **A damaged save** costs her whole record, and the page offers no way back to it. The map moves up
-  once, when her next move clears the warning.
-- **The browser's Back button** leaves the page, even from her record. Her walk is still saved.
-- **A vine's tooltip can take a click** that was meant for the vine under it.
-- **On a phone,** the clock and her tray don't fit on one screen, and nothing names a fruit's shade.
+- A nearly empty zone has no rule of its own, so one fruit of 30 from the foot can still pass.
+- A milder lean can still pass. A tray with 3 lower and 20 upper passes on block 1, and fails on
+  block 3.
+- The random samples take single fruit, so taking handfuls can count as a habit too.
+- If you pick by lot, about one division's verdict in a hundred wrongly finds a habit, and on some
+  blocks it's one in seventy.
+- On blocks 1 to 12, 4.1% of full trays that are picked by lot fail. That runs from 3.1% on block 8
+  to 5.1% on block 1.
+- Five such trays in a row miss a sign-off 9.2% of the time, or one time in eleven. That runs from
+  one in 13 on blocks 7 to 11, to one in 9 on blocks 3 to 7.
 
-## Undoing a slip
+**A save can be lost or edited.**
 
-Undo takes back her latest move, if that was to a vine, as if she hadn't made it. She's where she was
-before, the clock has that time back, and the stop is gone from her trail and from the debrief's
-route. Each further press takes back the move before, as far as her latest pick or the start of the
-block, where the button is disabled. A pick and a call are final, or she could test any fruit for
-nothing and keep only the readings that she likes.
+- A pick or a call is final only once it's saved. If the browser can't save, the page says so and
+  carries on, and a reload goes back to the last save, even on a crop that you've seen. A browser
+  that's killed can lose its last minute of moves in the same way.
+- If two tabs save within a few milliseconds, one tab's move can be lost without warning.
+- A tab that's still running the page from before walks were kept drops them when it saves, and your
+  sign-off with them, without warning. Reload any that's open.
+- If a save can't be read, the page says so, and your next move starts afresh without your record.
+  The map moves up once as that warning clears. The old text stays in the browser as
+  `notebook.unread`, but the page offers no way back to it.
+- A save is only partly checked. Its fruit and vines have to be in the block, and a kept walk has to
+  have 1 to 30 different fruit. Block numbers and the logbook are taken on trust, so an edited save
+  can show any score or walk, or list a block twice. One at block 2^63 − 1 can't show its debrief.
 
-- It costs no time and no points, and there's no redo.
-- A move that was refused isn't a move. If another tab has moved since, the latest move is that one.
-  If that leaves nothing to take back, and this tab hadn't heard, the page says so.
-- Ctrl+Z or Cmd+Z does the same while the walk is showing and no dialog is open.
-- An Undo is saved, and it works on a walk that was saved before there was an Undo.
+**The page has some rough edges.**
 
-## How a method is scored
-
-The crop is divided into three zones in each of four ways: by slope, by distance from the edge, by
-height and by shade. A sample is as lopsided as its furthest zone is from that zone's share.
-
-Vines 1 to 3 of each row are the foot, 4 to 8 are mid-slope, and 9 to 12 are the top. The edge is the
-outermost ring of vines, and the interior is all that's inside the next ring. On each vine, fruit 1
-to 7 are within easy reach, 8 to 16 are at a stretch, and 17 to 24 need the ladder.
-
-A method starts at 100, and passes at 80. Each division costs 25 if at most 10 of the random samples
-were as lopsided (a habit), or else 5 if at most 50 were (doubtful). Each fruit short of 30 costs 2,
-and so does each vine short of 15.
-
-A tray of 20 or more with no fruit from some zone always shows a habit in that division, and so
-fails. Its card names the first empty zone, and says how many of the random samples left that zone
-out too. A tray of 19 or fewer is too small to pass, and is judged only by how lopsided it is.
-
-Small leans add up. A division's **tilt** compares its two end zones: foot and top, edge and interior,
-or deep shade and full sun. For each end, take the count picked less its exact fair count. The tilt is
-the difference between those two, without its sign, and the end with the larger is the one that she
-favored. A tray's **total tilt** is the sum of those three tilts. Height isn't in it, since height
-affects sugar only through shade.
-
-If no division shows a habit, and at most 10 of the random samples have a total tilt at least as
-large as hers, her leans together are a habit. That costs 25, on top of any other points lost, and
-gets its own card, with the nine zones' counts and shares. Nothing is rounded before it's compared,
-and the rule holds for any size of tray. It has no "doubtful", and never adds to a division's habit.
-
-She can also favor one side of every slope zone. Within their zones, vines 1, 4, 5, 9 and 10 are
-**lower**, 2 and 6 are **middle**, and 3, 7, 8, 11 and 12 are **upper**. A tray's **lean** within the
-slope zones is the difference between its lower and upper counts, without its sign.
-
-If she shows no other habit, leans together included, and none of the random samples leans at least as
-far, that's a habit within the slope zones. It costs 25, on top of any other points lost, for any size
-of tray, and has no "doubtful". Its card names the vines that she favored, and shows the three counts
-beside their shares and fair counts. Without the habit there's no card. These three aren't zones, so
-leaving one out isn't a habit in itself.
-
-A verdict is evidence and not certainty. Someone who picks by lot is wrongly told of a habit in about
-one division's verdict in a hundred, and on some blocks in one in seventy. The random samples take
-single fruit, so a lean that comes from taking handfuls can count as a habit too.
-
-The logbook keeps the score that each block got when it was called. A debrief is always worked out by
-today's rules, and says so above the logbook if that gives a different score.
-
-## Her record
-
-She can open and leave her record at any time. Looking back changes no walk, clock or logbook, and
-reveals nothing of a block that she hasn't called.
-
-**Earlier debriefs.** A walk is kept from the moment that it's called, and its line in the logbook
-reopens its whole debrief, by today's rules. A save from before walks were kept still loads, and keeps
-the walk whose debrief it was left at. Its other lines say that they weren't kept, and count for
-nothing below.
-
-**Habits across blocks.** Her latest five kept walks are pooled, or all of them if she has fewer,
-whatever their sizes and scores. With fewer than two there are no verdicts.
-
-- A zone's pooled count is the sum of her counts, and its fair count is the sum of each walk's exact
-  fair count. Its share is that fair count over all the fruit pooled.
-- There are 1,000 random records. The first pools the first random sample of each of those debriefs,
-  the second pools the second, and so on.
-- The pool is judged against them just as one tray is: in each division, for an empty zone in 20 or
-  more fruit, for leans together, and for a lean within the slope zones. It gets no points, and changes
-  no block's score. Its tables have no sugar, which differs from block to block.
-
-**She's signed off** just when five walks are pooled, at least four of them are sound by today's
-rules, the latest is sound, and the pool shows no habit. Doubtful doesn't stop her, and neither sugar
-nor her calls count. It's worked out afresh after each call, so she can lose it.
-
-The record lists every condition that she hasn't met. With fewer than five walks, having too few
-sound ones is a reason of its own only once two aren't sound. Until then, she only needs more walks.
-
-## The rules, and how they're checked
-
-Each rule says which part of it is proved, and which is only tested. These gaps apply to them all:
-
-- **The page itself is only tested.** That covers every word, figure, chart, button and key, and the
-  code that hands the save to the rules and shows their answers. Page tests read the figures back,
-  and compare them with answers that were worked out separately.
-- **Saving, reloading and using two tabs are only tested.** The compiler does check that the page
-  saves only through `make`, `make_call`, `undo` and `move_on` in site/src/session.stet.
-- **A pick or a call is final only once it's saved.** If the browser can't save, the page says so and
-  carries on, and a reload goes back to the last save. If two tabs save within a few milliseconds,
-  one tab's move can be lost without warning.
-- **A save is only partly checked as it's read.** Its fruit and vines have to be in the block, and a
-  kept walk has to have 1 to 30 different fruit. Block numbers and the logbook are taken on trust.
-- **The proofs don't rule out a panic,** which is an error that stops an action before it answers.
-
-### On the walk
-
-**Each fruit has one fixed value.**
-
-- Proved: a fruit has the same reading in every tray of its block, and in the crop that the debrief
-  reveals. The debrief's average for her sample is the average of the readings in her tray.
-- Only tested: growing a crop, with each fruit's sugar and shade. A checksum of forty blocks would
-  catch a later version that changed them. The page keeps its own copy of the crop, so page tests
-  compare her tray's readings with the proved ones after every event.
-
-**A fruit can be picked only once.**
-
-- Proved: no fruit is in her tray twice, or in a random sample twice. She picks only from the vine
-  that she's under, nothing leaves the tray, and a call is final.
-
-**Her time left is the hour, less the cost of the moves that still stand.**
-
-- Proved: this holds for any save, and so after any Undo. Walking takes 20 s a vine and 40 s a row,
-  and a pick takes 30, 60 or 120 s by its height. A call or a refused move takes no time.
-- Proved: a move is refused only for a true reason. Until she calls, she can walk to any other vine
-  that leaves her 30 s, and she's never left with no sample and no time.
-- Proved: it's "Time to call" just when there's no fruit that she has the room and the time to fetch.
-
-**A slip that she undid leaves no trace.**
-
-- Proved: she can undo any move to a vine that she has just made. Her save is then exactly as it was
-  before the slip, so her debrief and her record are the same too.
-- Proved: an Undo takes just the last stop off her trail. It never changes her tray, her call, her
-  block, her logbook or a kept walk.
-
-**A call covers only the tray that she saw.**
-
-- Proved: every call names a block and a tray. If those are no longer the saved ones, nothing
-  changes, and the reason given is that the tray changed or the block has been called already. If
-  they are, it's a call like any other, even if she has walked on in another tab.
-- Only tested: that the tray which the page names is the one that it asked her about.
-
-### In the debrief
-
-**The method is scored apart from the call.**
-
-- Proved: the same picks in the same block meet the same random samples and get the same score,
-  whatever the sugar and the call were.
-
-**The score follows "How a method is scored".**
-
-- Proved: the counts of random samples that were as lopsided, tilted as much or leaned as far, each
-  verdict, the end of a division that she favored, the count of vines and the total score.
-- Proved, for any size of tray, any crop and any random samples: nobody passes with a habit, whether
-  it's in one division, in her leans together or within the slope zones. Nobody passes who leaves out
-  any of the twelve zones. With no habit, 30 fruit from 15 or more vines always pass.
-- Proved: a lean within the slope zones costs nothing if she shows another habit, or if even one
-  random sample leans as far. Her score is then what the other rules give.
-- Proved, against the same random samples: in a division, a tray is never judged worse than a more
-  lopsided one, unless it has 20 or more fruit and leaves out a zone. Nobody fails for her leans
-  together while a tray that tilts as much passes.
-- Only tested: how the points lost are split among the debrief's lines, and that the cards for leans
-  together and within the slope zones each show just when their 25 points are taken.
-
-**A claim of bias shows each zone's count beside its share.**
-
-- Proved: a division's verdict comes with all three of its zones, each with its true count of picks
-  and its exact fair count, and the counts add up to her sample. Each fruit is in the right zone by
-  slope, edge and height.
-- Proved: a zone that's named as left out is empty, and comes with the true count of the random
-  samples that left it out too.
-- Proved: a lean within the slope zones comes with her true lower, middle and upper counts, which add
-  up to her sample. The vines that she's said to favor are those of the larger of lower and upper.
-- Only tested: turning counts into percentages, the nine zones on the card for leans together, and the
-  shares, fair counts and sugar on the card for a lean within the slope zones.
-
-**Every fruit has the same chance in a random sample.**
-
-- Proved: each of the 1,000 samples has as many fruit as her tray. It's drawn by Stet's `Rng.sample`
-  from a list that has every fruit once, and isn't altered afterward.
-- Only tested: that those draws are fair. On forty blocks, each fruit is drawn about as often, sweet
-  fruit isn't favored, and no sample repeats.
-
-**The call is judged by the whole crop.**
-
-- Proved: a call is marked right just when it agrees with the crop's average. The averages of the
-  crop, of a zone and of a sample count each of their fruit once. They're rounded down, so rounding
-  never moves one across 6.20. The choice of headline agrees with the method and the call.
-- Only tested: the chart, and the two counts of random samples beside it.
-
-### In her record
-
-**The logbook agrees with the debrief.**
-
-- Proved: a call adds one line, with its debrief's score and whether the call was right. Nothing else
-  adds a line or changes one. A call that she has just made is never put down to an earlier rule.
-- Only tested: the logbook's totals, and noticing a score that did come from an earlier rule.
-
-**A walk is kept from the moment that it's called.**
-
-- Proved: a call keeps that walk, with its block, route, picks and call. Nothing else keeps a walk or
-  changes one. Its debrief is the one that she'd get if she made that call today.
-- Only tested: that old saves load, that a line opens its own walk, and that looking back saves
-  nothing and shows only kept walks.
-
-**The pool is judged as one tray is.**
-
-- Proved: it pools her latest five kept walks, by adding up their debriefs' counts and exact fair
-  counts. The first random record pools each debrief's first random sample, and so on.
-- Proved: there are verdicts just when she has two walks or more, and they follow a tray's rules.
-- Only tested: which end of a division a pool is said to favor.
-
-**Nobody is signed off whose pooled walks show a habit.**
-
-- Proved: she's signed off just when the four conditions under "Her record" hold, and the right ones
-  are listed as unmet. The same picks on the same blocks give the same record, whatever she called.
-  Five walks would give the same record with any other sugar too.
-- Proved: nobody is signed off whose pool leans further within the slope zones than every random record.
-
-### On the screen
-
-These are only tested, and those about where things are need Chromium.
-
-- **An arrow key walks her one step at most, and only while the walk is showing.**
-- **Every screen opens at the top, and every dialog at its title,** in a window of any size. On a
-  reload, the browser may put the page back where she had scrolled it.
-- **Walking, picking and Undo leave the map and the fruit where they are.**
-
-### What's measured, and not proved
-
-**How often fair picking is marked down.** The figures under Limits come from a quick model of the
-scoring, run on four million trays a block, and on a million records for each five blocks. Tests
-repeat that on 20,000 trays and 5,000 records, and have to agree within three standard errors. They
-compare the model with the real scoring on about 50 of each 20,000 trays, half of them failing, and
-about 15 of each 5,000 records. How seldom one division wrongly shows a habit is tested by exact
-probabilities on one block, and for empty zones on forty.
-
-**Two hundred kept walks are about as quick as five.** Only the latest five are judged, and the
-logbook is in pages. In Chromium, 200 walks added about 1 ms to a move and 10 to 70 ms to opening the
-record. That was measured by hand, and a test only limits the size of the save.
+- If you pick before you notice a slip, its time is gone for good. A stray tap can make that pick,
+  as when a second tap on "Back to the orchard" lands on the fruit behind it.
+- A vine's tooltip can take a click that was meant for the vine under it.
+- On the debrief's map, clicking a fruit's ring opens a neighboring vine for 86 of the 2,304 fruit.
+  They're all fruit 17 or 18, on vines 4 to 10.
+- On a phone, the clock and your tray don't fit on one screen, and nothing names a fruit's shade.
+- The browser's Back button leaves the page, even from your record, though your walk is still saved.
+  A reload may put the page back where you had scrolled it.
+- High contrast hides the chart's bars, the zones' bars and the colors in the sugar's key.
+- Large fonts can clip the zones' tables, which then have to be scrolled sideways.
+- Printing a debrief loses the chart's bars, and the vine's picture covers part of the map.
 
 ## The code
 
-site/src/rules has the rules, with no vars or views. site/src/session.stet has the state, which is
-the saved moves and kept walks, site/src/screens.stet says which screen is open, and site/src/views
-draws it.
+`stet release` writes the site to site/dist. The source is in site/src, and its comments call the
+trainee "she". The files in rules/ have no vars or views, and a division is a `Factor` there.
+
+| For | Look in |
+|-|-|
+| The block, its zones and levels, and its sugar | rules/block, zones, levels, crop and brix |
+| Moves, the clock and refusals | rules/walk |
+| The random samples, and counting a tray or a pool | rules/lottery and census |
+| Lopsidedness, tilt and lean | rules/balance, tilt and lean, which rules/habits puts together |
+| The score, and the debrief's figures | rules/method, debrief and histogram |
+| The pool and the sign-off | rules/record |
+| The save, and replaying its moves | rules/notebook and moves |
+| Undo, the guard on a call, and the proofs about readings | rules/notebook/undo, calls and readings |
+| The logbook's lines, and kept walks | rules/log and kept |
+| The page's frame, its state, and which screen is open | app, session and screens |
+| The walk's screen | views/walk_screen, with block_map, picking, bench and call_buttons |
+| The arrow keys, and the frame round the pictures | views/field |
+| The debrief | views/debrief_screen, with verdicts, whole_crop and luck_chart |
+| The habits' cards | views/findings |
+| The record, and "How it works" | views/record_screen, sign_off, logbook and briefing |
+
+Each x.stet has its tests in x.tests, and a view has its styles in x.css. The walks that tests share
+are in rules/walks.tests, the page tests' helpers are in helpers.tests, and the quick model is in
+rules/method.tests. Tests of where things are on the screen need Chromium.
 
 The page uses Stet's look, icons, dialog, toasts, tooltips, shortcuts and data_table. It leaves out
 zoomable, whose arrow keys and double click would clash with walking, so a phone gets step buttons
 instead. It leaves out tabs, so that the zones' counts are never hidden from the score or the
-sign-off that they explain. It calls the browser's own API for one thing, which is to focus the
-pictures without scrolling to them.
+sign-off that they explain. It calls the browser's own API only to focus the pictures without
+scrolling to them.
