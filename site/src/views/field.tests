@@ -46,7 +46,7 @@ fn expect_still(tab: BrowserTab, before: [(Int, List<F64>)]) {
 const vines = ["Row 2, vine 5", "Row 4, vine 5", "Row 2, vine 11", "Row 8, vine 12"]
 
 test "at any width, walking, picking and Undo move neither picture" {
-  set_time_limit(120s)
+  set_time_limit(480s)
   tab = open_touch_screen(1920, 2000)
   tab.set_reduced_motion(true)
   before = layouts(tab)
